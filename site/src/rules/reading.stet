@@ -1,0 +1,93 @@
+// One day at the table with one sheet: the ball rolls, the focus burns, and the sun moves on.
+import ./ball { Aim, Ball }
+import ./ornament { Ornament }
+import ./sheet { Heat, Mark, Sheet, paper_radius }
+import ./sun { Sun }
+
+// There's one roll for each hour from 9 to 3.
+pub const first_hour = 9
+pub const rolls_in_a_day = 7
+
+pub type Reading {
+  pub readonly sheet: Sheet,
+  pub readonly ornaments: List<Ornament>,
+  pub readonly rolls_done: Int = 0,
+  // This is none between rolls.
+  pub readonly ball: Ball? = none,
+}
+  claim 0 <= @rolls_done <= 7
+  claim @ball is none or @rolls_done < 7
+
+pub fn Reading.new(take sheet: Sheet, take ornaments: List<Ornament>) -> Reading {
+  Reading { sheet, ornaments }
+}
+
+pub fn Reading.hour(self) -> Int { first_hour + @rolls_done }
+pub fn Reading.sun(self) -> Sun { Sun.at(F64(@hour())) }
+pub fn Reading.is_rolling(self) -> Bool { @ball is not none }
+
+// The last roll always plays out, so it can still singe something that should have been spared.
+pub fn Reading.is_over(self) -> Bool {
+  not @is_rolling() and (@rolls_done == rolls_in_a_day or @sheet.missing().is_empty())
+}
+
+pub fn Reading.can_roll(self) -> Bool { not @is_rolling() and not @is_over() }
+
+pub fn Reading.roll(edit self, aim: Aim) {
+  claim if (old self).can_roll() { @is_rolling() } else { identical(self, old self) }
+  claim identical(@sheet, old @sheet) and @rolls_done == old @rolls_done
+
+  if @can_roll() { @ball = Ball.launched(aim) }
+}
+
+pub fn Reading.tick(edit self) {
+  // Nothing happens between rolls.
+  claim if old @ball is none { identical(self, old self) }
+  claim if old @ball is some(before) {
+    moved = before.after_tick()
+    sun = (old self).sun()
+    focus = sun.focus_of(moved.at)
+
+    // The paper darkens at the focus while the ball is in sunlight, and otherwise not at all.
+    if sun.shines_through(moved.at, @ornaments) and focus.length() <= paper_radius {
+      identical(@sheet.marks, old @sheet.marks + [Mark { at: focus, heat: heat_of(moved) }])
+    } else {
+      identical(@sheet, old @sheet)
+    }
+  }
+
+  // The sun moves on by an hour when the ball settles, and at no other time.
+  claim if old @ball is some(before) { @is_rolling() != before.after_tick().has_settled() }
+  claim @rolls_done == old @rolls_done + Int((old self).is_rolling() and not @is_rolling())
+
+  // What has been told is never taken back.
+  claim every i, symbol in old @sheet.singed { @sheet.singed.get(i) == symbol }
+
+  ball = (@ball else return).after_tick()
+  if @mark_from(ball) is some(mark) { @sheet.scorch(mark) }
+  if ball.has_settled() {
+    @ball = none
+    @rolls_done += 1
+  } else {
+    @ball = ball
+  }
+}
+
+// What a ball burns in one tick at this hour. It's none in shade, or if the focus is off the paper.
+pub fn Reading.mark_from(self, ball: Ball) -> Mark? {
+  sun = @sun()
+  focus = sun.focus_of(ball.at)
+  is_burning = sun.shines_through(ball.at, @ornaments) and focus.length() <= paper_radius
+  if is_burning { Mark { at: focus, heat: heat_of(ball) } } else { none }
+}
+
+fn heat_of(ball: Ball) -> Heat { heat_at(ball.speed().to_int_clamped(0, 10_000)) }
+
+// Paper needs a moment to catch. So a slow focus gives more heat in each tick, as well as staying
+// for more ticks.
+fn heat_at(speed: Size) -> Heat { max(4200 / (speed + 250), 1) }
+
+pub proof fn slower_is_never_cooler(slow: Size, fast: Size) {
+  require slow <= fast
+  claim heat_at(slow) >= heat_at(fast)
+}

@@ -1,0 +1,69 @@
+import ./sheet { Ring }
+import ./symbol { Symbol }
+import ./vector { Vector }
+
+// At 9 o'clock this sends the focus up and down the line x = 68. It first turns at y = -287.
+const straight_up = Aim { place: 180, turn: 0, push: 1 }
+const first_turn = Vector { x: 68.0, y: -287.0 }
+const on_the_way = Vector { x: 68.0, y: -30.0 }
+const out_of_the_way = Vector { x: -300.0 }
+
+fn with_heart_at(center: Vector, take ornaments: List<Ornament> = []) -> Reading {
+  var rings = Map<Symbol, Ring>()
+  rings[:heart] = Ring { center, is_chosen: true }
+  Reading(Sheet(rings), ornaments)
+}
+
+fn bell_shading(point: Vector) -> Ornament {
+  drift = Sun.at(9.0).shadow_of(Ornament { shape: :bell, at_noon: Vector {} })
+  Ornament { shape: :bell, at_noon: point - drift }
+}
+
+pub fn play(edit reading: Reading, aim: Aim) {
+  reading.roll(aim)
+  while reading.is_rolling() { reading.tick() }
+}
+
+test "a symbol where the focus turns is singed, and the reading ends once the ball settles" {
+  var reading = with_heart_at(first_turn)
+  reading.roll(straight_up)
+  for _ in 0..240 { reading.tick() }
+  expect reading.sheet.singed == [:heart] and not reading.is_over() and reading.hour() == 9
+  while reading.is_rolling() { reading.tick() }
+  expect reading.is_over() and not reading.can_roll() and reading.hour() == 10
+}
+
+test "a symbol that the focus hurries across is only warmed" {
+  var reading = with_heart_at(on_the_way)
+  reading.roll(straight_up)
+  for _ in 0..150 { reading.tick() }
+
+  // At about 800 a second, 76 across takes 11 or 12 ticks, of 3 or 4 degrees each.
+  expect 33 <= reading.sheet.heat(:heart) <= 48
+}
+
+test "a shadow spares the symbol under it, and leaves a gap in the line" {
+  var reading = with_heart_at(first_turn, ornaments: [bell_shading(first_turn)])
+  play(edit reading, straight_up)
+  expect reading.sheet.heat(:heart) == 0 and reading.sheet.marks.size > 500
+  expect reading.sheet.marks.all(mark => mark.at.y > -241.0)
+}
+
+test "the day ends after seven rolls" {
+  var reading = with_heart_at(out_of_the_way)
+  for hour in 9..=15 {
+    expect reading.hour() == hour and reading.can_roll()
+    play(edit reading, straight_up)
+  }
+
+  reading.roll(straight_up)
+  expect reading.is_over() and not reading.is_rolling()
+}
+
+test "no mark is ever made in a shadow or off the paper" (aim: Aim) {
+  var reading = with_heart_at(out_of_the_way, ornaments: [bell_shading(on_the_way)])
+  play(edit reading, aim)
+  for mark in reading.sheet.marks {
+    expect mark.at.length() <= 410.0 and mark.at.distance_to(on_the_way) > 35.0
+  }
+}
