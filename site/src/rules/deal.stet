@@ -1,0 +1,52 @@
+// Lays out a fresh sheet, and hangs the ornaments. The same deal always gives the same table.
+import random
+import ./ornament { Ornament, Shape }
+import ./reading { Reading }
+import ./sheet { Ring, Sheet }
+import ./symbol { Symbol }
+import ./vector { Vector }
+
+// The sheet has the chosen symbols, and enough others to make `symbol_count` in all.
+pub data Deal { chosen: List<Symbol>, symbol_count: Int, ornament_count: Int, seed: Int }
+  where chosen.size <= symbol_count <= 12 and 0 <= ornament_count <= 4
+
+pub fn Deal.lay_out(self) -> Reading {
+  var rng = random.new(@seed)
+  others = Symbol.all.filter(symbol => not @chosen.has(symbol))
+  symbols = @chosen + rng.sample(others, @symbol_count - @chosen.size)
+  centers = ring_centers(symbols.size, edit rng)
+
+  var rings = Map<Symbol, Ring>()
+  for i, symbol in symbols {
+    rings[symbol] = Ring { center: centers[i], is_chosen: @chosen.has(symbol) }
+  }
+
+  Reading(Sheet(rings), hang_ornaments(@ornament_count, edit rng))
+}
+
+// The rings zigzag round the sheet. The middle stays clear, since every roll ends there.
+fn ring_centers(count: Size, edit rng: random.Rng) -> List<Vector> {
+  first_bearing = 360.0 * rng.float()
+  var centers = List<Vector>()
+  for i in 0..count {
+    bearing = first_bearing + 360.0 * F64(i) / F64(count) + 8.0 * rng.float()
+    centers.push(Vector.toward(bearing, length: [292.0, 180.0][i % 2] + 28.0 * rng.float()))
+  }
+
+  rng.shuffle(edit centers)
+  centers
+}
+
+fn hang_ornaments(count: Size, edit rng: random.Rng) -> List<Ornament> {
+  first_bearing = 360.0 * rng.float()
+  var ornaments = List<Ornament>()
+  for i, shape in rng.sample(Shape.all, count) {
+    bearing = first_bearing + 360.0 * F64(i) / F64(count)
+
+    // A shadow is at its lowest at noon, so this starts it a little below the middle.
+    at_noon = Vector { y: 35.0 } + Vector.toward(bearing, length: 190.0 + 70.0 * rng.float())
+    ornaments.push(Ornament { shape, at_noon })
+  }
+
+  ornaments
+}
