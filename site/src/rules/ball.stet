@@ -43,7 +43,7 @@ pub fn Ball.speed(self) -> F64 { @velocity.length() }
 fn Ball.downhill_pull(self) -> Vector { -Vector { x: steepness.x * @at.x, y: steepness.y * @at.y } }
 
 // A ball also stops for an instant at the top of a swing, but there the slope starts it again.
-pub fn Ball.has_settled(self) -> Bool { @speed() == 0.0 and @downhill_pull().length() <= friction }
+pub fn Ball.has_settled(self) -> Bool { @speed() == 0.0 and @after_tick().speed() == 0.0 }
 
 pub fn Ball.after_tick(self) -> Ball {
   velocity = slowed(@velocity + @downhill_pull() * tick_seconds)

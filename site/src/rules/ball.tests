@@ -38,3 +38,7 @@ test "a positive turn sends a ball from the bottom off to the right" {
   expect ball.at.distance_to(Vector { y: 370.0 }) < 0.001
   expect ball.velocity.distance_to(Vector { x: 350.0, y: -606.2 }) < 0.1
 }
+
+test "a ball settles where the slope only just beats friction, and drag holds it" {
+  expect path_of(Aim { place: 0, turn: 0, push: 83 }).size < 12 * ticks_per_second
+}
