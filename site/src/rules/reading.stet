@@ -85,7 +85,7 @@ fn heat_of(ball: Ball) -> Heat { heat_at(ball.speed().to_int_clamped(0, 10_000))
 
 // Paper needs a moment to catch. So a slow focus gives more heat in each tick, as well as staying
 // for more ticks.
-fn heat_at(speed: Size) -> Heat { max(4200 / (speed + 250), 1) }
+fn heat_at(speed: Size) -> Heat { max(6000 / (speed + 250), 1) }
 
 pub proof fn slower_is_never_cooler(slow: Size, fast: Size) {
   require slow <= fast

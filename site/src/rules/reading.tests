@@ -38,8 +38,8 @@ test "a symbol that the focus hurries across is only warmed" {
   reading.roll(straight_up)
   for _ in 0..150 { reading.tick() }
 
-  // At about 800 a second, 76 across takes 11 or 12 ticks, of 3 or 4 degrees each.
-  expect 33 <= reading.sheet.heat(:heart) <= 48
+  // At about 800 a second, 84 across takes 12 or 13 ticks, of 5 degrees each.
+  expect 60 <= reading.sheet.heat(:heart) <= 65
 }
 
 test "a shadow spares the symbol under it, and leaves a gap in the line" {

@@ -6,10 +6,10 @@ import ./vector { Vector }
 pub const threshold = 451
 
 pub const paper_radius = 410.0
-pub const ring_radius = 38.0
+pub const ring_radius = 42.0
 
 // What the focus gives the paper in one tick.
-pub type Heat = Int where 1 <= it <= 16
+pub type Heat = Int where 1 <= it <= 24
 
 // One tick's worth of scorching.
 pub data Mark { at: Vector, heat: Heat }

@@ -37,7 +37,7 @@ test "the order is that of singeing, and not of printing or of first warming" {
 
 test "a mark on a ring's edge heats its symbol, and one just outside doesn't" {
   var sheet = three_rings()
-  sheet.warm(38.0, 3)
-  sheet.warm(38.5, 5)
+  sheet.warm(42.0, 3)
+  sheet.warm(42.5, 5)
   expect sheet.heat(:heart) == 3 and sheet.heat(:key) == 0 and sheet.marks.size == 8
 }
