@@ -19,7 +19,7 @@ fn bell_shading(point: Vector) -> Ornament {
   Ornament { shape: :bell, at_noon: point - drift }
 }
 
-pub fn play(edit reading: Reading, aim: Aim) {
+fn play(edit reading: Reading, aim: Aim) {
   reading.roll(aim)
   while reading.is_rolling() { reading.tick() }
 }
