@@ -1,0 +1,81 @@
+// Small helpers for drawing in the table's own units, with the origin in the canvas's middle.
+import browser
+import math { tau }
+import ../rules/vector { Vector }
+
+// The canvas is this many of the table's units across.
+pub const scene_width = 1000.0
+
+pub type Pen = CanvasRenderingContext2D
+
+// Wipes the canvas, and gives it a new size.
+pub fn prepare(canvas: HTMLCanvasElement, pixels: Int) -> Pen {
+  canvas.width = pixels
+  canvas.height = pixels
+  pen = canvas.get_context("2d") else panic("this browser can't draw on a canvas")
+  scale = F64(pixels) / scene_width
+  pen.set_transform(scale, 0, 0, scale, F64(pixels) / 2.0, F64(pixels) / 2.0)
+  pen.line_cap = :round
+  pen.line_join = :round
+  pen.text_align = :center
+  pen.text_baseline = :middle
+  pen
+}
+
+// Draws with the origin moved to `place`, and then puts the pen back as it was.
+pub fn draw_at(pen: Pen, place: Vector, draw: fn()) {
+  pen.save()
+  pen.translate(place.x, place.y)
+  draw()
+  pen.restore()
+}
+
+pub fn trace_circle(pen: Pen, center: Vector, radius: F64) {
+  pen.begin_path()
+  pen.arc(center.x, center.y, radius, 0, tau)
+}
+
+pub fn trace_polygon(pen: Pen, corners: [Vector]) {
+  pen.begin_path()
+  for corner in corners { pen.line_to(corner.x, corner.y) }
+  pen.close_path()
+}
+
+pub fn stroke(pen: Pen, color: Str, width: F64) {
+  pen.stroke_style = color
+  pen.line_width = width
+  pen.stroke()
+}
+
+pub fn disk(pen: Pen, center: Vector, radius: F64, color: Str) {
+  trace_circle(pen, center, radius)
+  pen.fill_style = color
+  pen.fill()
+}
+
+pub fn circle(pen: Pen, center: Vector, radius: F64, color: Str, width: F64) {
+  trace_circle(pen, center, radius)
+  stroke(pen, color, width)
+}
+
+pub fn line(pen: Pen, from: Vector, to: Vector, color: Str, width: F64) {
+  pen.begin_path()
+  pen.move_to(from.x, from.y)
+  pen.line_to(to.x, to.y)
+  stroke(pen, color, width)
+}
+
+// A disk whose color runs through `stops`, from 0 at its center to 1 at its edge.
+pub fn glow(pen: Pen, center: Vector, radius: F64, stops: [(F64, Str)]) {
+  gradient = pen.create_radial_gradient(center.x, center.y, 0, center.x, center.y, radius)
+  for (offset, color) in stops { gradient.add_color_stop(offset, color) }
+  trace_circle(pen, center, radius)
+  pen.fill_style = gradient
+  pen.fill()
+}
+
+pub fn write(pen: Pen, text: Str, center: Vector, size: Int, color: Str) {
+  pen.font = "600 {size}px 'Iowan Old Style', 'Palatino Linotype', Palatino, Georgia, serif"
+  pen.fill_style = color
+  pen.fill_text(text, center.x, center.y)
+}
