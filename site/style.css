@@ -53,3 +53,65 @@ canvas {
   width: 100%;
   aspect-ratio: 1;
 }
+
+h2 {
+  display: flex;
+  align-items: baseline;
+  justify-content: space-between;
+  gap: 0.5rem;
+  margin: 0 0 0.5rem;
+  padding-bottom: 0.3rem;
+  border-bottom: 1px solid var(--rule);
+  color: var(--gold);
+  font-size: 1.2rem;
+  font-weight: 400;
+  letter-spacing: 0;
+}
+
+h2 small {
+  color: var(--dim);
+  font-size: 0.9rem;
+  font-style: italic;
+}
+
+button {
+  font-size: 1rem;
+}
+
+.controls {
+  grid-area: controls;
+  margin-top: 1.75rem;
+}
+
+.controls fieldset {
+  display: grid;
+  gap: 0.2rem;
+  margin: 0 0 0.6rem;
+  padding: 0;
+  border: 0;
+}
+
+.controls label {
+  display: grid;
+  grid-template-columns: 2.8rem 1fr;
+  align-items: center;
+  font-size: 1rem;
+}
+
+.controls button {
+  width: 100%;
+}
+
+.controls input {
+  grid-column: 2;
+}
+
+@media (max-width: 62rem) {
+  .parlor {
+    grid-template-columns: minmax(0, 40rem);
+    grid-template-rows: none;
+    grid-template-areas: "title" "caller" "table" "controls" "fortune" "symbols" "menu";
+    align-content: start;
+    padding-inline: 0.75rem;
+  }
+}

@@ -1,16 +1,15 @@
 // What a player does and sees, for the page's tests to share.
-import test_tabs { BrowserTab, TestColor, css }
+import test_tabs { BrowserTab, TestColor, css, open_tab, wait }
+import ./rules/ball { Aim }
 import ./rules/caller { callers }
-import ./rules/sheet { Sheet }
+import ./rules/reading { Reading }
 import ./rules/symbol { Symbol }
 import ./rules/vector { Vector }
 
 pub const canvas = css("canvas")
 
-pub fn first_sheet() -> Sheet { callers[0].deal.lay_out().sheet }
-
 pub fn ring_of(symbol: Symbol) -> Vector {
-  first_sheet().rings.get(symbol)?.center else panic("that isn't on the first sheet")
+  reading_after([]).sheet.rings.get(symbol)?.center else panic("that isn't on the first sheet")
 }
 
 pub fn pixel_of(tab: BrowserTab, point: Vector) -> Vector {
@@ -20,4 +19,40 @@ pub fn pixel_of(tab: BrowserTab, point: Vector) -> Vector {
 pub fn color_of(tab: BrowserTab, point: Vector) -> TestColor {
   pixel = pixel_of(tab, point)
   tab.color_at(canvas, pixel.x, pixel.y)
+}
+
+// On the first sheet, these two rolls singe the Heart and then the Letter.
+pub const at_the_heart = Aim { place: 331, turn: 32, push: 20 }
+pub const at_the_letter = Aim { place: 289, turn: -16, push: 83 }
+
+pub fn open_game() -> BrowserTab {
+  tab = open_tab("/")
+  tab.set_frame_rate(4)
+  wait(1s)
+  tab
+}
+
+pub fn set_aim(tab: BrowserTab, aim: Aim) {
+  tab.type("Place", "{aim.place}")
+  tab.type("Turn", "{aim.turn}")
+  tab.type("Push", "{aim.push}")
+}
+
+pub fn roll(tab: BrowserTab, aim: Aim) {
+  set_aim(tab, aim)
+  tab.click("Roll")
+  wait(11s)
+}
+
+pub fn clock(tab: BrowserTab) -> Text { tab.texts(css(".controls h2")).join("") }
+
+// The first caller's reading after these rolls, worked out without the page.
+pub fn reading_after(aims: [Aim]) -> Reading {
+  var reading = callers[0].deal.lay_out()
+  for aim in aims {
+    reading.roll(aim)
+    while reading.is_rolling() { reading.tick() }
+  }
+
+  reading
 }

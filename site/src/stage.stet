@@ -1,13 +1,34 @@
 // The canvas, and the loop that draws it.
 import browser
 import ./game
-import ./paint/shapes { prepare }
-import ./paint/tabletop { draw_tabletop }
+import ./paint/scene { Scene }
 
 pub view Stage() {
-  <canvas
-    role="img"
-    aria-label="The table"
-    on.mount={draw_tabletop(prepare(element, 1000), game.reading.sheet)}
-  ></canvas>
+  <canvas role="img" aria-label="The table" on.mount={await animate(element)}></canvas>
+}
+
+fn animate(canvas: HTMLCanvasElement) {
+  var last_frame = await Window.next_frame()
+  var pixels = pixels_across(canvas)
+  var scene = Scene(canvas, pixels, game.reading, game.aim)
+  loop {
+    now = await Window.next_frame()
+
+    // A hidden tab gets no frames, so a long gap counts as a short one.
+    seconds = min(now - last_frame, 250.0) / 1000.0
+    last_frame = now
+    game.advance(seconds)
+
+    if pixels != pixels_across(canvas) {
+      pixels = pixels_across(canvas)
+      scene = Scene(canvas, pixels, game.reading, game.aim)
+    }
+
+    scene.advance(seconds, game.reading, game.aim)
+    scene.draw(game.reading)
+  }
+}
+
+fn pixels_across(canvas: HTMLCanvasElement) -> Int {
+  (F64(canvas.client_width) * window.device_pixel_ratio).to_int_clamped(200, 2000)
 }

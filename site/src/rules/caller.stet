@@ -71,7 +71,7 @@ pub const callers: List<Caller> = [
       chosen: [:eye, :hourglass, :acorn, :house, :heart],
       symbol_count: 12,
       ornament_count: 4,
-      seed: 70,
+      seed: 73,
     },
     par: 3,
     foresight: 3,

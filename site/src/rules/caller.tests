@@ -5,11 +5,11 @@ import ./ball { Aim }
 const solutions: List<List<(Int, Int, Int)>> = [
   [(331, 32, 20), (289, -16, 83)],
   [(123, -16, 71), (306, 38, 67)],
-  [(190, -45, 97), (31, -48, 10)],
-  [(16, -11, 100), (220, 14, 28), (108, 71, 44)],
+  [(191, -70, 81), (334, 41, 92)],
+  [(26, -20, 88), (326, 84, 87), (114, 33, 73)],
   [(179, 47, 97), (243, 10, 62), (283, -38, 93)],
-  [(194, -25, 61), (26, 44, 79), (28, -27, 4)],
-  [(170, 77, 50), (63, -56, 79), (250, -49, 64)],
+  [(194, -25, 61), (40, 20, 100), (28, -27, 4)],
+  [(208, -26, 54), (185, 52, 89), (281, -15, 37)],
 ]
 
 fn reading_after(caller: Caller, rolls: [(Int, Int, Int)]) -> Reading {

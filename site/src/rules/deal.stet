@@ -38,13 +38,14 @@ fn ring_centers(count: Size, edit rng: random.Rng) -> List<Vector> {
 }
 
 fn hang_ornaments(count: Size, edit rng: random.Rng) -> List<Ornament> {
-  first_bearing = 360.0 * rng.float()
+  first_bearing = 200.0 + 100.0 * rng.float()
   var ornaments = List<Ornament>()
   for i, shape in rng.sample(Shape.all, count) {
     bearing = first_bearing + 360.0 * F64(i) / F64(count)
 
-    // A shadow is at its lowest at noon, so this starts it a little below the middle.
-    at_noon = Vector { y: 35.0 } + Vector.toward(bearing, length: 190.0 + 70.0 * rng.float())
+    // Most rolls are in the morning, when the shadows are higher up and further to the right.
+    at_noon =
+      Vector { x: -70.0, y: 50.0 } + Vector.toward(bearing, length: 190.0 + 70.0 * rng.float())
     ornaments.push(Ornament { shape, at_noon })
   }
 

@@ -1,0 +1,54 @@
+// The hour, the sliders that aim the ball, and the button that rolls it.
+import ./game
+import ./rules/ball { Aim }
+import ./rules/reading { rolls_in_a_day }
+
+pub view Controls() {
+  live rolls_left = rolls_in_a_day - game.reading.rolls_done
+
+  <section class="controls" aria-label="Controls">
+    <h2>
+      {hour_name(game.reading.hour())}" "
+      <small>"{@rolls_left.with_noun("roll", "rolls")} left"</small>
+    </h2>
+    <fieldset disabled={not game.can_roll}>
+      <label>
+        "Place"
+        <input
+          type="range"
+          min="0"
+          max="359"
+          value={game.aim.place}
+          on.input={game.set_aim(Aim { ..game.aim, place: value })}
+        />
+      </label>
+      <label>
+        "Turn"
+        <input
+          type="range"
+          min="-85"
+          max="85"
+          value={game.aim.turn}
+          on.input={game.set_aim(Aim { ..game.aim, turn: value })}
+        />
+      </label>
+      <label>
+        "Push"
+        <input
+          type="range"
+          min="1"
+          max="100"
+          value={game.aim.push}
+          on.input={game.set_aim(Aim { ..game.aim, push: value })}
+        />
+      </label>
+    </fieldset>
+    <button class="primary" disabled={not game.can_roll} on.click={game.roll()}>"Roll"</button>
+  </section>
+}
+
+fn hour_name(hour: Int) -> Text {
+  if hour < 12 { "{hour} a.m." } else if hour == 12 { "Noon" } else { "{hour - 12} p.m." }
+}
+
+expect [11, 12, 13].map(hour_name) == ["11 a.m.", "Noon", "1 p.m."]

@@ -1,0 +1,44 @@
+// The table and its scorch marks, kept on a canvas of their own so that the marks can build up.
+import browser
+import ../rules/sheet { Mark, Sheet }
+import ./shapes { Pen, disk, prepare }
+import ./tabletop { draw_tabletop }
+
+// The fastest ball goes less far than this in a tick, so a longer step is a gap in the line.
+const longest_step = 10.0
+
+pub type Paper { pub readonly canvas: HTMLCanvasElement, pen: Pen, marks_drawn: Int = 0 }
+
+pub fn Paper.new(sheet: Sheet, pixels: Int) -> Paper {
+  canvas = document.create_element("canvas")
+  pen = prepare(canvas, pixels)
+  draw_tabletop(pen, sheet)
+
+  // From here on, whatever is drawn can only darken the paper.
+  pen.global_composite_operation = :multiply
+  Paper { canvas, pen }
+}
+
+pub fn Paper.catch_up(edit self, sheet: Sheet) {
+  for i in @marks_drawn..sheet.marks.size {
+    draw_mark(@pen, sheet.marks[i], sheet.marks[max(i - 1, 0)])
+  }
+
+  @marks_drawn = sheet.marks.size
+}
+
+// A mark's heat is shared among dabs along the way that the focus came, so a fast line is faint.
+fn draw_mark(pen: Pen, mark: Mark, previous: Mark) {
+  back = previous.at - mark.at
+  dabs = if back.length() > longest_step { 1 } else { (back.length() / 1.2).to_int_clamped(1, 8) }
+  strength = F64(mark.heat) / 24.0
+  share = strength / F64(dabs)
+
+  // Paper burns unevenly, and this makes it so in the same way each time that it's drawn.
+  grain = 1.0 + 0.16 * (mark.at.x * 0.9).sin() * (mark.at.y * 0.7).sin()
+  for i in 0..dabs {
+    center = mark.at + back * (F64(i) / F64(dabs))
+    disk(pen, center, (3.5 + 8.0 * strength) * grain, "rgb(205 125 45 / {0.13 * share})")
+    disk(pen, center, (1.6 + 3.0 * strength) * grain, "rgb(105 58 28 / {0.85 * share})")
+  }
+}

@@ -1,0 +1,46 @@
+// Puts the picture together, and keeps what has to last from one frame to the next.
+import browser
+import ../rules/ball { Aim }
+import ../rules/reading { Reading }
+import ../rules/sun { Sun }
+import ../rules/vector { Vector }
+import ./crystal { draw_crystal }
+import ./light { draw_ornaments, draw_shadows, draw_sun }
+import ./paper { Paper }
+import ./shapes { Pen, prepare, scene_width }
+
+// A Scene is for one sheet, at one size. Between rolls, its `hour` and `ball_at` glide after those
+// of the game.
+pub type Scene { pen: Pen, paper: Paper, hour: F64, ball_at: Vector, seconds: F64 = 0.0 }
+
+pub fn Scene.new(canvas: HTMLCanvasElement, pixels: Int, reading: Reading, aim: Aim) -> Scene {
+  Scene {
+    pen: prepare(canvas, pixels),
+    paper: Paper(reading.sheet, pixels),
+    hour: F64(reading.hour()),
+    ball_at: aim.start(),
+  }
+}
+
+pub fn Scene.advance(edit self, seconds: F64, reading: Reading, aim: Aim) {
+  @seconds += seconds
+  @paper.catch_up(reading.sheet)
+  if reading.ball is some(ball) {
+    @hour = F64(reading.hour())
+    @ball_at = ball.at
+  } else {
+    @hour += (F64(reading.hour()) - @hour) * (1.0 - (-5.0 * seconds).exp())
+    @ball_at += (aim.start() - @ball_at) * (1.0 - (-16.0 * seconds).exp())
+  }
+}
+
+pub fn Scene.draw(self, reading: Reading) {
+  sun = Sun.at(@hour)
+  corner = -scene_width / 2.0
+  @pen.clear_rect(corner, corner, scene_width, scene_width)
+  @pen.draw_image(@paper.canvas, corner, corner, scene_width, scene_width)
+  draw_shadows(@pen, sun, reading.ornaments)
+  draw_sun(@pen, sun, @seconds)
+  draw_ornaments(@pen, reading.ornaments, @seconds)
+  draw_crystal(@pen, @ball_at, sun, sun.shines_through(@ball_at, reading.ornaments), @paper.canvas)
+}
