@@ -106,6 +106,155 @@ button {
   grid-column: 2;
 }
 
+.caller {
+  grid-area: caller;
+}
+
+.caller p {
+  margin: 0;
+  font-size: 1.05rem;
+  font-style: italic;
+  line-height: 1.35;
+}
+
+.glyph {
+  flex: none;
+  width: 1.9rem;
+  height: 1.9rem;
+  fill: none;
+  stroke: currentColor;
+  stroke-width: 2.6;
+  stroke-linecap: round;
+  stroke-linejoin: round;
+}
+
+.symbols {
+  grid-area: symbols;
+}
+
+.symbols ul {
+  display: grid;
+  gap: 0.35rem;
+  margin: 0 0 1rem;
+  padding: 0;
+}
+
+.symbols li {
+  display: grid;
+  grid-template-columns: auto 1fr auto;
+  column-gap: 0.6rem;
+}
+
+.chosen {
+  --tint: var(--ember);
+}
+
+.others {
+  --tint: var(--cool);
+}
+
+.symbols .glyph {
+  grid-row: span 2;
+  color: var(--tint);
+}
+
+.degrees {
+  color: var(--dim);
+  font-variant-numeric: tabular-nums lining-nums;
+}
+
+.singed .degrees {
+  color: var(--tint);
+  font-style: italic;
+}
+
+.gauge {
+  grid-column: 2 / 4;
+  height: 3px;
+  background: rgb(255 255 255 / 0.1);
+}
+
+.gauge span {
+  display: block;
+  height: 100%;
+  background: var(--tint);
+}
+
+.singed .gauge {
+  box-shadow: 0 0 8px var(--tint);
+}
+
+.fortune {
+  grid-area: fortune;
+  align-self: start;
+  padding: 0.9rem 1rem 1rem;
+  border-radius: 3px;
+  outline: 1px solid rgb(120 70 30 / 0.35);
+  outline-offset: -6px;
+  background: #f1e3c0;
+  box-shadow: inset 0 0 1.5rem rgb(160 100 30 / 0.35), 0 0.5rem 1.5rem rgb(0 0 0 / 0.5);
+  color: #33200f;
+  line-height: 1.25;
+}
+
+.fortune h2 {
+  justify-content: center;
+  border-color: rgb(120 70 30 / 0.3);
+  color: #7a2a16;
+  font-variant: small-caps;
+}
+
+.fortune ol {
+  display: grid;
+  gap: 0.5rem;
+  margin: 0;
+  padding: 0;
+}
+
+.fortune li {
+  display: flex;
+  align-items: center;
+  gap: 0.6rem;
+  --ink: #96220f;
+}
+
+.fortune .stray {
+  --ink: #27467a;
+}
+
+.fortune b,
+.fortune .glyph {
+  color: var(--ink);
+}
+
+.fortune p {
+  margin: 0.5rem 0 0;
+  font-style: italic;
+  text-align: center;
+}
+
+.advice {
+  font-size: 1.2rem;
+}
+
+.unwritten {
+  color: #6d5535;
+}
+
+@keyframes burn-in {
+  from {
+    opacity: 0;
+    filter: blur(4px);
+  }
+}
+
+@media (prefers-reduced-motion: no-preference) {
+  .fortune li,
+  .advice {
+    animation: burn-in 0.9s;
+  }
+}
+
 @media (max-width: 62rem) {
   .parlor {
     grid-template-columns: minmax(0, 40rem);

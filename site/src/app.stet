@@ -1,10 +1,19 @@
+import ./card { FortuneCard }
 import ./controls { Controls }
+import ./game
 import ./stage { Stage }
+import ./symbols { SymbolLists }
 
 view Page() {
   <main class="parlor dark">
     <h1><small>"The Rolling"</small>" Burning Glass"</h1>
+    <section class="caller" aria-label="The caller">
+      <h2>{game.caller.name}</h2>
+      <p>"“{game.caller.request}”"</p>
+    </section>
     <Stage/>
     <Controls/>
+    <FortuneCard/>
+    <SymbolLists/>
   </main>
 }

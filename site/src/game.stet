@@ -4,6 +4,7 @@ import ./rules/caller { callers }
 
 const opening_aim = Aim { place: 305, turn: 35, push: 45 }
 
+pub var caller = callers[0]
 pub var reading = callers[0].deal.lay_out()
 pub var aim = opening_aim
 
@@ -11,6 +12,7 @@ pub var aim = opening_aim
 var ticks_owed = 0.0
 
 pub live can_roll = @reading.can_roll()
+pub live is_over = @reading.is_over()
 
 pub fn set_aim(new_aim: Aim) {
   if @can_roll { @aim = new_aim }

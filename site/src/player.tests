@@ -21,9 +21,9 @@ pub fn color_of(tab: BrowserTab, point: Vector) -> TestColor {
   tab.color_at(canvas, pixel.x, pixel.y)
 }
 
-// On the first sheet, these two rolls singe the Heart and then the Letter.
-pub const at_the_heart = Aim { place: 331, turn: 32, push: 20 }
-pub const at_the_letter = Aim { place: 289, turn: -16, push: 83 }
+// On the first sheet, these two rolls singe the Letter and then the Heart.
+pub const at_the_letter = Aim { place: 331, turn: 32, push: 20 }
+pub const at_the_heart = Aim { place: 289, turn: -16, push: 83 }
 
 pub fn open_game() -> BrowserTab {
   tab = open_tab("/")

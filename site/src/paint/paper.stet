@@ -1,13 +1,20 @@
 // The table and its scorch marks, kept on a canvas of their own so that the marks can build up.
 import browser
-import ../rules/sheet { Mark, Sheet }
-import ./shapes { Pen, disk, prepare }
+import random
+import ../rules/sheet { Mark, Sheet, ring_radius }
+import ../rules/vector { Vector }
+import ./shapes { Pen, disk, glow, prepare }
 import ./tabletop { draw_tabletop }
 
 // The fastest ball goes less far than this in a tick, so a longer step is a gap in the line.
 const longest_step = 10.0
 
-pub type Paper { pub readonly canvas: HTMLCanvasElement, pen: Pen, marks_drawn: Int = 0 }
+pub type Paper {
+  pub readonly canvas: HTMLCanvasElement,
+  pen: Pen,
+  marks_drawn: Int = 0,
+  rings_charred: Int = 0,
+}
 
 pub fn Paper.new(sheet: Sheet, pixels: Int) -> Paper {
   canvas = document.create_element("canvas")
@@ -24,7 +31,26 @@ pub fn Paper.catch_up(edit self, sheet: Sheet) {
     draw_mark(@pen, sheet.marks[i], sheet.marks[max(i - 1, 0)])
   }
 
+  for symbol in sheet.singed[@rings_charred..] {
+    if sheet.rings.get(symbol) is some(ring) { char_ring(@pen, ring.center, Int(symbol)) }
+  }
+
   @marks_drawn = sheet.marks.size
+  @rings_charred = sheet.singed.size
+}
+
+// When a symbol catches, its whole ring chars, out to a ragged edge.
+fn char_ring(pen: Pen, center: Vector, seed: Int) {
+  var rng = random.new(seed)
+  glow(pen, center, ring_radius + 14.0, [
+    (0.68, "#26150f"),
+    (0.8, "rgb(120 60 20 / 0.7)"),
+    (1.0, "rgb(205 125 45 / 0)"),
+  ])
+  for _ in 0..70 {
+    spot = center + Vector.toward(360.0 * rng.float(), length: ring_radius - 1.0)
+    disk(pen, spot, 2.0 + 6.0 * rng.float(), "rgb(70 36 18 / 0.55)")
+  }
 }
 
 // A mark's heat is shared among dabs along the way that the focus came, so a fast line is faint.

@@ -5,6 +5,7 @@ import ../rules/reading { Reading }
 import ../rules/sun { Sun }
 import ../rules/vector { Vector }
 import ./crystal { draw_crystal }
+import ./gauge { draw_gauges }
 import ./light { draw_ornaments, draw_shadows, draw_sun }
 import ./paper { Paper }
 import ./shapes { Pen, prepare, scene_width }
@@ -39,6 +40,7 @@ pub fn Scene.draw(self, reading: Reading) {
   corner = -scene_width / 2.0
   @pen.clear_rect(corner, corner, scene_width, scene_width)
   @pen.draw_image(@paper.canvas, corner, corner, scene_width, scene_width)
+  draw_gauges(@pen, reading.sheet, @seconds)
   draw_shadows(@pen, sun, reading.ornaments)
   draw_sun(@pen, sun, @seconds)
   draw_ornaments(@pen, reading.ornaments, @seconds)

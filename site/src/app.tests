@@ -1,0 +1,35 @@
+import test_tabs { css }
+import ./player { at_the_heart, at_the_letter, clock, open_game, reading_after, roll }
+import ./rules/ball { Aim }
+
+with test_tabs
+
+test "each heat that's shown is the sum of the marks in that symbol's ring" {
+  tab = open_game()
+  expect tab.texts(css(".symbols h2")) == ["Singe these past 451°", "Spare these"]
+  expect tab.texts(css(".chosen li")) == ["Letter 0°", "Heart 0°"]
+
+  aim = Aim { place: 305, turn: 35, push: 45 }
+  roll(tab, aim)
+  sheet = reading_after([aim]).sheet
+  expected = sheet.rings.map((symbol, ring) => {
+    inside = sheet.marks.filter(mark => mark.at.distance_to(ring.center) <= 42.0)
+    "{symbol.title} {inside.sum(mark => mark.heat)}°"
+  })
+
+  expect tab.texts(css(".symbols li")) == expected and expected[0] != "Letter 0°"
+}
+
+test "the fortune gains a line with each symbol, and its advice at the end" {
+  tab = open_game()
+  roll(tab, at_the_letter)
+  expect tab.texts(css(".chosen li"))[0] == "Letter singed"
+  expect tab.texts(css(".fortune li, .advice")) == ["I see a letter in a hand you know."]
+
+  roll(tab, at_the_heart)
+  expect tab.texts(css(".fortune li, .advice")) == [
+    "I see a letter in a hand you know.",
+    "The letter tells of a love that asks for nothing.",
+    "Say it first.",
+  ]
+}

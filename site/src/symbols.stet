@@ -1,0 +1,36 @@
+// The lists of symbols to singe and to spare, with their heat.
+import ./game
+import ./paint/glyph { path_of }
+import ./rules/sheet { threshold }
+import ./rules/symbol { Symbol }
+
+pub view SymbolLists() {
+  <section class="symbols" aria-label="Symbols">
+    <h2>"Singe these "<small>"past {threshold}°"</small></h2>
+    <ul class="chosen">
+      for symbol in game.reading.sheet.chosen() { <HeatRow symbol={symbol}/> }
+    </ul>
+    <h2>"Spare these"</h2>
+    <ul class="others">
+      for symbol in game.reading.sheet.others() { <HeatRow symbol={symbol}/> }
+    </ul>
+  </section>
+}
+
+view HeatRow(symbol: Symbol) {
+  live heat = game.reading.sheet.heat(symbol)
+  live is_singed = game.reading.sheet.singed.has(symbol)
+
+  <li class.singed={@is_singed}>
+    <Glyph symbol={symbol}/>
+    <span>"{symbol.title} "</span>
+    <span class="degrees">
+      if @is_singed { "singed" } else { "{@heat}°" }
+    </span>
+    <span class="gauge"><span style.width="{min(100 * @heat / threshold, 100)}%"></span></span>
+  </li>
+}
+
+pub view Glyph(symbol: Symbol) {
+  <svg class="glyph" viewBox="0 0 48 48" aria-hidden="true"><path d={path_of(symbol)}/></svg>
+}
