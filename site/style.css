@@ -106,6 +106,15 @@ button {
   grid-column: 2;
 }
 
+.foreseen {
+  min-height: 2.5em;
+  margin: 0.5rem 0 0;
+  color: #8fd6d4;
+  font-size: 0.95rem;
+  line-height: 1.25;
+  text-align: center;
+}
+
 .caller {
   grid-area: caller;
 }

@@ -1,5 +1,5 @@
-import test_tabs { css }
-import ./player { at_the_heart, at_the_letter, clock, open_game, reading_after, roll }
+import test_tabs { css, wait }
+import ./player { at_the_heart, at_the_letter, clock, open_game, reading_after, roll, set_aim }
 import ./rules/ball { Aim }
 
 with test_tabs
@@ -32,4 +32,13 @@ test "the fortune gains a line with each symbol, and its advice at the end" {
     "The letter tells of a love that asks for nothing.",
     "Say it first.",
   ]
+}
+
+test "the page says what a roll will singe, without burning anything" {
+  tab = open_game()
+  expect tab.texts(css(".foreseen")) == ["The crystal sees the whole roll: nothing is singed."]
+  set_aim(tab, at_the_letter)
+  wait(20s)
+  expect tab.texts(css(".foreseen")) == ["The crystal sees the whole roll: it singes the Letter."]
+  expect tab.texts(css(".degrees")).all(text => text == "0°")
 }

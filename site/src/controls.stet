@@ -1,6 +1,7 @@
 // The hour, the sliders that aim the ball, and the button that rolls it.
 import ./game
 import ./rules/ball { Aim }
+import ./rules/forecast { Forecast }
 import ./rules/reading { rolls_in_a_day }
 
 pub view Controls() {
@@ -44,7 +45,17 @@ pub view Controls() {
       </label>
     </fieldset>
     <button class="primary" disabled={not game.can_roll} on.click={game.roll()}>"Roll"</button>
+    <p class="foreseen" role="status">
+      if game.foreseen is some(forecast) { {summary(forecast)} }
+    </p>
   </section>
+}
+
+fn summary(forecast: Forecast) -> Text {
+  span = if forecast.is_whole { "the whole roll" } else { "{game.caller.foresight} seconds ahead" }
+  titles = forecast.singes.map(symbol => "the {symbol.title}")
+  outcome = if titles.is_empty() { "nothing is singed" } else { "it singes {titles.join(" and ")}" }
+  "The crystal sees {span}: {outcome}."
 }
 
 fn hour_name(hour: Int) -> Text {

@@ -1,6 +1,7 @@
 // The state of play.
 import ./rules/ball { Aim, ticks_per_second }
 import ./rules/caller { callers }
+import ./rules/forecast { Forecast, foresee }
 
 const opening_aim = Aim { place: 305, turn: 35, push: 45 }
 
@@ -13,6 +14,12 @@ var ticks_owed = 0.0
 
 pub live can_roll = @reading.can_roll()
 pub live is_over = @reading.is_over()
+
+pub live foreseen: Forecast? = if @can_roll {
+  foresee(@reading, @aim, @caller.foresight)
+} else {
+  none
+}
 
 pub fn set_aim(new_aim: Aim) {
   if @can_roll { @aim = new_aim }

@@ -25,7 +25,7 @@ fn animate(canvas: HTMLCanvasElement) {
     }
 
     scene.advance(seconds, game.reading, game.aim)
-    scene.draw(game.reading)
+    scene.draw(game.reading, game.foreseen)
   }
 }
 

@@ -1,0 +1,20 @@
+import ./caller { callers }
+
+test "what's foreseen is how the real roll begins" (aim: Aim) {
+  var reading = callers[6].deal.lay_out()
+  forecast = foresee(reading, aim, 2)
+  expect forecast.path.size == 60 and not forecast.is_whole
+
+  reading.roll(aim)
+  for _ in 0..300 { reading.tick() }
+  expect forecast.sheet.marks == reading.sheet.marks[..forecast.sheet.marks.size]
+  expect forecast.singes == reading.sheet.singed[..forecast.singes.size]
+}
+
+test "a symbol that's singed already isn't foreseen again" {
+  var reading = callers[0].deal.lay_out()
+  reading.roll(Aim { place: 331, turn: 32, push: 20 })
+  while reading.is_rolling() { reading.tick() }
+  forecast = foresee(reading, Aim { place: 289, turn: -16, push: 83 }, 11)
+  expect forecast.singes == [:heart] and forecast.is_whole
+}
