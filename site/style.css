@@ -52,6 +52,9 @@ canvas {
   grid-area: table;
   width: 100%;
   aspect-ratio: 1;
+  cursor: crosshair;
+  touch-action: none;
+  user-select: none;
 }
 
 h2 {

@@ -56,3 +56,12 @@ pub fn reading_after(aims: [Aim]) -> Reading {
 
   reading
 }
+
+pub fn aim_shown(tab: BrowserTab) -> Text {
+  ["Place", "Turn", "Push"].map(slider => tab.value(slider)).join(" ")
+}
+
+pub fn point(tab: BrowserTab, x: F64, y: F64) {
+  pixel = pixel_of(tab, Vector { x, y })
+  tab.point_at(canvas, pixel.x, pixel.y)
+}

@@ -1,10 +1,19 @@
 // The canvas, and the loop that draws it.
 import browser
 import ./game
+import ./hand
 import ./paint/scene { Scene }
 
 pub view Stage() {
-  <canvas role="img" aria-label="The table" on.mount={await animate(element)}></canvas>
+  <canvas
+    role="img"
+    aria-label="The table"
+    on.mount={await animate(element)}
+    on.pointerdown={hand.press(event)}
+    on.pointermove={hand.move(event)}
+    on.pointerup={hand.lift(event)}
+    on.pointercancel={hand.lose(event)}
+  ></canvas>
 }
 
 fn animate(canvas: HTMLCanvasElement) {
@@ -25,7 +34,7 @@ fn animate(canvas: HTMLCanvasElement) {
     }
 
     scene.advance(seconds, game.reading, game.aim)
-    scene.draw(game.reading, game.foreseen)
+    scene.draw(game.reading, game.aim, game.foreseen)
   }
 }
 

@@ -1,9 +1,12 @@
 // The marks that help with aiming. They lie over the paper, and go when the ball rolls.
 import browser
+import ../rules/aiming { arrow_tip }
+import ../rules/ball { Aim }
 import ../rules/forecast { Forecast }
 import ../rules/sheet { paper_radius, ring_radius }
+import ../rules/vector { Vector }
 import ./gauge { draw_heat }
-import ./shapes { Pen, circle, disk, draw_at, glow }
+import ./shapes { Pen, circle, disk, draw_at, glow, line, trace_polygon }
 
 // Foresight fades out over this many glimpses.
 const fading_glimpses = 18.0
@@ -47,4 +50,20 @@ fn draw_path(pen: Pen, forecast: Forecast) {
   }
 
   pen.restore()
+}
+
+pub fn draw_arrow(pen: Pen, aim: Aim) {
+  tip = arrow_tip(aim)
+  line(pen, aim.start(), tip, "rgb(74 52 140 / 0.55)", 3.0)
+  draw_at(pen, tip, () => {
+    pen.rotate(aim.direction().bearing().to_radians())
+    trace_polygon(pen, [
+      Vector { y: -14.0 },
+      Vector { x: 10.0, y: 9.0 },
+      Vector { y: 3.0 },
+      Vector { x: -10.0, y: 9.0 },
+    ])
+    pen.fill_style = "#4a348c"
+    pen.fill()
+  })
 }

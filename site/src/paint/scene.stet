@@ -7,7 +7,7 @@ import ../rules/sun { Sun }
 import ../rules/vector { Vector }
 import ./crystal { draw_crystal }
 import ./gauge { draw_gauges }
-import ./guide { draw_forecast }
+import ./guide { draw_arrow, draw_forecast }
 import ./light { draw_ornaments, draw_shadows, draw_sun }
 import ./paper { Paper }
 import ./shapes { Pen, prepare, scene_width }
@@ -37,7 +37,7 @@ pub fn Scene.advance(edit self, seconds: F64, reading: Reading, aim: Aim) {
   }
 }
 
-pub fn Scene.draw(self, reading: Reading, foreseen: Forecast?) {
+pub fn Scene.draw(self, reading: Reading, aim: Aim, foreseen: Forecast?) {
   sun = Sun.at(@hour)
   corner = -scene_width / 2.0
   @pen.clear_rect(corner, corner, scene_width, scene_width)
@@ -46,6 +46,10 @@ pub fn Scene.draw(self, reading: Reading, foreseen: Forecast?) {
   draw_shadows(@pen, sun, reading.ornaments)
   draw_sun(@pen, sun, @seconds)
   draw_ornaments(@pen, reading.ornaments, @seconds)
-  if foreseen is some(forecast) { draw_forecast(@pen, forecast, @seconds) }
+  if foreseen is some(forecast) {
+    draw_forecast(@pen, forecast, @seconds)
+    draw_arrow(@pen, aim)
+  }
+
   draw_crystal(@pen, @ball_at, sun, sun.shines_through(@ball_at, reading.ornaments), @paper.canvas)
 }

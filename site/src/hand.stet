@@ -1,0 +1,85 @@
+// The pointer on the table. Along the rim it carries the ball, and on the paper it draws out an
+// arrow, and rolls the ball when it lets go.
+import ./game
+import ./paint/shapes { scene_width }
+import ./rules/aiming { carried_to, pointed_at }
+import ./rules/ball { Aim, ball_radius, track_radius }
+import ./rules/sheet { paper_radius }
+import ./rules/vector { Vector }
+
+// A press that moves fewer pixels than this is a tap, which aims without rolling.
+const tap_slack = 10.0
+
+// A pointer that's carrying the ball puts it down, and begins to aim, inside this circle.
+const aiming_radius = track_radius - 1.5 * ball_radius
+
+type Gesture = carrying | tapping | aiming
+data Grip { pointer: Int, gesture: Gesture, pressed_at: Vector, aim_before: Aim }
+
+var grip: Grip? = none
+
+pub fn press(event: PointerEvent) {
+  if event.button != 0 or @grip is not none or not game.can_roll { return }
+  point = point_of(event)
+  gesture: Gesture = if is_on_ball(point) or point.length() > paper_radius {
+    :carrying
+  } else {
+    :tapping
+  }
+
+  @grip = Grip { pointer: event.id, gesture, pressed_at: point, aim_before: game.aim }
+  if not is_on_ball(point) { move(event) }
+}
+
+pub fn move(event: PointerEvent) {
+  held = grip_of(event) else return
+  point = point_of(event)
+  pixels_moved = point.distance_to(held.pressed_at) * event.width / scene_width
+  gesture: Gesture = match held.gesture {
+    :carrying if point.length() < aiming_radius => :aiming
+    :tapping if pixels_moved >= tap_slack => :aiming
+    else => held.gesture
+  }
+
+  @grip = Grip { ..held, gesture }
+  game.set_aim(
+    if gesture == :carrying { carried_to(game.aim, point) } else { pointed_at(game.aim, point) }
+  )
+}
+
+pub fn lift(event: PointerEvent) {
+  held = grip_of(event) else return
+  let_go()
+  if held.gesture != :aiming { return }
+  if is_on_ball(point_of(event)) { game.set_aim(held.aim_before) } else { game.roll() }
+}
+
+pub fn lose(event: PointerEvent) {
+  if grip_of(event) is not none { cancel() }
+}
+
+pub fn let_go() { @grip = none }
+
+// Drops the gesture, and puts the aim back as it was.
+pub fn cancel() {
+  if @grip is some(grip) { game.set_aim(grip.aim_before) }
+  let_go()
+}
+
+// A button that's let go in another window may never be reported.
+task cancel_on_blur {
+  loop {
+    await Window.wait_for(["blur"])
+    cancel()
+  }
+}
+
+fn grip_of(event: PointerEvent) -> Grip? {
+  if @grip?.pointer == event.id { @grip } else { none }
+}
+
+fn is_on_ball(point: Vector) -> Bool { point.distance_to(game.aim.start()) <= ball_radius + 10.0 }
+
+fn point_of(event: PointerEvent) -> Vector {
+  (Vector { x: event.x / event.width, y: event.y / event.height } - 0.5) * scene_width
+}

@@ -1,0 +1,78 @@
+import test_tabs { BrowserTab, wait }
+import ./player { aim_shown, canvas, clock, open_game, pixel_of }
+
+with test_tabs
+
+const opening_aim = "305 35 45"
+
+// Takes the ball to the bottom of the rim, and draws an arrow of 38 + 4.5 * 50 straight up.
+fn draw_arrow(tab: BrowserTab) {
+  player.point(tab, 0.0, 440.0)
+  tab.pointer_down()
+  player.point(tab, 0.0, 107.0)
+  expect aim_shown(tab) == "180 0 50" and tab.is_enabled("Roll")
+}
+
+test "a drag from the rim places the ball, aims it and rolls it" {
+  tab = open_game()
+  draw_arrow(tab)
+  tab.pointer_up()
+  wait(11s)
+  expect clock(tab) == "10 a.m. 6 rolls left"
+}
+
+test "neither carrying the ball nor tapping the paper rolls it" {
+  tab = open_game()
+  player.point(tab, -303.0, -212.0)
+  tab.pointer_down()
+  player.point(tab, -370.0, 0.0)
+  tab.pointer_up()
+  expect aim_shown(tab) == "270 35 45" and tab.is_enabled("Roll")
+
+  player.point(tab, 28.0, 0.0)
+  tab.pointer_down()
+  tab.pointer_up()
+  expect aim_shown(tab) == "270 0 80" and tab.is_enabled("Roll")
+}
+
+test "Escape calls off a drag, and so does letting go on the ball" {
+  tab = open_game()
+  draw_arrow(tab)
+  if each(true, false) { tab.press("escape") } else { player.point(tab, 0.0, 360.0) }
+  tab.pointer_up()
+  expect aim_shown(tab) == opening_aim and tab.is_enabled("Roll")
+}
+
+test "a drag that's begun during a roll does nothing, even if it ends afterward" {
+  tab = open_game()
+  tab.click("Roll")
+  player.point(tab, 0.0, 0.0)
+  tab.pointer_down()
+  wait(11s)
+  player.point(tab, 100.0, 100.0)
+  tab.pointer_up()
+  expect aim_shown(tab) == opening_aim and tab.is_enabled("Roll")
+}
+
+test "rolling by key in the middle of a drag uses one roll" {
+  tab = open_game()
+  draw_arrow(tab)
+  tab.press("g")
+  wait(11s)
+  tab.pointer_up()
+  wait(11s)
+  expect clock(tab) == "10 a.m. 6 rolls left" and aim_shown(tab) == "180 0 50"
+}
+
+test "a second finger is ignored, and an interrupted touch doesn't roll" {
+  tab = open_game()
+  (rim, tip) = (pixel_of(tab, Vector { y: 440.0 }), pixel_of(tab, Vector { y: 107.0 }))
+  tab.finger_down(canvas, rim.x, rim.y)
+  tab.finger_move(canvas, tip.x, tip.y)
+  tab.finger_down(canvas, 300.0, 300.0, finger: 2)
+  tab.finger_move(canvas, 400.0, 300.0, finger: 2)
+  tab.finger_up(finger: 2)
+  expect aim_shown(tab) == "180 0 50" and tab.is_enabled("Roll")
+  tab.cancel_touch()
+  expect aim_shown(tab) == opening_aim and tab.is_enabled("Roll")
+}

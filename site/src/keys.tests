@@ -1,0 +1,27 @@
+import test_tabs { wait }
+import ./player { aim_shown, clock, open_game }
+
+with test_tabs
+
+test "the keys aim the ball, and repeat while they're held" {
+  tab = open_game()
+  for letter in ["e", "d", "w"] { tab.press(letter) }
+  expect aim_shown(tab) == "307 36 46"
+  for letter in ["q", "a", "s"] {
+    tab.key_down(letter)
+    tab.key_repeat(letter)
+    tab.key_up(letter)
+  }
+
+  expect aim_shown(tab) == "303 34 44"
+}
+
+test "the key that rolls works after the button has, and rolls once however long it's held" {
+  tab = open_game()
+  tab.click("Roll")
+  wait(11s)
+  tab.key_down("g")
+  wait(11s)
+  tab.key_repeat("g")
+  expect clock(tab) == "11 a.m. 5 rolls left" and tab.is_enabled("Roll")
+}
