@@ -56,9 +56,10 @@ fn char_ring(pen: Pen, center: Vector, seed: Int) {
 // A mark's heat is shared among dabs along the way that the focus came, so a fast line is faint.
 fn draw_mark(pen: Pen, mark: Mark, previous: Mark) {
   back = previous.at - mark.at
-  dabs = if back.length() > longest_step { 1 } else { (back.length() / 1.2).to_int_clamped(1, 8) }
+  follows_gap = back.length() > longest_step or back.length() == 0.0
+  dabs = if follows_gap { 1 } else { (back.length() / 1.2).to_int_clamped(1, 8) }
   strength = F64(mark.heat) / 24.0
-  share = strength / F64(dabs)
+  share = if follows_gap { strength.powi(2) } else { strength / F64(dabs) }
 
   // Paper burns unevenly, and this makes it so in the same way each time that it's drawn.
   grain = 1.0 + 0.16 * (mark.at.x * 0.9).sin() * (mark.at.y * 0.7).sin()
