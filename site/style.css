@@ -81,7 +81,8 @@ button {
   font-size: 1rem;
 }
 
-.controls {
+.controls,
+.outcome {
   grid-area: controls;
   margin-top: 1.75rem;
 }
@@ -101,7 +102,8 @@ button {
   font-size: 1rem;
 }
 
-.controls button {
+.controls button,
+.outcome button {
   width: 100%;
 }
 
@@ -251,6 +253,95 @@ button {
 
 .unwritten {
   color: #6d5535;
+}
+
+.outcome ul {
+  display: grid;
+  gap: 0.3rem;
+  margin: 0 0 0.7rem;
+  padding: 0;
+}
+
+.outcome li {
+  display: flex;
+  align-items: center;
+  gap: 0.6rem;
+  line-height: 1.2;
+}
+
+.seal {
+  display: grid;
+  flex: none;
+  place-items: center;
+  width: 1.7rem;
+  height: 1.7rem;
+  border: 1px dashed #85707f;
+  border-radius: 50%;
+  color: transparent;
+}
+
+.seal.earned {
+  border: 0;
+  background: radial-gradient(circle at 35% 30%, #e0503a, #8c1a12);
+  box-shadow: inset 0 0 0 3px rgb(90 10 5 / 0.45), 0 1px 3px #000;
+  color: #ffd98a;
+}
+
+.menu {
+  display: grid;
+  grid-area: menu;
+  grid-template-columns: 1fr 1fr;
+}
+
+.menu button {
+  justify-content: start;
+  padding-inline: 0.4rem;
+  color: var(--cream);
+}
+
+.menu button:hover,
+.caller-list button:hover {
+  background: rgb(255 255 255 / 0.08);
+}
+
+dialog {
+  width: 36rem;
+  border: 1px solid var(--rule);
+  background: #28152c;
+  color: var(--cream);
+}
+
+dialog h2 {
+  align-items: center;
+  font-size: 1.5rem;
+}
+
+.caller-list {
+  margin: 0;
+  padding: 0;
+  list-style: none;
+}
+
+.caller-list button {
+  display: grid;
+  grid-template-columns: 1fr auto;
+  gap: 0.2rem 1rem;
+  width: 100%;
+  padding: 0.45rem 0.6rem;
+  font-size: 1.1rem;
+  text-align: start;
+}
+
+.wishes,
+.seals {
+  display: flex;
+  gap: 0.3rem;
+  color: var(--ember);
+}
+
+.seals {
+  grid-area: 1 / 2 / 3;
+  align-items: center;
 }
 
 @keyframes burn-in {

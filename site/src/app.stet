@@ -2,6 +2,8 @@ import ./card { FortuneCard }
 import ./controls { Controls }
 import ./game
 import ./keys
+import ./menu { Menu }
+import ./outcome { Outcome }
 import ./stage { Stage }
 import ./symbols { SymbolLists }
 
@@ -9,12 +11,13 @@ view Page() {
   <main class="parlor dark" on.keydown={keys.press(event)}>
     <h1><small>"The Rolling"</small>" Burning Glass"</h1>
     <section class="caller" aria-label="The caller">
-      <h2>{game.caller.name}</h2>
+      <h2>{game.caller.name}" "<small>"par {game.caller.par}"</small></h2>
       <p>"“{game.caller.request}”"</p>
     </section>
     <Stage/>
-    <Controls/>
+    if game.is_over { <Outcome/> } else { <Controls/> }
     <FortuneCard/>
     <SymbolLists/>
+    <Menu/>
   </main>
 }

@@ -36,9 +36,9 @@ test "the fortune gains a line with each symbol, and its advice at the end" {
 
 test "the page says what a roll will singe, without burning anything" {
   tab = open_game()
-  expect tab.texts(css(".foreseen")) == ["The crystal sees the whole roll: nothing is singed."]
+  expect tab.texts(css(".foreseen")) == ["The crystal sees the whole roll, with nothing singed."]
   set_aim(tab, at_the_letter)
   wait(20s)
-  expect tab.texts(css(".foreseen")) == ["The crystal sees the whole roll: it singes the Letter."]
+  expect tab.texts(css(".foreseen")) == ["The crystal sees the whole roll, with the Letter singed."]
   expect tab.texts(css(".degrees")).all(text => text == "0°")
 }

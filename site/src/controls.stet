@@ -3,6 +3,7 @@ import ./game
 import ./rules/ball { Aim }
 import ./rules/forecast { Forecast }
 import ./rules/reading { rolls_in_a_day }
+import ./symbols { titles_of }
 
 pub view Controls() {
   live rolls_left = rolls_in_a_day - game.reading.rolls_done
@@ -53,9 +54,7 @@ pub view Controls() {
 
 fn summary(forecast: Forecast) -> Text {
   span = if forecast.is_whole { "the whole roll" } else { "{game.caller.foresight} seconds ahead" }
-  titles = forecast.singes.map(symbol => "the {symbol.title}")
-  outcome = if titles.is_empty() { "nothing is singed" } else { "it singes {titles.join(" and ")}" }
-  "The crystal sees {span}: {outcome}."
+  "The crystal sees {span}, with {titles_of(forecast.singes)} singed."
 }
 
 fn hour_name(hour: Int) -> Text {

@@ -1,13 +1,24 @@
 // The state of play.
+import json { Json }
+import storage
 import ./rules/ball { Aim, ticks_per_second }
-import ./rules/caller { callers }
+import ./rules/caller { Caller, SealCount, callers }
 import ./rules/forecast { Forecast, foresee }
 
 const opening_aim = Aim { place: 305, turn: 35, push: 45 }
 
+// The most seals that each caller has given, by the caller's name.
+data Record { best_seals: Map<Text, SealCount> = Map() }
+Record is Json
+
+live record = storage.slot("burning-glass.record", Record {})
+
 pub var caller = callers[0]
 pub var reading = callers[0].deal.lay_out()
 pub var aim = opening_aim
+
+// This changes with each new sheet, so that the picture knows to start over.
+pub var sheet_number = 0
 
 // The part of a tick that's left over from the last frame.
 var ticks_owed = 0.0
@@ -19,6 +30,27 @@ pub live foreseen: Forecast? = if @can_roll {
   foresee(@reading, @aim, @caller.foresight)
 } else {
   none
+}
+
+pub live next_caller: Caller? = if callers.find(@caller) is some(i) {
+  callers.get(i + 1)
+} else {
+  none
+}
+
+pub fn best_seals(visitor: Caller) -> SealCount {
+  @record.value.best_seals.get(visitor.name) else 0
+}
+
+pub fn receive(take visitor: Caller) {
+  @caller = visitor
+  start_over()
+}
+
+pub fn start_over() {
+  @reading = @caller.deal.lay_out()
+  @aim = opening_aim
+  @sheet_number += 1
 }
 
 pub fn set_aim(new_aim: Aim) {
@@ -34,4 +66,11 @@ pub fn advance(seconds: F64) {
     @reading.tick()
     @ticks_owed -= 1.0
   }
+
+  if @reading.is_over() { save_seals() }
+}
+
+fn save_seals() {
+  (name, seals) = (copy @caller.name, @caller.judge(@reading).seals())
+  @record.change(it => it.best_seals[name] = max(it.best_seals.get(name) else 0, seals))
 }

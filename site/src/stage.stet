@@ -18,23 +18,20 @@ pub view Stage() {
 
 fn animate(canvas: HTMLCanvasElement) {
   var last_frame = await Window.next_frame()
-  var pixels = pixels_across(canvas)
-  var scene = Scene(canvas, pixels, game.reading, game.aim)
   loop {
-    now = await Window.next_frame()
+    (pixels, sheet_number) = (pixels_across(canvas), game.sheet_number)
+    var scene = Scene(canvas, pixels, game.reading, game.aim)
+    var seconds = 0.0
+    while pixels == pixels_across(canvas) and sheet_number == game.sheet_number {
+      game.advance(seconds)
+      scene.advance(seconds, game.reading, game.aim)
+      scene.draw(game.reading, game.aim, game.foreseen)
 
-    // A hidden tab gets no frames, so a long gap counts as a short one.
-    seconds = min(now - last_frame, 250.0) / 1000.0
-    last_frame = now
-    game.advance(seconds)
-
-    if pixels != pixels_across(canvas) {
-      pixels = pixels_across(canvas)
-      scene = Scene(canvas, pixels, game.reading, game.aim)
+      // A hidden tab gets no frames, so a long gap counts as a short one.
+      now = await Window.next_frame()
+      seconds = min(now - last_frame, 250.0) / 1000.0
+      last_frame = now
     }
-
-    scene.advance(seconds, game.reading, game.aim)
-    scene.draw(game.reading, game.aim, game.foreseen)
   }
 }
 

@@ -34,3 +34,11 @@ view HeatRow(symbol: Symbol) {
 pub view Glyph(symbol: Symbol) {
   <svg class="glyph" viewBox="0 0 48 48" aria-hidden="true"><path d={path_of(symbol)}/></svg>
 }
+
+pub fn titles_of(symbols: [Symbol]) -> Text {
+  var titles = symbols.map(symbol => "the {symbol.title}")
+  last = titles.pop() else return "nothing"
+  if titles.is_empty() { last } else { "{titles.join(", ")} and {last}" }
+}
+
+expect titles_of([:key, :cup, :eye]) == "the Key, the Cup and the Eye"

@@ -1,0 +1,53 @@
+// How a finished reading went, and what to do next.
+import icons { Icon }
+import ./game
+import ./rules/caller { Verdict }
+import ./symbols { titles_of }
+
+pub view Outcome() {
+  live sheet = game.reading.sheet
+  live verdict = game.caller.judge(game.reading)
+
+  <section class="outcome" aria-label="The outcome">
+    <h2>{heading(@verdict)}" "<small>"{@verdict.seals()} of 3 seals"</small></h2>
+    <ul>
+      <li>
+        <Seal is_earned={@verdict.is_fulfilled}/>
+        if @verdict.is_fulfilled {
+          "Singed every chosen symbol"
+        } else {
+          "Missed {titles_of(@sheet.missing())}"
+        }
+      </li>
+      <li>
+        <Seal is_earned={@verdict.is_clean}/>
+        if @sheet.strays().is_empty() {
+          "Spared all the rest"
+        } else {
+          "Didn't spare {titles_of(@sheet.strays())}"
+        }
+      </li>
+      <li>
+        <Seal is_earned={@verdict.is_swift}/>
+        "Took {game.reading.rolls_done.with_noun("roll", "rolls")}, and par is {game.caller.par}"
+      </li>
+    </ul>
+    if not @verdict.is_fulfilled {
+      <button class="primary" autofocus on.click={game.start_over()}>"Try again"</button>
+    } else if game.next_caller is some(next) {
+      <button class="primary" autofocus on.click={game.receive(next)}>"Next caller"</button>
+    }
+  </section>
+}
+
+fn heading(verdict: Verdict) -> Str {
+  match verdict.seals() {
+    0 => "The sun has gone"
+    3 => "A perfect reading"
+    else => if verdict.is_clean { "A true reading" } else { "A mixed blessing" }
+  }
+}
+
+pub view Seal(is_earned: Bool) {
+  <span class="seal" class.earned={is_earned} aria-hidden="true"><Icon name={icons.sparkle}/></span>
+}

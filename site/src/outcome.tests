@@ -1,0 +1,85 @@
+import test_tabs { BrowserTab, css, wait }
+import ./player { at_the_heart, at_the_letter, clock, color_of, open_game, ring_of, roll }
+import ./rules/ball { Aim }
+import ./rules/vector { Vector }
+
+with test_tabs
+
+fn win(tab: BrowserTab) {
+  roll(tab, at_the_letter)
+  roll(tab, at_the_heart)
+}
+
+fn outcome(tab: BrowserTab) -> List<Text> { tab.texts(css(".outcome h2, .outcome li")) }
+
+test "a perfect reading earns three seals, and leads to the next caller" {
+  tab = open_game()
+  win(tab)
+  expect outcome(tab) == [
+    "A perfect reading 3 of 3 seals",
+    "Singed every chosen symbol",
+    "Spared all the rest",
+    "Took 2 rolls, and par is 2",
+  ]
+  tab.press("enter")
+  expect tab.texts(css(".caller h2")) == ["The Deckhand par 3"]
+    and clock(tab) == "9 a.m. 7 rolls left"
+  expect tab.texts(css(".chosen li")) == ["Ship 0°", "Coin 0°", "House 0°"]
+  expect tab.count(css(".fortune li")) == 0 and tab.has_text(css(".foreseen"), "6 seconds ahead")
+}
+
+test "a stray symbol enters the fortune, and a worse reading doesn't take away saved seals" {
+  set_time_limit(120s)
+  tab = open_game()
+  win(tab)
+  tab.click("Fresh sheet")
+  roll(tab, Aim { place: 253, turn: 3, push: 58 })
+  roll(tab, Aim { place: 328, turn: -45, push: 51 })
+  roll(tab, Aim { place: 173, turn: -83, push: 46 })
+  expect outcome(tab) == [
+    "A mixed blessing 1 of 3 seals",
+    "Singed every chosen symbol",
+    "Didn't spare the Crown",
+    "Took 3 rolls, and par is 2",
+  ]
+  expect tab.count(css(".outcome .earned")) == 1
+  expect tab.texts(css(".fortune li, .advice")) == [
+    "I see a love that asks for nothing.",
+    "That love walks with you toward an honor long overdue.",
+    "With the honor comes a letter in a hand you know.",
+    "Answer by return of post.",
+  ]
+
+  tab.reload()
+  tab.click("Callers")
+  expect tab.is_visible("The Postmistress, 3 of 3 seals") and tab.count(css(".earned")) == 3
+}
+
+test "the sun goes after seven rolls, and the sheet can be tried again" {
+  set_time_limit(120s)
+  tab = open_game()
+  for _ in 0..7 { roll(tab, Aim { place: 60, turn: -61, push: 61 }) }
+  expect outcome(tab)[..2] == ["The sun has gone 0 of 3 seals", "Missed the Letter and the Heart"]
+  tab.click("Try again")
+  expect clock(tab) == "9 a.m. 7 rolls left"
+}
+
+test "a fresh sheet in the middle of a roll stops the ball, and has no marks" {
+  tab = open_game()
+  inside_ring = ring_of(:letter) + Vector { x: 8.0, y: 32.0 }
+  clean = color_of(tab, inside_ring)
+  roll(tab, at_the_letter)
+  tab.click("Roll")
+  wait(1s)
+  tab.click("Fresh sheet")
+  wait(11s)
+  expect clock(tab) == "9 a.m. 7 rolls left" and color_of(tab, inside_ring) == clean
+  expect tab.texts(css(".degrees")).all(text => text == "0°")
+}
+
+test "any caller can be let in from the list" {
+  tab = open_game()
+  tab.click("Callers")
+  tab.click("The Farmer, 0 of 3 seals")
+  expect tab.texts(css(".caller h2")) == ["The Farmer par 2"] and tab.count(css("dialog")) == 0
+}
