@@ -344,6 +344,39 @@ dialog h2 {
   align-items: center;
 }
 
+.wish-form p {
+  margin: 0;
+}
+
+.choices {
+  display: grid;
+  grid-template-columns: 1fr 1fr;
+  gap: 0.35rem;
+}
+
+.choices button {
+  display: flex;
+  align-items: center;
+  gap: 0.6rem;
+  padding: 0.35rem 0.5rem;
+  border: 1px solid var(--rule);
+  border-radius: var(--radius);
+  line-height: 1.2;
+  text-align: start;
+}
+
+.choices small {
+  display: block;
+  color: var(--dim);
+  font-style: italic;
+}
+
+.choices [aria-pressed="true"] {
+  border-color: var(--ember);
+  background: rgb(255 148 71 / 0.15);
+  color: var(--ember);
+}
+
 @keyframes burn-in {
   from {
     opacity: 0;

@@ -5,8 +5,9 @@ import ./game
 import ./outcome { Seal }
 import ./rules/caller { callers }
 import ./symbols { Glyph }
+import ./wishes { WishForm }
 
-pub type Popup = callers
+pub type Popup = callers | wishes
 
 var popup: Popup? = none
 
@@ -19,9 +20,11 @@ pub view Menu() {
       <Icon name={icons.rotate_ccw}/>"Fresh sheet"
     </button>
     <button class="ghost" on.click={open(:callers)}><Icon name={icons.users}/>"Callers"</button>
+    <button class="ghost" on.click={open(:wishes)}><Icon name={icons.sparkles}/>"Your own"</button>
   </nav>
   match @popup {
     some(:callers) => <Frame title="Who's at the door?"><CallerList/></Frame>
+    some(:wishes) => <Frame title="Your own fortune"><WishForm on.done={close()}/></Frame>
     none => {}
   }
 }

@@ -1,6 +1,7 @@
 // How a finished reading went, and what to do next.
 import icons { Icon }
 import ./game
+import ./menu
 import ./rules/caller { Verdict }
 import ./symbols { titles_of }
 
@@ -36,6 +37,10 @@ pub view Outcome() {
       <button class="primary" autofocus on.click={game.start_over()}>"Try again"</button>
     } else if game.next_caller is some(next) {
       <button class="primary" autofocus on.click={game.receive(next)}>"Next caller"</button>
+    } else {
+      <button class="primary" autofocus on.click={menu.open(:wishes)}>
+        "Make a wish of your own"
+      </button>
     }
   </section>
 }

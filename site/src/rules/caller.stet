@@ -1,6 +1,7 @@
 // The people who come for a fortune, and how a reading for one of them is judged.
 import ./deal { Deal }
 import ./reading { Reading }
+import ./symbol { Symbol }
 
 // `par` is how many rolls earn the third seal. `foresight` is how many seconds of a roll are shown
 // in advance.
@@ -103,5 +104,20 @@ pub fn Caller.judge(self, reading: Reading) -> Verdict {
     is_fulfilled,
     is_clean: is_fulfilled and reading.sheet.strays().is_empty(),
     is_swift: is_fulfilled and reading.rolls_done <= @par,
+  }
+}
+
+pub const most_wishes = 5
+
+// The player as a caller, who has chosen the symbols.
+pub fn yourself(take wishes: List<Symbol>, seed: Int) -> Caller {
+  require 1 <= wishes.size <= most_wishes
+
+  Caller {
+    name: "Yourself",
+    request: "Nobody's looking. It can't hurt to give fate a little push.",
+    par: wishes.size + 1,
+    foresight: 5,
+    deal: Deal { chosen: wishes, symbol_count: 10, ornament_count: 3, seed },
   }
 }

@@ -32,7 +32,7 @@ pub fn advice(sheet: Sheet) -> Str {
   advice_of(sheet.singed.last() else return "The paper keeps its secrets today.")
 }
 
-table vision_of(symbol: Symbol) -> Str {
+pub table vision_of(symbol: Symbol) -> Str {
   :heart     => "a love that asks for nothing"
   :key       => "a key to a door long shut"
   :ship      => "a voyage over deep water"
