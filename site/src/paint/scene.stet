@@ -11,22 +11,37 @@ import ./guide { draw_arrow, draw_forecast }
 import ./light { draw_ornaments, draw_shadows, draw_sun }
 import ./paper { Paper }
 import ./shapes { Pen, prepare, scene_width }
+import ./smoke { Smoke }
 
 // A Scene is for one sheet, at one size. Between rolls, its `hour` and `ball_at` glide after those
 // of the game.
-pub type Scene { pen: Pen, paper: Paper, hour: F64, ball_at: Vector, seconds: F64 = 0.0 }
+pub type Scene {
+  pen: Pen,
+  paper: Paper,
+  smoke: Smoke,
+  is_calm: Bool,
+  hour: F64,
+  ball_at: Vector,
+  seconds: F64 = 0.0,
+}
 
 pub fn Scene.new(canvas: HTMLCanvasElement, pixels: Int, reading: Reading, aim: Aim) -> Scene {
   Scene {
     pen: prepare(canvas, pixels),
     paper: Paper(reading.sheet, pixels),
+    smoke: Smoke(reading.sheet),
+    is_calm: Window.matches_media("(prefers-reduced-motion: reduce)"),
     hour: F64(reading.hour()),
     ball_at: aim.start(),
   }
 }
 
 pub fn Scene.advance(edit self, seconds: F64, reading: Reading, aim: Aim) {
-  @seconds += seconds
+  if not @is_calm {
+    @seconds += seconds
+    @smoke.advance(seconds, reading.sheet)
+  }
+
   @paper.catch_up(reading.sheet)
   if reading.ball is some(ball) {
     @hour = F64(reading.hour())
@@ -52,4 +67,5 @@ pub fn Scene.draw(self, reading: Reading, aim: Aim, foreseen: Forecast?) {
   }
 
   draw_crystal(@pen, @ball_at, sun, sun.shines_through(@ball_at, reading.ornaments), @paper.canvas)
+  @smoke.draw(@pen)
 }
