@@ -17,7 +17,7 @@
 
 .parlor {
   display: grid;
-  grid-template-columns: minmax(14rem, 19rem) min(100dvh, 100vw - 34rem) minmax(14rem, 19rem);
+  grid-template-columns: minmax(14rem, 19rem) min(100dvh - 4rem, 100vw - 34rem) minmax(14rem, 19rem);
   grid-template-rows: auto auto 1fr auto;
   grid-template-areas:
     "title   table controls"
@@ -48,8 +48,26 @@ h1 small {
   font-style: italic;
 }
 
-canvas {
+.stage {
   grid-area: table;
+}
+
+.stage p {
+  max-width: 36rem;
+  margin: 0 auto;
+  color: var(--dim);
+  line-height: 1.3;
+  text-align: center;
+  text-wrap: balance;
+}
+
+.stage b,
+.help b {
+  color: var(--gold);
+}
+
+canvas {
+  display: block;
   width: 100%;
   aspect-ratio: 1;
   cursor: crosshair;
@@ -342,6 +360,11 @@ dialog h2 {
 .seals {
   grid-area: 1 / 2 / 3;
   align-items: center;
+}
+
+.help p {
+  margin: 0 0 0.7rem;
+  line-height: 1.35;
 }
 
 .wish-form p {

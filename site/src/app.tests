@@ -42,3 +42,11 @@ test "the page says what a roll will singe, without burning anything" {
   expect tab.texts(css(".foreseen")) == ["The crystal sees the whole roll, with the Letter singed."]
   expect tab.texts(css(".degrees")).all(text => text == "0°")
 }
+
+test "the help gives the threshold and the keys, and closes" {
+  tab = open_game()
+  tab.click("How to play")
+  expect tab.has_text(css("dialog"), "passes 451°") and tab.has_text(css("dialog"), "Roll the ball")
+  tab.click("Close")
+  expect tab.count(css("dialog")) == 0
+}

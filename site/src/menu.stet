@@ -2,12 +2,13 @@
 import icons { Icon }
 import widgets/dialog { Dialog }
 import ./game
+import ./help { Help }
 import ./outcome { Seal }
 import ./rules/caller { callers }
 import ./symbols { Glyph }
 import ./wishes { WishForm }
 
-pub type Popup = callers | wishes
+pub type Popup = callers | wishes | help
 
 var popup: Popup? = none
 
@@ -21,10 +22,14 @@ pub view Menu() {
     </button>
     <button class="ghost" on.click={open(:callers)}><Icon name={icons.users}/>"Callers"</button>
     <button class="ghost" on.click={open(:wishes)}><Icon name={icons.sparkles}/>"Your own"</button>
+    <button class="ghost" on.click={open(:help)}>
+      <Icon name={icons.book_open}/>"How to play"
+    </button>
   </nav>
   match @popup {
     some(:callers) => <Frame title="Who's at the door?"><CallerList/></Frame>
     some(:wishes) => <Frame title="Your own fortune"><WishForm on.done={close()}/></Frame>
+    some(:help) => <Frame title="How to play"><Help/></Frame>
     none => {}
   }
 }

@@ -5,15 +5,21 @@ import ./hand
 import ./paint/scene { Scene }
 
 pub view Stage() {
-  <canvas
-    role="img"
-    aria-label="The table"
-    on.mount={await animate(element)}
-    on.pointerdown={hand.press(event)}
-    on.pointermove={hand.move(event)}
-    on.pointerup={hand.lift(event)}
-    on.pointercancel={hand.lose(event)}
-  ></canvas>
+  <div class="stage">
+    <canvas
+      role="img"
+      aria-label="The table"
+      on.mount={await animate(element)}
+      on.pointerdown={hand.press(event)}
+      on.pointermove={hand.move(event)}
+      on.pointerup={hand.lift(event)}
+      on.pointercancel={hand.lose(event)}
+    ></canvas>
+    <p>
+      <b>"Drag on the paper to aim, and let go to roll. "</b>
+      "Slide the ball round the rim to start elsewhere. The focus burns most where its dots crowd together."
+    </p>
+  </div>
 }
 
 fn animate(canvas: HTMLCanvasElement) {

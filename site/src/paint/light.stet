@@ -21,22 +21,6 @@ pub fn draw_sun(pen: Pen, sun: Sun, seconds: F64) {
   })
 }
 
-pub fn draw_shadows(pen: Pen, sun: Sun, ornaments: [Ornament]) {
-  pen.save()
-  trace_circle(pen, Vector {}, paper_radius)
-  pen.clip()
-  for ornament in ornaments {
-    draw_at(pen, sun.shadow_of(ornament), () => {
-      trace_polygon(pen, ornament.shape.outline())
-      pen.fill_style = "rgb(44 36 92 / 0.32)"
-      pen.fill()
-      for width in [3.0, 6.0, 9.0, 12.0] { stroke(pen, "rgb(44 36 92 / 0.025)", width) }
-    })
-  }
-
-  pen.restore()
-}
-
 pub fn draw_ornaments(pen: Pen, ornaments: [Ornament], seconds: F64) {
   for i, ornament in ornaments {
     (x, length) = threads[i]
@@ -56,4 +40,34 @@ pub fn draw_ornaments(pen: Pen, ornaments: [Ornament], seconds: F64) {
       stroke(pen, "#e2c27a", 3.0)
     })
   }
+}
+
+pub fn draw_shadows(pen: Pen, sun: Sun, ornaments: [Ornament]) {
+  trace_shadows(pen, sun, ornaments, () => {
+    pen.fill_style = "rgb(44 36 92 / 0.32)"
+    pen.fill()
+    for width in [3.0, 6.0, 9.0, 12.0] { stroke(pen, "rgb(44 36 92 / 0.025)", width) }
+  })
+}
+
+// Outlines the shadows that a later sun will cast.
+pub fn draw_coming_shadows(pen: Pen, sun: Sun, ornaments: [Ornament]) {
+  trace_shadows(pen, sun, ornaments, () => {
+    pen.set_line_dash([4.0, 6.0])
+    stroke(pen, "rgb(44 36 92 / 0.28)", 1.2)
+  })
+}
+
+fn trace_shadows(pen: Pen, sun: Sun, ornaments: [Ornament], paint: fn()) {
+  pen.save()
+  trace_circle(pen, Vector {}, paper_radius)
+  pen.clip()
+  for ornament in ornaments {
+    draw_at(pen, sun.shadow_of(ornament), () => {
+      trace_polygon(pen, ornament.shape.outline())
+      paint()
+    })
+  }
+
+  pen.restore()
 }

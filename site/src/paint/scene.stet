@@ -2,13 +2,13 @@
 import browser
 import ../rules/ball { Aim }
 import ../rules/forecast { Forecast }
-import ../rules/reading { Reading }
+import ../rules/reading { Reading, rolls_in_a_day }
 import ../rules/sun { Sun }
 import ../rules/vector { Vector }
 import ./crystal { draw_crystal }
 import ./gauge { draw_gauges }
 import ./guide { draw_arrow, draw_forecast }
-import ./light { draw_ornaments, draw_shadows, draw_sun }
+import ./light { draw_coming_shadows, draw_ornaments, draw_shadows, draw_sun }
 import ./paper { Paper }
 import ./shapes { Pen, prepare, scene_width }
 import ./smoke { Smoke }
@@ -62,6 +62,10 @@ pub fn Scene.draw(self, reading: Reading, aim: Aim, foreseen: Forecast?) {
   draw_sun(@pen, sun, @seconds)
   draw_ornaments(@pen, reading.ornaments, @seconds)
   if foreseen is some(forecast) {
+    if reading.rolls_done + 1 < rolls_in_a_day {
+      draw_coming_shadows(@pen, Sun.at(@hour + 1.0), reading.ornaments)
+    }
+
     draw_forecast(@pen, forecast, @seconds)
     draw_arrow(@pen, aim)
   }

@@ -1,0 +1,26 @@
+import widgets/shortcuts
+import ./keys
+import ./rules/reading { rolls_in_a_day }
+import ./rules/sheet { threshold }
+
+pub view Help() {
+  <div class="help">
+    <p>
+      <b>"Singe the red symbols, and spare the blue. "</b>
+      "A symbol is singed when its heat passes {threshold}°. Heat adds up from roll to roll, and never fades."
+    </p>
+    <p>
+      <b>"Slow is hot. "</b>
+      "The dots show where the ball's bright focus will go. Aim so that they crowd together on a symbol, at the end of a swing. A symbol glows if the crystal sees it singed, but for most callers it sees only the start of a roll."
+    </p>
+    <p>
+      <b>"Shadows put the focus out, "</b>
+      "whether they fall on it or on the middle of the ball. The sun moves after each of your {rolls_in_a_day} rolls, and a dashed outline shows where a shadow will go next."
+    </p>
+    <p>
+      <b>"Singe all that a caller asks for, "</b>
+      "and you earn a seal. You then earn another if you spared the rest, and another if you took no more rolls than par."
+    </p>
+    <shortcuts.Sheet commands={keys.commands}/>
+  </div>
+}
