@@ -18,12 +18,6 @@
 .parlor {
   display: grid;
   grid-template-columns: minmax(14rem, 19rem) min(100dvh - 4rem, 100vw - 34rem) minmax(14rem, 19rem);
-  grid-template-rows: auto auto 1fr auto;
-  grid-template-areas:
-    "title   table controls"
-    "caller  table controls"
-    "symbols table fortune"
-    "symbols table menu";
   gap: 0.9rem 1.25rem;
   justify-content: center;
   min-height: 100dvh;
@@ -32,9 +26,15 @@
   color: var(--cream);
 }
 
+.panel {
+  display: flex;
+  flex-direction: column;
+  gap: 1rem;
+  padding-top: 1.5rem;
+}
+
 h1 {
-  grid-area: title;
-  margin: 1.5rem 0 0;
+  margin: 0;
   color: var(--gold);
   font-size: 2.1rem;
   font-weight: 400;
@@ -49,7 +49,9 @@ h1 small {
 }
 
 .stage {
-  grid-area: table;
+  position: sticky;
+  top: 0;
+  align-self: start;
 }
 
 .stage p {
@@ -59,6 +61,10 @@ h1 small {
   line-height: 1.3;
   text-align: center;
   text-wrap: balance;
+}
+
+.stage .spent {
+  visibility: hidden;
 }
 
 .stage b,
@@ -99,12 +105,7 @@ button {
   font-size: 1rem;
 }
 
-.controls,
-.outcome {
-  grid-area: controls;
-  margin-top: 1.75rem;
-}
-
+/* The controls. */
 .controls fieldset {
   display: grid;
   gap: 0.2rem;
@@ -138,10 +139,7 @@ button {
   text-align: center;
 }
 
-.caller {
-  grid-area: caller;
-}
-
+/* The caller, and the lists of symbols. */
 .caller p {
   margin: 0;
   font-size: 1.05rem;
@@ -149,7 +147,7 @@ button {
   line-height: 1.35;
 }
 
-.glyph {
+.sign {
   flex: none;
   width: 1.9rem;
   height: 1.9rem;
@@ -158,10 +156,6 @@ button {
   stroke-width: 2.6;
   stroke-linecap: round;
   stroke-linejoin: round;
-}
-
-.symbols {
-  grid-area: symbols;
 }
 
 .symbols ul {
@@ -185,7 +179,7 @@ button {
   --tint: var(--cool);
 }
 
-.symbols .glyph {
+.symbols .sign {
   grid-row: span 2;
   color: var(--tint);
 }
@@ -216,8 +210,8 @@ button {
   box-shadow: 0 0 8px var(--tint);
 }
 
+/* The fortune's card. */
 .fortune {
-  grid-area: fortune;
   align-self: start;
   padding: 0.9rem 1rem 1rem;
   border-radius: 3px;
@@ -255,7 +249,7 @@ button {
 }
 
 .fortune b,
-.fortune .glyph {
+.fortune .sign {
   color: var(--ink);
 }
 
@@ -273,6 +267,7 @@ button {
   color: #6d5535;
 }
 
+/* The outcome, and its seals. */
 .outcome ul {
   display: grid;
   gap: 0.3rem;
@@ -305,9 +300,10 @@ button {
   color: #ffd98a;
 }
 
+/* The menu, and its dialogs. */
 .menu {
+  margin-top: auto;
   display: grid;
-  grid-area: menu;
   grid-template-columns: 1fr 1fr;
 }
 
@@ -378,6 +374,7 @@ dialog h2 {
 }
 
 .choices button {
+  justify-content: start;
   display: flex;
   align-items: center;
   gap: 0.6rem;
@@ -414,12 +411,43 @@ dialog h2 {
   }
 }
 
+/* In a narrow window, the two panels are dealt into one column round the table. */
 @media (max-width: 62rem) {
   .parlor {
-    grid-template-columns: minmax(0, 40rem);
-    grid-template-rows: none;
-    grid-template-areas: "title" "caller" "table" "controls" "fortune" "symbols" "menu";
+    grid-template-columns: minmax(0, 42rem);
     align-content: start;
     padding-inline: 0.75rem;
+  }
+
+  .panel {
+    display: contents;
+  }
+
+  h1 {
+    margin-top: 0.75rem;
+    font-size: 1.6rem;
+  }
+
+  h1 small {
+    display: inline;
+    font-size: 0.75em;
+  }
+
+  .stage {
+    position: static;
+  }
+
+  canvas {
+    max-width: 100svh;
+    margin-inline: auto;
+  }
+
+  .symbols {
+    order: 1;
+  }
+
+  .symbols ul {
+    grid-template-columns: 1fr 1fr;
+    column-gap: 1rem;
   }
 }

@@ -1,3 +1,4 @@
+// Roll a crystal ball through the sunlight, and scorch a fortune into paper.
 import ./card { FortuneCard }
 import ./controls { Controls }
 import ./game
@@ -9,15 +10,19 @@ import ./symbols { SymbolLists }
 
 view Page() {
   <main class="parlor dark" on.keydown={keys.press(event)}>
-    <h1><small>"The Rolling"</small>" Burning Glass"</h1>
-    <section class="caller" aria-label="The caller">
-      <h2>{game.caller.name}" "<small>"par {game.caller.par}"</small></h2>
-      <p>"“{game.caller.request}”"</p>
-    </section>
+    <div class="panel">
+      <h1><small>"The Rolling"</small>" Burning Glass"</h1>
+      <section class="caller" aria-label="The caller">
+        <h2>{game.caller.name}" "<small>"par {game.caller.par}"</small></h2>
+        <p>"“{game.caller.request}”"</p>
+      </section>
+      <SymbolLists/>
+    </div>
     <Stage/>
-    if game.is_over { <Outcome/> } else { <Controls/> }
-    <FortuneCard/>
-    <SymbolLists/>
-    <Menu/>
+    <div class="panel">
+      if game.is_over { <Outcome/> } else { <Controls/> }
+      <FortuneCard/>
+      <Menu/>
+    </div>
   </main>
 }

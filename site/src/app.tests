@@ -50,3 +50,15 @@ test "the help gives the threshold and the keys, and closes" {
   tab.click("Close")
   expect tab.count(css("dialog")) == 0
 }
+
+test "the page and its dialogs fit a phone" {
+  tab = open_game()
+  tab.resize(360, 740)
+  expect not tab.overflows_horizontally(css("html"))
+    and tab.bounding_box(css("canvas")).width > 320.0
+  for button in ["Callers", "Your own", "How to play"] {
+    tab.click(button)
+    expect not tab.overflows_horizontally(css("dialog"))
+    tab.click("Close")
+  }
+}

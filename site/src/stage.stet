@@ -15,7 +15,7 @@ pub view Stage() {
       on.pointerup={hand.lift(event)}
       on.pointercancel={hand.lose(event)}
     ></canvas>
-    <p>
+    <p class.spent={game.is_over}>
       <b>"Drag on the paper to aim, and let go to roll. "</b>
       "Slide the ball round the rim to start elsewhere. The focus burns most where its dots crowd together."
     </p>

@@ -32,7 +32,7 @@ view HeatRow(symbol: Symbol) {
 }
 
 pub view Glyph(symbol: Symbol) {
-  <svg class="glyph" viewBox="0 0 48 48" aria-hidden="true"><path d={path_of(symbol)}/></svg>
+  <svg class="sign" viewBox="0 0 48 48" aria-hidden="true"><path d={path_of(symbol)}/></svg>
 }
 
 pub fn titles_of(symbols: [Symbol]) -> Text {

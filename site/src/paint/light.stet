@@ -10,6 +10,24 @@ import ./tabletop { dial_radius, star }
 // Where each ornament's thread is tied, along the top of the picture, and how long it is.
 const threads = [(-412.0, 78.0), (408.0, 72.0), (462.0, 158.0), (-464.0, 160.0)]
 
+// The far slope of the dish faces the sun, and the near slope turns away from it.
+pub fn shade_dish(pen: Pen, sun: Sun) {
+  far = Vector.toward(sun.bearing + 180.0, length: 190.0)
+  shade = pen.create_radial_gradient(far.x, far.y, 120.0, far.x * 0.4, far.y * 0.4, 490.0)
+  shade.add_color_stop(0, "rgb(70 30 10 / 0)")
+  shade.add_color_stop(0.6, "rgb(70 30 10 / 0.05)")
+  shade.add_color_stop(1, "rgb(70 30 10 / 0.28)")
+  trace_circle(pen, Vector {}, paper_radius)
+  pen.fill_style = shade
+  pen.fill()
+}
+
+pub fn draw_dusk(pen: Pen, depth: F64) {
+  if depth > 0.0 {
+    disk(pen, Vector {}, paper_radius, "rgb(26 14 60 / {0.35 * depth})")
+  }
+}
+
 pub fn draw_sun(pen: Pen, sun: Sun, seconds: F64) {
   draw_at(pen, Vector.toward(sun.bearing, length: dial_radius), () => {
     glow(pen, Vector {}, 54.0, [(0.2, "rgb(255 205 100 / 0.9)"), (1.0, "rgb(255 170 60 / 0)")])
@@ -44,7 +62,8 @@ pub fn draw_ornaments(pen: Pen, ornaments: [Ornament], seconds: F64) {
 
 pub fn draw_shadows(pen: Pen, sun: Sun, ornaments: [Ornament]) {
   trace_shadows(pen, sun, ornaments, () => {
-    pen.fill_style = "rgb(44 36 92 / 0.32)"
+    pen.global_composite_operation = :multiply
+    pen.fill_style = "rgb(44 40 125 / 0.32)"
     pen.fill()
     for width in [3.0, 6.0, 9.0, 12.0] { stroke(pen, "rgb(44 36 92 / 0.025)", width) }
   })

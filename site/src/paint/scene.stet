@@ -2,16 +2,20 @@
 import browser
 import ../rules/ball { Aim }
 import ../rules/forecast { Forecast }
-import ../rules/reading { Reading, rolls_in_a_day }
+import ../rules/reading { Reading, first_hour, rolls_in_a_day }
 import ../rules/sun { Sun }
 import ../rules/vector { Vector }
 import ./crystal { draw_crystal }
 import ./gauge { draw_gauges }
 import ./guide { draw_arrow, draw_forecast }
-import ./light { draw_coming_shadows, draw_ornaments, draw_shadows, draw_sun }
+import ./light {
+  draw_coming_shadows, draw_dusk, draw_ornaments, draw_shadows, draw_sun, shade_dish,
+}
 import ./paper { Paper }
 import ./shapes { Pen, prepare, scene_width }
 import ./smoke { Smoke }
+
+const last_hour = first_hour + rolls_in_a_day - 1
 
 // A Scene is for one sheet, at one size. Between rolls, its `hour` and `ball_at` glide after those
 // of the game.
@@ -57,12 +61,11 @@ pub fn Scene.draw(self, reading: Reading, aim: Aim, foreseen: Forecast?) {
   corner = -scene_width / 2.0
   @pen.clear_rect(corner, corner, scene_width, scene_width)
   @pen.draw_image(@paper.canvas, corner, corner, scene_width, scene_width)
+  @draw_daylight(sun, reading)
   draw_gauges(@pen, reading.sheet, @seconds)
-  draw_shadows(@pen, sun, reading.ornaments)
-  draw_sun(@pen, sun, @seconds)
   draw_ornaments(@pen, reading.ornaments, @seconds)
   if foreseen is some(forecast) {
-    if reading.rolls_done + 1 < rolls_in_a_day {
+    if reading.hour() < last_hour {
       draw_coming_shadows(@pen, Sun.at(@hour + 1.0), reading.ornaments)
     }
 
@@ -70,6 +73,18 @@ pub fn Scene.draw(self, reading: Reading, aim: Aim, foreseen: Forecast?) {
     draw_arrow(@pen, aim)
   }
 
-  draw_crystal(@pen, @ball_at, sun, sun.shines_through(@ball_at, reading.ornaments), @paper.canvas)
+  is_lit = reading.hour() <= last_hour and sun.shines_through(@ball_at, reading.ornaments)
+  draw_crystal(@pen, @ball_at, sun, is_lit, @paper.canvas)
   @smoke.draw(@pen)
+}
+
+// The light fades as the sun goes on past the last hour.
+fn Scene.draw_daylight(self, sun: Sun, reading: Reading) {
+  dusk = max(@hour - F64(last_hour), 0.0)
+  shade_dish(@pen, sun)
+  draw_dusk(@pen, dusk)
+  @pen.global_alpha = 1.0 - dusk
+  draw_shadows(@pen, sun, reading.ornaments)
+  draw_sun(@pen, sun, @seconds)
+  @pen.global_alpha = 1.0
 }

@@ -36,7 +36,7 @@ pub table vision_of(symbol: Symbol) -> Str {
   :heart     => "a love that asks for nothing"
   :key       => "a key to a door long shut"
   :ship      => "a voyage over deep water"
-  :coin      => "more money than you dared count on"
+  :coin      => "more money than is good for you"
   :letter    => "a letter in a hand you know"
   :house     => "a house with every lamp lit"
   :crown     => "an honor long overdue"
