@@ -5,6 +5,7 @@ import ./game
 import ./help { Help }
 import ./outcome { Seal }
 import ./rules/caller { callers }
+import ./sound
 import ./symbols { Glyph }
 import ./wishes { WishForm }
 
@@ -24,6 +25,10 @@ pub view Menu() {
     <button class="ghost" on.click={open(:wishes)}><Icon name={icons.sparkles}/>"Your own"</button>
     <button class="ghost" on.click={open(:help)}>
       <Icon name={icons.book_open}/>"How to play"
+    </button>
+    <button class="ghost" on.click={sound.toggle()}>
+      <Icon name={if sound.is_on { icons.volume_2 } else { icons.volume_x }}/>
+      if sound.is_on { "Sound on" } else { "Sound off" }
     </button>
   </nav>
   match @popup {

@@ -58,7 +58,7 @@ fn draw_mark(pen: Pen, mark: Mark, previous: Mark) {
   back = previous.at - mark.at
   follows_gap = back.length() > longest_step or back.length() == 0.0
   dabs = if follows_gap { 1 } else { (back.length() / 1.2).to_int_clamped(1, 8) }
-  strength = F64(mark.heat) / 24.0
+  strength = mark.strength()
   share = if follows_gap { strength.powi(2) } else { strength / F64(dabs) }
 
   // Paper burns unevenly, and this makes it so in the same way each time that it's drawn.

@@ -14,6 +14,9 @@ pub type Heat = Int where 1 <= it <= 24
 // One tick's worth of scorching.
 pub data Mark { at: Vector, heat: Heat }
 
+// This is 1 for the hottest mark.
+pub fn Mark.strength(self) -> F64 { F64(@heat) / 24.0 }
+
 // The circle that a symbol is printed in. Every mark inside it heats the symbol.
 pub data Ring { center: Vector, is_chosen: Bool }
 
