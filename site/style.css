@@ -259,6 +259,16 @@ button {
   text-align: center;
 }
 
+.fortune button {
+  width: 100%;
+  margin-top: 0.5rem;
+  color: #7a2a16;
+}
+
+.fortune button:hover {
+  background: rgb(120 70 30 / 0.15);
+}
+
 .advice {
   font-size: 1.2rem;
 }

@@ -1,5 +1,8 @@
 // The card on which the fortune appears, a sentence at a time.
+import browser
+import icons { Icon }
 import ./game
+import ./paint/keepsake { draw_keepsake }
 import ./rules/fortune
 import ./symbols { Glyph }
 
@@ -25,5 +28,16 @@ pub view FortuneCard() {
         </p>
       }
     </div>
+    if game.is_over {
+      <button class="ghost" on.click={await save_picture()}>
+        <Icon name={icons.download}/>"Save as a picture"
+      </button>
+    }
   </section>
+}
+
+fn save_picture() {
+  picture = draw_keepsake(game.reading.sheet, game.caller.name)
+  image = await picture.blob("image/png") else panic("the browser couldn't make the picture")
+  Files.download(File([image], "fortune.png", type: "image/png"))
 }

@@ -1,4 +1,4 @@
-import test_tabs { BrowserTab, css, wait }
+import test_tabs { BrowserTab, becomes_true, css, wait }
 import ./player { at_the_heart, at_the_letter, clock, color_of, open_game, ring_of, roll }
 import ./rules/ball { Aim }
 import ./rules/vector { Vector }
@@ -82,4 +82,17 @@ test "any caller can be let in from the list" {
   tab.click("Callers")
   tab.click("The Farmer, 0 of 3 seals")
   expect tab.texts(css(".caller h2")) == ["The Farmer par 2"] and tab.count(css("dialog")) == 0
+}
+
+test "a finished reading can be saved as a picture, with room for each line" {
+  tab = open_game()
+  expect not tab.is_visible("Save as a picture")
+  win(tab)
+  tab.click("Save as a picture")
+  expect becomes_true(10s, () => tab.downloads().size == 1)
+
+  // A PNG has its width at byte 16, and its height at byte 20.
+  picture = tab.downloads()[0]
+  expect picture.name == "fortune.png"
+  expect picture.body.be32(16) == 1500 and picture.body.be32(20) == 1500 + 7 * 63
 }

@@ -3,7 +3,7 @@ import browser
 import random
 import ../rules/sheet { Mark, Sheet, ring_radius }
 import ../rules/vector { Vector }
-import ./shapes { Pen, disk, glow, prepare }
+import ./shapes { Pen, disk, glow, prepare, scene_width }
 import ./tabletop { draw_tabletop }
 
 // The fastest ball goes less far than this in a tick, so a longer step is a gap in the line.
@@ -24,6 +24,10 @@ pub fn Paper.new(sheet: Sheet, pixels: Int) -> Paper {
   // From here on, whatever is drawn can only darken the paper.
   pen.global_composite_operation = :multiply
   Paper { canvas, pen }
+}
+
+pub fn Paper.draw(self, pen: Pen) {
+  pen.draw_image(@canvas, -scene_width / 2.0, -scene_width / 2.0, scene_width, scene_width)
 }
 
 pub fn Paper.catch_up(edit self, sheet: Sheet) {

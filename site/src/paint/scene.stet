@@ -60,7 +60,7 @@ pub fn Scene.draw(self, reading: Reading, aim: Aim, foreseen: Forecast?) {
   sun = Sun.at(@hour)
   corner = -scene_width / 2.0
   @pen.clear_rect(corner, corner, scene_width, scene_width)
-  @pen.draw_image(@paper.canvas, corner, corner, scene_width, scene_width)
+  @paper.draw(@pen)
   @draw_daylight(sun, reading)
   draw_gauges(@pen, reading.sheet, @seconds)
   draw_ornaments(@pen, reading.ornaments, @seconds)

@@ -8,10 +8,10 @@ pub const scene_width = 1000.0
 
 pub type Pen = CanvasRenderingContext2D
 
-// Wipes the canvas, and gives it a new size.
-pub fn prepare(canvas: HTMLCanvasElement, pixels: Int) -> Pen {
+// Wipes the canvas, and gives it a new size. Any extra height goes below the table.
+pub fn prepare(canvas: HTMLCanvasElement, pixels: Int, extra_height: Int = 0) -> Pen {
   canvas.width = pixels
-  canvas.height = pixels
+  canvas.height = pixels + extra_height
   pen = canvas.get_context("2d") else panic("this browser can't draw on a canvas")
   scale = F64(pixels) / scene_width
   pen.set_transform(scale, 0, 0, scale, F64(pixels) / 2.0, F64(pixels) / 2.0)
