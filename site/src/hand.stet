@@ -19,7 +19,8 @@ data Grip { pointer: Int, gesture: Gesture, pressed_at: Vector, aim_before: Aim 
 var grip: Grip? = none
 
 pub fn press(event: PointerEvent) {
-  if event.button != 0 or @grip is not none or not game.can_roll { return }
+  is_second_finger = @grip is not none and grip_of(event) is none
+  if event.button != 0 or is_second_finger or not game.can_roll { return }
   point = point_of(event)
   gesture: Gesture = if is_on_ball(point) or point.length() > paper_radius {
     :carrying
@@ -63,6 +64,13 @@ pub fn let_go() { @grip = none }
 // Drops the gesture, and puts the aim back as it was.
 pub fn cancel() {
   if @grip is some(grip) { game.set_aim(grip.aim_before) }
+  let_go()
+}
+
+// A drag mustn't outlast a roll that the button has started, or the sheet that it began on.
+task end_stale_drag {
+  restart on game.can_roll, game.sheet_number
+
   let_go()
 }
 

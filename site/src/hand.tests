@@ -54,10 +54,10 @@ test "a drag that's begun during a roll does nothing, even if it ends afterward"
   expect aim_shown(tab) == opening_aim and tab.is_enabled("Roll")
 }
 
-test "rolling by key in the middle of a drag uses one roll" {
+test "rolling by the key or the button in the middle of a drag uses one roll" {
   tab = open_game()
   draw_arrow(tab)
-  tab.press("g")
+  if each(true, false) { tab.press("g") } else { tab.press_in("Roll", "enter") }
   wait(11s)
   tab.pointer_up()
   wait(11s)

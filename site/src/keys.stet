@@ -30,6 +30,6 @@ pub fn press(event: KeyEvent) {
     :cancel => hand.cancel()
   }
 
-  // A key takes over from the pointer, which would otherwise roll again when it's lifted.
+  // A key takes over from the pointer, which would otherwise undo it with its next move.
   hand.let_go()
 }
