@@ -13,8 +13,8 @@ Record is Json
 
 live record = storage.slot("burning-glass.record", Record {})
 
-pub var caller = callers[0]
-pub var reading = callers[0].deal.lay_out()
+pub var caller = callers.first_where(each => best_seals(each) == 0) else callers[0]
+pub var reading = @caller.deal.lay_out()
 pub var aim = opening_aim
 
 // This changes with each new sheet, so that the picture knows to start over.

@@ -51,6 +51,7 @@ test "a stray symbol enters the fortune, and a worse reading doesn't take away s
   ]
 
   tab.reload()
+  expect tab.texts(css(".caller h2")) == ["The Deckhand par 3"]
   tab.click("Callers")
   expect tab.is_visible("The Postmistress, 3 of 3 seals") and tab.count(css(".earned")) == 3
 }
