@@ -285,6 +285,10 @@ button {
   padding: 0;
 }
 
+.outcome p {
+  margin: 0 0 0.7rem;
+}
+
 .outcome li {
   display: flex;
   align-items: center;

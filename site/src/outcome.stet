@@ -6,33 +6,15 @@ import ./rules/caller { Verdict }
 import ./symbols { titles_of }
 
 pub view Outcome() {
-  live sheet = game.reading.sheet
   live verdict = game.caller.judge(game.reading)
 
   <section class="outcome" aria-label="The outcome">
     <h2>{heading(@verdict)}" "<small>"{@verdict.seals()} of 3 seals"</small></h2>
-    <ul>
-      <li>
-        <Seal is_earned={@verdict.is_fulfilled}/>
-        if @verdict.is_fulfilled {
-          "Singed every chosen symbol"
-        } else {
-          "Missed {titles_of(@sheet.missing())}"
-        }
-      </li>
-      <li>
-        <Seal is_earned={@verdict.is_clean}/>
-        if @sheet.strays().is_empty() {
-          "Spared all the rest"
-        } else {
-          "Didn't spare {titles_of(@sheet.strays())}"
-        }
-      </li>
-      <li>
-        <Seal is_earned={@verdict.is_swift}/>
-        "Took {game.reading.rolls_done.with_noun("roll", "rolls")}, and par is {game.caller.par}"
-      </li>
-    </ul>
+    if @verdict.is_fulfilled {
+      <SealList verdict={@verdict}/>
+    } else {
+      <p>"The day ended with {titles_of(game.reading.sheet.missing())} still to singe."</p>
+    }
     if not @verdict.is_fulfilled {
       <button class="primary" autofocus on.click={game.start_over()}>"Try again"</button>
     } else if game.next_caller is some(next) {
@@ -43,6 +25,22 @@ pub view Outcome() {
       </button>
     }
   </section>
+}
+
+view SealList(verdict: Verdict) {
+  live strays = game.reading.sheet.strays()
+
+  <ul>
+    <li><Seal is_earned={verdict.is_fulfilled}/>"Singed every chosen symbol"</li>
+    <li>
+      <Seal is_earned={verdict.is_clean}/>
+      if @strays.is_empty() { "Spared all the rest" } else { "Didn't spare {titles_of(@strays)}" }
+    </li>
+    <li>
+      <Seal is_earned={verdict.is_swift}/>
+      "Took {game.reading.rolls_done.with_noun("roll", "rolls")}, and par is {game.caller.par}"
+    </li>
+  </ul>
 }
 
 fn heading(verdict: Verdict) -> Str {

@@ -10,7 +10,7 @@ fn win(tab: BrowserTab) {
   roll(tab, at_the_heart)
 }
 
-fn outcome(tab: BrowserTab) -> List<Text> { tab.texts(css(".outcome h2, .outcome li")) }
+fn outcome(tab: BrowserTab) -> List<Text> { tab.texts(css(".outcome h2, .outcome li, .outcome p")) }
 
 test "a perfect reading earns three seals, and leads to the next caller" {
   tab = open_game()
@@ -60,7 +60,10 @@ test "the sun goes after seven rolls, and the sheet can be tried again" {
   set_time_limit(120s)
   tab = open_game()
   for _ in 0..7 { roll(tab, Aim { place: 60, turn: -61, push: 61 }) }
-  expect outcome(tab)[..2] == ["The sun has gone 0 of 3 seals", "Missed the Letter and the Heart"]
+  expect outcome(tab) == [
+    "The sun has gone 0 of 3 seals",
+    "The day ended with the Letter and the Heart still to singe.",
+  ]
   tab.click("Try again")
   expect clock(tab) == "9 a.m. 7 rolls left"
 }
