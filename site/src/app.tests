@@ -62,3 +62,8 @@ test "the page and its dialogs fit a phone" {
     tab.click("Close")
   }
 }
+
+test "clicking about at random breaks nothing" {
+  set_time_limit(120s)
+  open_game().run_random_steps(40)
+}

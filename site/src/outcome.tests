@@ -100,3 +100,22 @@ test "a finished reading can be saved as a picture, with room for each line" {
   expect picture.name == "fortune.png"
   expect picture.body.be32(16) == 1500 and picture.body.be32(20) == 1500 + 7 * 63
 }
+
+test "two tabs that finish together each keep their seals" {
+  set_time_limit(120s)
+  (first, second) = (open_game(), open_game())
+  second.click("Callers")
+  second.click("The Farmer, 0 of 3 seals")
+  for (one, other) in [
+    (at_the_letter, Aim { place: 191, turn: -70, push: 81 }),
+    (at_the_heart, Aim { place: 334, turn: 41, push: 92 }),
+  ] {
+    player.set_aim(first, one)
+    first.click("Roll")
+    roll(second, other)
+  }
+
+  first.click("Callers")
+  expect first.is_visible("The Postmistress, 3 of 3 seals")
+    and first.is_visible("The Farmer, 3 of 3 seals")
+}

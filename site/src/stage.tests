@@ -1,4 +1,4 @@
-import test_tabs { wait }
+import test_tabs { css, wait }
 import ./player { at_the_letter, clock, color_of, open_game, reading_after, ring_of, roll, set_aim }
 import ./rules/ball { Aim }
 import ./rules/vector { Vector }
@@ -61,4 +61,32 @@ test "only a singed symbol's ring is charred right across" {
   corner = Vector { x: 8.0, y: 32.0 }
   expect color_of(tab, ring_of(:letter) + corner).r < 90
   expect color_of(tab, ring_of(:acorn) + corner).r > 200
+}
+
+test "a ring's arc and its bar in the list both show the share of 451" {
+  tab = open_game()
+  roll(tab, at_the_letter)
+  set_aim(tab, Aim { place: 270, turn: 0, push: 1 })
+  wait(1s)
+
+  // 93 of 451 is 20%, or 74 degrees of the circle.
+  expect tab.texts(css(".others li"))[2] == "Crown 93°"
+  bar = tab.bounding_box(css(".others li:nth-child(3) .gauge span")).width
+  track = tab.bounding_box(css(".others li:nth-child(3) .gauge")).width
+  expect (bar / track).is_near(0.2, 0.01)
+  expect color_of(tab, ring_of(:crown) + Vector.toward(68.0, length: 38.5)).r < 90
+  expect color_of(tab, ring_of(:crown) + Vector.toward(86.0, length: 38.5)).r > 170
+}
+
+test "the dots lie where the roll then burns, and just the symbol that it singes glows" {
+  tab = open_game()
+  set_aim(tab, at_the_letter)
+  wait(1s)
+  marks = reading_after([at_the_letter]).sheet.marks
+  dot = color_of(tab, marks[marks.size - 1].at)
+  expect dot.r < 60 and dot.g > 110
+
+  beside = Vector { x: -44.0, y: 14.0 } * 1.13
+  expect color_of(tab, ring_of(:letter) + beside).b < 150
+  expect color_of(tab, ring_of(:heart) + beside).b > 170
 }

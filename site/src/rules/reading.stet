@@ -62,6 +62,7 @@ pub fn Reading.tick(edit self) {
 
   // What has been told is never taken back.
   claim every i, symbol in old @sheet.singed { @sheet.singed.get(i) == symbol }
+  claim identical(@sheet.rings, old @sheet.rings) and identical(@ornaments, old @ornaments)
 
   ball = (@ball else return).after_tick()
   if @mark_from(ball) is some(mark) { @sheet.scorch(mark) }
@@ -75,6 +76,12 @@ pub fn Reading.tick(edit self) {
 
 // What a ball burns in one tick at this hour. It's none in shade, or if the focus is off the paper.
 pub fn Reading.mark_from(self, ball: Ball) -> Mark? {
+  // Nobody sees the paper burn in a shadow, or burn from a ball that's in one.
+  claim if result is some(mark) {
+    not @sun().is_hidden_from(mark.at, @ornaments)
+      and not @sun().is_hidden_from(ball.at, @ornaments)
+  }
+
   sun = @sun()
   focus = sun.focus_of(ball.at)
   is_burning = sun.shines_through(ball.at, @ornaments) and focus.length() <= paper_radius
