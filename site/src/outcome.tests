@@ -43,6 +43,7 @@ test "a stray symbol enters the fortune, and a worse reading doesn't take away s
     "Took 3 rolls, and par is 2",
   ]
   expect tab.count(css(".outcome .earned")) == 1
+  expect tab.texts(css(".stray b")) == ["an honor long overdue"]
   expect tab.texts(css(".fortune li, .advice")) == [
     "I see a love that asks for nothing.",
     "That love walks with you toward an honor long overdue.",

@@ -1,6 +1,7 @@
-import test_tabs { css, wait }
+import test_tabs { BrowserTab, css, wait }
 import ./player { at_the_letter, clock, color_of, open_game, reading_after, ring_of, roll, set_aim }
 import ./rules/ball { Aim }
+import ./rules/caller { callers }
 import ./rules/vector { Vector }
 
 with test_tabs
@@ -89,4 +90,46 @@ test "the dots lie where the roll then burns, and just the symbol that it singes
   beside = Vector { x: -44.0, y: 14.0 } * 1.13
   expect color_of(tab, ring_of(:letter) + beside).b < 150
   expect color_of(tab, ring_of(:heart) + beside).b > 170
+}
+
+test "the focus is out while it lies in a shadow" {
+  tab = open_game()
+  tab.click("Callers")
+  tab.click("The Fortune Teller, 0 of 3 seals")
+  reading = callers[6].deal.lay_out()
+  sun = reading.sun()
+  aims = List.filled_by(360, place => Aim { place, turn: 0, push: 1 })
+  shaded = aims.filter(aim => sun.is_hidden_from(sun.focus_of(aim.start()), reading.ornaments))
+  set_aim(tab, shaded[shaded.size / 2])
+  wait(1s)
+  expect color_of(tab, sun.focus_of(shaded[shaded.size / 2].start())).b < 190
+}
+
+test "a dashed outline lies where the shadow will be in an hour" {
+  tab = open_game()
+  later = reading_after([at_the_letter])
+  bell = later.sun().shadow_of(later.ornaments[0])
+
+  // The bell's lip runs along y = 46.
+  expect darkest_red(tab, bell + Vector { x: -56.0, y: 45.0 }) + 12
+    < darkest_red(tab, bell + Vector { x: -56.0, y: 50.0 })
+}
+
+// Looks at a patch that's 12 wide and 3 high.
+fn darkest_red(tab: BrowserTab, corner: Vector) -> Int {
+  reds =
+    List.filled_by(18, i => color_of(tab, corner + Vector { x: F64(i / 3 * 2), y: F64(i % 3) }).r)
+  reds.min() else panic("the patch is empty")
+}
+
+test "the first symbol's badge has the upright stroke of a 1" {
+  tab = open_game()
+  roll(tab, at_the_letter)
+
+  // This takes the forecast's dots off the badge.
+  set_aim(tab, Aim { place: 270, turn: 0, push: 1 })
+  wait(1s)
+  badge = ring_of(:letter) + Vector.toward(45.0, length: 45.0)
+  for y in [-4.0, -1.0, 2.0] { expect color_of(tab, badge + Vector { y }).r < 150 }
+  for x in [-5.0, 5.0] { expect color_of(tab, badge + Vector { x }).r > 230 }
 }
