@@ -425,6 +425,20 @@ dialog h2 {
   }
 }
 
+/* Twelve symbols have to fit on a laptop's screen. */
+@media (max-height: 48rem) {
+  .symbols ul {
+    row-gap: 0.2rem;
+    margin-bottom: 0.6rem;
+    line-height: 1.3;
+  }
+
+  .symbols .sign {
+    width: 1.5rem;
+    height: 1.5rem;
+  }
+}
+
 /* In a narrow window, the two panels are dealt into one column round the table. */
 @media (max-width: 62rem) {
   .parlor {
