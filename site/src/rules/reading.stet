@@ -82,6 +82,14 @@ pub fn Reading.mark_from(self, ball: Ball) -> Mark? {
       and not @sun().is_hidden_from(ball.at, @ornaments)
   }
 
+  // Only a shadow or the paper's edge breaks the line.
+  claim if result is none {
+    spot = @sun().focus_of(ball.at)
+    @sun().is_hidden_from(spot, @ornaments)
+      or @sun().is_hidden_from(ball.at, @ornaments)
+      or not (spot.length() <= paper_radius)
+  }
+
   sun = @sun()
   focus = sun.focus_of(ball.at)
   is_burning = sun.shines_through(ball.at, @ornaments) and focus.length() <= paper_radius
