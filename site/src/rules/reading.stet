@@ -19,6 +19,9 @@ pub type Reading {
   claim @ball is none or @rolls_done < 7
 
 pub fn Reading.new(take sheet: Sheet, take ornaments: List<Ornament>) -> Reading {
+  claim result.hour() == 9 and result.rolls_done == 0 and result.ball is none
+  claim identical(result.sheet, sheet) and identical(result.ornaments, ornaments)
+
   Reading { sheet, ornaments }
 }
 
@@ -26,16 +29,34 @@ pub fn Reading.hour(self) -> Int { first_hour + @rolls_done }
 pub fn Reading.sun(self) -> Sun { Sun.at(F64(@hour())) }
 pub fn Reading.is_rolling(self) -> Bool { @ball is not none }
 
+// There's a roll left in the day, and a chosen symbol that still needs it.
+spec fn Reading.is_unfinished(self) -> Bool {
+  @rolls_done < 7
+    and any symbol, ring in @sheet.rings { ring.is_chosen and @sheet.heat(symbol) <= 451 }
+}
+
 // The last roll always plays out, so it can still singe something that should have been spared.
 pub fn Reading.is_over(self) -> Bool {
+  claim result == (@ball is none and not @is_unfinished())
+
   not @is_rolling() and (@rolls_done == rolls_in_a_day or @sheet.missing().is_empty())
 }
 
-pub fn Reading.can_roll(self) -> Bool { not @is_rolling() and not @is_over() }
+pub fn Reading.can_roll(self) -> Bool {
+  claim result == (@ball is none and @is_unfinished())
+
+  not @is_rolling() and not @is_over()
+}
 
 pub fn Reading.roll(edit self, aim: Aim) {
-  claim if (old self).can_roll() { @is_rolling() } else { identical(self, old self) }
-  claim identical(@sheet, old @sheet) and @rolls_done == old @rolls_done
+  // The ball leaves as it was aimed. A roll is refused just while one is under way, or at the end.
+  claim if old @ball is none and (old self).is_unfinished() {
+    identical(@ball, some(Ball.launched(aim)))
+  } else {
+    identical(self, old self)
+  }
+
+  claim identical(self, Reading { ..old self, ball: @ball })
 
   if @can_roll() { @ball = Ball.launched(aim) }
 }

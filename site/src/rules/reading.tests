@@ -1,3 +1,4 @@
+import ./caller { callers }
 import ./sheet { Ring }
 import ./symbol { Symbol }
 import ./vector { Vector }
@@ -66,4 +67,13 @@ test "no mark is ever made in a shadow or off the paper" (aim: Aim) {
   for mark in reading.sheet.marks {
     expect mark.at.length() <= 410.0 and mark.at.distance_to(on_the_way) > 35.0
   }
+}
+
+test "a reading goes on until the last chosen symbol is singed, and then takes no more rolls" {
+  var reading = callers[0].deal.lay_out()
+  play(edit reading, Aim { place: 331, turn: 32, push: 20 })
+  expect reading.sheet.missing() == [:heart] and reading.can_roll()
+  play(edit reading, Aim { place: 289, turn: -16, push: 83 })
+  reading.roll(straight_up)
+  expect reading.is_over() and not reading.is_rolling() and reading.rolls_done == 2
 }
