@@ -127,3 +127,20 @@ pub proof fn slower_is_never_cooler(slow: Size, fast: Size) {
   require slow <= fast
   claim heat_at(slow) >= heat_at(fast)
 }
+
+// Of two balls, the slower leaves a mark that's at least as hot, on any sheet and at any hour.
+pub proof fn slower_ball_burns_as_hot(one: Reading, slow: Ball, other: Reading, fast: Ball) {
+  require slow.speed() <= fast.speed()
+  claim if one.mark_from(slow) is some(slow_mark) and other.mark_from(fast) is some(fast_mark) {
+    slow_mark.heat >= fast_mark.heat
+  }
+}
+
+// The same heat at every speed would meet the claims above, and leave nothing to aim for.
+pub proof fn lingering_burns_twice_as_hot(reading: Reading, slow: Ball, fast: Ball) {
+  require slow.speed() <= 100.0 and fast.speed() >= 500.0
+  claim if reading.mark_from(slow) is some(slow_mark)
+      and reading.mark_from(fast) is some(fast_mark) {
+    slow_mark.heat >= 2 * fast_mark.heat
+  }
+}
