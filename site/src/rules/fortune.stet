@@ -15,6 +15,11 @@ pub fn tell(sheet: Sheet) -> List<Line> {
     line.symbol == sheet.singed[i] and line.vision == vision_of(sheet.singed[i])
   }
 
+  // Each line leads on from the symbol that was singed just before its own.
+  claim every i, line in result {
+    line.lead == if i == 0 { "I see" } else { lead_from(sheet.singed[i - 1]) }
+  }
+
   // Nobody is told of a symbol that was only warmed.
   claim every line in result { sheet.heat(line.symbol) > 451 }
 
@@ -29,7 +34,24 @@ pub fn tell(sheet: Sheet) -> List<Line> {
 
 // The parting words, which come from the symbol that was singed last.
 pub fn advice(sheet: Sheet) -> Str {
+  claim result
+    == if sheet.singed.is_empty() {
+      "The paper keeps its secrets today."
+    } else {
+      advice_of(sheet.singed[sheet.singed.size - 1])
+    }
+
   advice_of(sheet.singed.last() else return "The paper keeps its secrets today.")
+}
+
+// A symbol that was spared, or only warmed, puts none of its words into the fortune.
+pub proof fn spared_symbol_has_no_say(sheet: Sheet, spared: Symbol) {
+  require sheet.heat(spared) <= 451
+  claim every line in tell(sheet) {
+    line.lead != lead_from(spared) and line.vision != vision_of(spared)
+  }
+
+  claim advice(sheet) != advice_of(spared)
 }
 
 pub table vision_of(symbol: Symbol) -> Str {

@@ -39,3 +39,28 @@ test "no two symbols have the same words" {
   words = Symbol.all.flat_map(symbol => [vision_of(symbol), lead_from(symbol), advice_of(symbol)])
   expect Set.of(words).size == words.size
 }
+
+// The claims take the tables on trust, so they wouldn't notice two rows that had changed places.
+test "a symbol's vision, lead and advice are all about that symbol" {
+  cues: List<(Symbol, Text, Text, Text)> = [
+    (:heart, "love", "love", "Say it"),
+    (:key, "key", "door", "knock"),
+    (:ship, "voyage", "voyage", "Pack"),
+    (:coin, "money", "money", "pockets"),
+    (:letter, "letter", "letter", "post"),
+    (:house, "house", "roof", "feet"),
+    (:crown, "honor", "honor", "surprised"),
+    (:cup, "feast", "toast", "hungry"),
+    (:acorn, "beginning", "seed", "Water"),
+    (:eye, "truth", "truth", "Look"),
+    (:serpent, "two tongues", "false friend", "spoons"),
+    (:dagger, "quarrel", "quarrel", "last word"),
+    (:storm, "storm", "storm", "washing"),
+    (:hourglass, "wait", "patience", "book"),
+  ]
+  expect cues.map(cue => cue.0) == Symbol.all
+  for (symbol, in_vision, in_lead, in_advice) in cues {
+    expect vision_of(symbol).contains(in_vision) and lead_from(symbol).contains(in_lead)
+    expect advice_of(symbol).contains(in_advice)
+  }
+}
