@@ -25,6 +25,9 @@ pub fn color_of(tab: BrowserTab, point: Vector) -> TestColor {
 pub const at_the_letter = Aim { place: 331, turn: 32, push: 20 }
 pub const at_the_heart = Aim { place: 289, turn: -16, push: 83 }
 
+// The focus of this roll keeps to a level line just below the middle.
+pub const straight_across = Aim { place: 270, turn: 0, push: 1 }
+
 pub fn open_game() -> BrowserTab {
   tab = open_tab("/")
   tab.set_frame_rate(4)

@@ -6,9 +6,6 @@ import ../rules/vector { Vector }
 import ./shapes { Pen, disk, glow, prepare, scene_width }
 import ./tabletop { draw_tabletop }
 
-// The fastest ball goes less far than this in a tick, so a longer step is a gap in the line.
-const longest_step = 10.0
-
 pub type Paper {
   pub readonly canvas: HTMLCanvasElement,
   pen: Pen,
@@ -31,10 +28,7 @@ pub fn Paper.draw(self, pen: Pen) {
 }
 
 pub fn Paper.catch_up(edit self, sheet: Sheet) {
-  for i in @marks_drawn..sheet.marks.size {
-    draw_mark(@pen, sheet.marks[i], sheet.marks[max(i - 1, 0)])
-  }
-
+  for mark in sheet.marks[@marks_drawn..] { draw_mark(@pen, mark) }
   for symbol in sheet.singed[@rings_charred..] {
     if sheet.rings.get(symbol) is some(ring) { char_ring(@pen, ring.center, Int(symbol)) }
   }
@@ -58,12 +52,11 @@ fn char_ring(pen: Pen, center: Vector, seed: Int) {
 }
 
 // A mark's heat is shared among dabs along the way that the focus came, so a fast line is faint.
-fn draw_mark(pen: Pen, mark: Mark, previous: Mark) {
-  back = previous.at - mark.at
-  follows_gap = back.length() > longest_step or back.length() == 0.0
-  dabs = if follows_gap { 1 } else { (back.length() / 1.2).to_int_clamped(1, 8) }
+fn draw_mark(pen: Pen, mark: Mark) {
+  back = (mark.from else mark.at) - mark.at
+  dabs = (back.length() / 1.2).to_int_clamped(1, 8)
   strength = mark.strength()
-  share = if follows_gap { strength.powi(2) } else { strength / F64(dabs) }
+  share = if mark.from is none { strength.powi(2) } else { strength / F64(dabs) }
 
   // Paper burns unevenly, and this makes it so in the same way each time that it's drawn.
   grain = 1.0 + 0.16 * (mark.at.x * 0.9).sin() * (mark.at.y * 0.7).sin()

@@ -3,6 +3,7 @@ import ./ball { Aim, Ball }
 import ./ornament { Ornament }
 import ./sheet { Heat, Mark, Sheet, paper_radius }
 import ./sun { Sun }
+import ./vector { Vector }
 
 // There's one roll for each hour from 9 to 3.
 pub const first_hour = 9
@@ -14,9 +15,12 @@ pub type Reading {
   pub readonly rolls_done: Int = 0,
   // This is none between rolls.
   pub readonly ball: Ball? = none,
+  // Where this roll's latest tick left a mark, if it left one.
+  burning_at: Vector? = none,
 }
   claim 0 <= @rolls_done <= 7
   claim @ball is none or @rolls_done < 7
+  claim @ball is not none or @burning_at is none
 
 pub fn Reading.new(take sheet: Sheet, take ornaments: List<Ornament>) -> Reading {
   claim result.hour() == 9 and result.rolls_done == 0 and result.ball is none
@@ -71,10 +75,18 @@ pub fn Reading.tick(edit self) {
 
     // The paper darkens at the focus while the ball is in sunlight, and otherwise not at all.
     if sun.shines_through(moved.at, @ornaments) and focus.length() <= paper_radius {
-      identical(@sheet.marks, old @sheet.marks + [Mark { at: focus, heat: heat_of(moved) }])
+      mark = Mark { at: focus, heat: heat_of(moved), from: old @burning_at }
+      identical(@sheet.marks, old @sheet.marks + [mark])
     } else {
       identical(@sheet, old @sheet)
     }
+  }
+
+  // The next mark is joined to this tick's. The line ends at a tick with no mark, or with the roll.
+  claim if @is_rolling() and @sheet.marks.size > old @sheet.marks.size {
+    identical(@burning_at, @sheet.marks.last()?.at)
+  } else {
+    @burning_at is none
   }
 
   // The sun moves on by an hour when the ball settles, and at no other time.
@@ -86,12 +98,15 @@ pub fn Reading.tick(edit self) {
   claim identical(@sheet.rings, old @sheet.rings) and identical(@ornaments, old @ornaments)
 
   ball = (@ball else return).after_tick()
-  if @mark_from(ball) is some(mark) { @sheet.scorch(mark) }
+  new_mark = @mark_from(ball)
+  if new_mark is some(mark) { @sheet.scorch(mark) }
   if ball.has_settled() {
     @ball = none
+    @burning_at = none
     @rolls_done += 1
   } else {
     @ball = ball
+    @burning_at = new_mark?.at
   }
 }
 
@@ -114,7 +129,7 @@ pub fn Reading.mark_from(self, ball: Ball) -> Mark? {
   sun = @sun()
   focus = sun.focus_of(ball.at)
   is_burning = sun.shines_through(ball.at, @ornaments) and focus.length() <= paper_radius
-  if is_burning { Mark { at: focus, heat: heat_of(ball) } } else { none }
+  if is_burning { Mark { at: focus, heat: heat_of(ball), from: @burning_at } } else { none }
 }
 
 fn heat_of(ball: Ball) -> Heat { heat_at(ball.speed().to_int_clamped(0, 10_000)) }

@@ -77,3 +77,18 @@ test "a reading goes on until the last chosen symbol is singed, and then takes n
   reading.roll(straight_up)
   expect reading.is_over() and not reading.is_rolling() and reading.rolls_done == 2
 }
+
+test "a mark is joined to the one before just if that was made a tick earlier" (aims: (Aim, Aim)) {
+  var reading = callers[6].deal.lay_out()
+  for aim in [aims.0, aims.1] {
+    var previous: Vector? = none
+    reading.roll(aim)
+    while reading.is_rolling() {
+      count = reading.sheet.marks.size
+      reading.tick()
+      mark = reading.sheet.marks.get(count)
+      if mark is some(made) { expect made.from == previous }
+      previous = mark?.at
+    }
+  }
+}

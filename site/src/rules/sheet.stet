@@ -11,8 +11,9 @@ pub const ring_radius = 42.0
 // What the focus gives the paper in one tick.
 pub type Heat = Int where 1 <= it <= 24
 
-// One tick's worth of scorching.
-pub data Mark { at: Vector, heat: Heat }
+// One tick's worth of scorching. `from` is where the focus burned in the tick before, and is none
+// if the line starts here.
+pub data Mark { at: Vector, heat: Heat, from: Vector? = none }
 
 // This is 1 for the hottest mark.
 pub fn Mark.strength(self) -> F64 { F64(@heat) / 24.0 }

@@ -1,0 +1,44 @@
+import test_tabs { BrowserTab, wait }
+import ../player { color_of, open_game, reading_after, roll, set_aim, straight_across }
+import ../rules/ball { Aim }
+
+with test_tabs
+
+// After as many rolls, two such tabs have the same light and dots, and differ only in their marks.
+fn tab_after(aims: [Aim]) -> BrowserTab {
+  tab = open_game()
+  for aim in aims { roll(tab, aim) }
+  set_aim(tab, straight_across)
+  wait(1s)
+  tab
+}
+
+fn darkening(scorched: BrowserTab, clean: BrowserTab, point: Vector) -> Int {
+  color_of(clean, point).r - color_of(scorched, point).r
+}
+
+test "the line breaks at a shadow, and even at the tip of one" {
+  set_time_limit(120s)
+  aim = Aim { place: 182, turn: 14, push: 49 }
+  (scorched, clean) = (tab_after([aim]), tab_after([straight_across]))
+
+  // The focus clips the bell's lip on its way down, and crosses more of the bell on its way back.
+  marks = reading_after([aim]).sheet.marks
+  for (i, width) in [(247, 9.7), (345, 44.0)] {
+    (out, back) = (marks[i - 1].at, marks[i].at)
+    expect out.distance_to(back).is_near(width, 0.1)
+    expect darkening(scorched, clean, marks[i - 3].at) > 15
+    expect darkening(scorched, clean, (out + back) / 2.0) <= 2
+    expect darkening(scorched, clean, marks[i + 2].at) > 15
+  }
+}
+
+test "a fast line in sunlight has no breaks between its marks" {
+  set_time_limit(120s)
+  aim = Aim { place: 180, turn: 0, push: 100 }
+  (scorched, clean) = (tab_after([aim]), tab_after([straight_across]))
+  marks = reading_after([aim]).sheet.marks
+  for i in 5..12 {
+    expect darkening(scorched, clean, (marks[i - 1].at + marks[i].at) / 2.0) > 8
+  }
+}
