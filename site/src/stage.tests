@@ -105,6 +105,23 @@ test "the focus is out while it lies in a shadow" {
   expect color_of(tab, sun.focus_of(shaded[shaded.size / 2].start())).b < 190
 }
 
+test "the focus is out while a shadow lies on the ball's center alone" {
+  tab = open_game()
+  tab.click("Callers")
+  tab.click("The Fortune Teller, 0 of 3 seals")
+  reading = callers[6].deal.lay_out()
+  sun = reading.sun()
+  shaded = List.filled_by(360, place => Aim { place, turn: 0, push: 1 }).filter(aim => {
+    sun.is_hidden_from(aim.start(), reading.ornaments)
+      and not sun.is_hidden_from(sun.focus_of(aim.start()), reading.ornaments)
+  })
+
+  aim = shaded[shaded.size / 2]
+  set_aim(tab, aim)
+  wait(1s)
+  expect color_of(tab, sun.focus_of(aim.start())).b < 190
+}
+
 test "a dashed outline lies where the shadow will be in an hour" {
   tab = open_game()
   later = reading_after([at_the_letter])

@@ -41,6 +41,11 @@ pub fn Scene.new(canvas: HTMLCanvasElement, pixels: Int, reading: Reading, aim: 
 }
 
 pub fn Scene.advance(edit self, seconds: F64, reading: Reading, aim: Aim) {
+  // While the paper can burn, the picture doesn't lag behind the game.
+  claim if reading.ball is some(ball) {
+    identical(@ball_at, ball.at) and identical(Sun.at(@hour), reading.sun())
+  }
+
   if not @is_calm {
     @seconds += seconds
     @smoke.advance(seconds, reading.sheet)
@@ -57,6 +62,23 @@ pub fn Scene.advance(edit self, seconds: F64, reading: Reading, aim: Aim) {
 }
 
 pub fn Scene.draw(self, reading: Reading, aim: Aim, foreseen: Forecast?) {
+  // The focus is alight just while it's day, and no shadow lies on it or on the ball's center.
+  claim before draw_crystal(_, at, light, is_lit, _) {
+    is_lit
+      == (reading.rolls_done < 7
+        and not light.is_hidden_from(at, reading.ornaments)
+        and not light.is_hidden_from(light.focus_of(at), reading.ornaments))
+  }
+
+  // One sun casts the focus and the shadows, so the shadows in sight are those that put it out.
+  claim before draw_crystal(_, at, light, _, _) {
+    identical(at, @ball_at) and identical(light, Sun.at(@hour))
+  }
+
+  claim before draw_shadows(_, light, ornaments) {
+    identical(light, Sun.at(@hour)) and identical(ornaments, reading.ornaments)
+  }
+
   sun = Sun.at(@hour)
   corner = -scene_width / 2.0
   @pen.clear_rect(corner, corner, scene_width, scene_width)
