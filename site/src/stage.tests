@@ -1,5 +1,8 @@
 import test_tabs { BrowserTab, css, wait }
-import ./player { at_the_letter, clock, color_of, open_game, reading_after, ring_of, roll, set_aim }
+import ./player {
+  at_the_heart, at_the_letter, clock, color_of, open_game, reading_after, ring_of, roll, set_aim,
+  straight_across,
+}
 import ./rules/ball { Aim }
 import ./rules/caller { callers }
 import ./rules/vector { Vector }
@@ -149,4 +152,28 @@ test "the first symbol's badge has the upright stroke of a 1" {
   badge = ring_of(:letter) + Vector.toward(45.0, length: 45.0)
   for y in [-4.0, -1.0, 2.0] { expect color_of(tab, badge + Vector { y }).r < 150 }
   for x in [-5.0, 5.0] { expect color_of(tab, badge + Vector { x }).r > 230 }
+}
+
+// A figure's shape depends on the machine's fonts, so this compares one badge with another.
+test "a symbol's badge has another figure when it's singed second" {
+  set_time_limit(120s)
+  tab = open_game()
+  roll(tab, Aim { place: 253, turn: 3, push: 58 })
+  set_aim(tab, straight_across)
+  wait(1s)
+  as_first = ink_on_badge(tab, ring_of(:heart))
+
+  tab.click("Fresh sheet")
+  roll(tab, at_the_letter)
+  roll(tab, at_the_heart)
+  as_second = ink_on_badge(tab, ring_of(:heart))
+  expect as_first.has(true) and as_second.has(true) and as_second != as_first
+}
+
+fn ink_on_badge(tab: BrowserTab, center: Vector) -> List<Bool> {
+  corner = center + Vector.toward(45.0, length: 45.0) - 4.0
+  List.filled_by(
+    25,
+    i => color_of(tab, corner + Vector { x: F64(i % 5), y: F64(i / 5) } * 2.0).r < 150,
+  )
 }

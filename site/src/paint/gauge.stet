@@ -8,6 +8,9 @@ import ./glyph { draw_glyph }
 import ./shapes { Pen, circle, disk, draw_at, stroke, write }
 
 pub fn draw_gauges(pen: Pen, sheet: Sheet, seconds: F64) {
+  // Only a singed symbol glows, and its number is its place in the order of singeing.
+  claim before draw_ember(_, symbol, number, _, _) { sheet.singed.get(number - 1) == symbol }
+
   for symbol, ring in sheet.rings {
     draw_at(pen, ring.center, () => {
       if sheet.singed.find(symbol) is some(position) {
@@ -28,6 +31,8 @@ pub fn draw_heat(pen: Pen, heat: Int, color: Str) {
 }
 
 fn draw_ember(pen: Pen, symbol: Symbol, number: Int, is_chosen: Bool, seconds: F64) {
+  claim before write(_, text, _, _, _) { text == "{number}" }
+
   (halo, core) = if is_chosen { ("255 110 20", "#ffd98a") } else { ("90 140 255", "#cfe0ff") }
   flicker = 0.2 + 0.07 * (seconds * 2.3 + F64(number) * 1.7).sin()
   for width in [9.0, 6.0, 4.0] { draw_glyph(pen, symbol, "rgb({halo} / {flicker})", width) }
