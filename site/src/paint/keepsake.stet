@@ -5,18 +5,22 @@ import ../rules/sheet { Sheet }
 import ../rules/vector { Vector }
 import ./gauge { draw_gauges }
 import ./paper { Paper }
-import ./shapes { glow, prepare, scene_width, write }
+import ./shapes { Pen, glow, prepare, scene_width, write }
 
 const pixels_per_unit = 1.5
 const line_height = 42.0
 
 pub fn draw_keepsake(sheet: Sheet, caller_name: Str) -> HTMLCanvasElement {
-  lines = fortune.tell(sheet)
+  // The paper goes into the picture only once it has this sheet's marks.
+  claim before Paper.draw(_, _) {
+    any Paper.catch_up(_, shown) returned _ { identical(shown, sheet) }
+  }
+
   canvas = document.create_element("canvas")
   pen = prepare(
     canvas,
     pixels(scene_width),
-    extra_height: pixels(line_height * F64(lines.size + 5)),
+    extra_height: pixels(line_height * F64(sheet.singed.size + 5)),
   )
   glow(pen, Vector { y: -500.0 }, 2000.0, [(0.0, "#52283c"), (0.45, "#28132a"), (1.0, "#150b1a")])
 
@@ -24,7 +28,23 @@ pub fn draw_keepsake(sheet: Sheet, caller_name: Str) -> HTMLCanvasElement {
   paper.catch_up(sheet)
   paper.draw(pen)
   draw_gauges(pen, sheet, 0.0)
+  write_fortune(pen, sheet, caller_name)
+  canvas
+}
 
+fn write_fortune(pen: Pen, sheet: Sheet, caller_name: Str) {
+  // Between the caller's name and the game's come the fortune's sentences and then its advice.
+  spec told = fortune.tell(sheet)
+  claim write.calls.size == told.size + 3
+  claim before write(_, text, _, _, _) {
+    if told.get(write.calls.size - 1) is some(line) { text == line.sentence() }
+  }
+
+  claim before write(_, text, _, _, _) {
+    if write.calls.size == told.size + 1 { text == fortune.advice(sheet) }
+  }
+
+  lines = fortune.tell(sheet)
   write(pen, caller_name, row(0.5), 36, "#ecc878")
   for i, line in lines {
     write(pen, line.sentence(), row(F64(i) + 1.8), 26, "#f3e7d0")
@@ -32,7 +52,6 @@ pub fn draw_keepsake(sheet: Sheet, caller_name: Str) -> HTMLCanvasElement {
 
   write(pen, fortune.advice(sheet), row(F64(lines.size) + 2.1), 30, "#ff9447")
   write(pen, "The Rolling Burning Glass", row(F64(lines.size) + 4.0), 18, "#9a8291")
-  canvas
 }
 
 fn pixels(length: F64) -> Int { (length * pixels_per_unit).to_int_clamped() }

@@ -28,6 +28,13 @@ pub fn Paper.draw(self, pen: Pen) {
 }
 
 pub fn Paper.catch_up(edit self, sheet: Sheet) {
+  // Each new mark is drawn once, and no old one is drawn again.
+  claim before draw_mark(_, mark) {
+    identical(some(mark), sheet.marks.get(old @marks_drawn + draw_mark.calls.size))
+  }
+
+  claim @marks_drawn == sheet.marks.size and @marks_drawn == old @marks_drawn + draw_mark.calls.size
+
   for mark in sheet.marks[@marks_drawn..] { draw_mark(@pen, mark) }
   for symbol in sheet.singed[@rings_charred..] {
     if sheet.rings.get(symbol) is some(ring) { char_ring(@pen, ring.center, Int(symbol)) }
