@@ -15,9 +15,18 @@ pub data Glimpse { at: Vector, heat: Heat? }
 pub data Forecast { path: List<Glimpse>, sheet: Sheet, singes: List<Symbol>, is_whole: Bool }
 
 pub fn foresee(reading: Reading, aim: Aim, seconds: Int) -> Forecast {
+  // It shows the real roll as it will stand after just that many seconds.
+  spec real = after_ticks(after_roll(reading, aim), 120 * seconds)
+  claim identical(result.sheet, real.sheet) and result.is_whole == (real.ball is none)
+  claim every symbol: Symbol {
+    result.singes.has(symbol) == (reading.sheet.heat(symbol) <= 451 < real.sheet.heat(symbol))
+  }
+
   var future = copy reading, path = List<Glimpse>()
   future.roll(aim)
   for tick in 0..seconds * ticks_per_second {
+    invariant identical(future, after_ticks(after_roll(reading, aim), tick))
+
     future.tick()
     ball = future.ball else break
     if tick % ticks_between_glimpses == 0 {
@@ -27,4 +36,19 @@ pub fn foresee(reading: Reading, aim: Aim, seconds: Int) -> Forecast {
 
   singes = future.sheet.singed.filter(symbol => not reading.sheet.singed.has(symbol))
   Forecast { path, singes, is_whole: not future.is_rolling(), sheet: future.sheet }
+}
+
+spec fn after_ticks(reading: Reading, count: Int) -> Reading {
+  if count <= 0 { reading } else { after_tick(after_ticks(reading, count - 1)) }
+}
+
+// A claim can't make a call that edits, so these two edit a copy.
+fn after_roll(take reading: Reading, aim: Aim) -> Reading {
+  reading.roll(aim)
+  reading
+}
+
+fn after_tick(take reading: Reading) -> Reading {
+  reading.tick()
+  reading
 }

@@ -18,3 +18,16 @@ test "a symbol that's singed already isn't foreseen again" {
   forecast = foresee(reading, Aim { place: 289, turn: -16, push: 83 }, 11)
   expect forecast.singes == [:heart] and forecast.is_whole
 }
+
+test "each glimpse is where the real focus will be, and has the heat that it will give" (aim: Aim) {
+  var reading = callers[6].deal.lay_out()
+  path = foresee(reading, aim, 3).path
+  reading.roll(aim)
+  for glimpse in path {
+    count = reading.sheet.marks.size
+    reading.tick()
+    expect reading.ball.map(ball => reading.sun().focus_of(ball.at)) == glimpse.at
+    expect reading.sheet.marks.get(count)?.heat == glimpse.heat
+    for _ in 0..3 { reading.tick() }
+  }
+}
