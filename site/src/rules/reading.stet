@@ -30,7 +30,13 @@ pub fn Reading.new(take sheet: Sheet, take ornaments: List<Ornament>) -> Reading
 }
 
 pub fn Reading.hour(self) -> Int { first_hour + @rolls_done }
-pub fn Reading.sun(self) -> Sun { Sun.at(F64(@hour())) }
+
+pub fn Reading.sun(self) -> Sun {
+  claim identical(result, Sun.at(F64(9 + @rolls_done)))
+
+  Sun.at(F64(@hour()))
+}
+
 pub fn Reading.is_rolling(self) -> Bool { @ball is not none }
 
 // There's a roll left in the day, and a chosen symbol that still needs it.

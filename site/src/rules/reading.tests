@@ -61,6 +61,19 @@ test "the day ends after seven rolls" {
   expect reading.is_over() and not reading.is_rolling()
 }
 
+test "every roll of the day moves the sun on, and the focus and the shadows with it" {
+  var reading = with_heart_at(out_of_the_way)
+  bell = bell_shading(on_the_way)
+  for _ in 0..7 {
+    before = reading.sun()
+    play(edit reading, straight_up)
+    after = reading.sun()
+    expect after.bearing == before.bearing + 25.0
+    expect after.focus_of(Vector {}).distance_to(before.focus_of(Vector {})) > 20.0
+    expect after.shadow_of(bell).distance_to(before.shadow_of(bell)) > 60.0
+  }
+}
+
 test "no mark is ever made in a shadow or off the paper" (aim: Aim) {
   var reading = with_heart_at(out_of_the_way, ornaments: [bell_shading(on_the_way)])
   play(edit reading, aim)

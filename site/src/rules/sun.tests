@@ -21,3 +21,12 @@ test "a shadow moves with the sun" {
   expect noon.is_hidden_from(Vector {}, [bell])
   expect not Sun.at(9.0).is_hidden_from(Vector {}, [bell])
 }
+
+test "each of several ornaments casts its own shadow" {
+  ornaments =
+    List.filled_by(4, i => Ornament { shape: :bell, at_noon: Vector { x: 200.0 * F64(i) } })
+  for ornament in ornaments {
+    expect noon.is_hidden_from(ornament.at_noon, ornaments)
+    expect not noon.is_hidden_from(ornament.at_noon + Vector { x: 100.0 }, ornaments)
+  }
+}
