@@ -57,6 +57,37 @@ test "a stray symbol enters the fortune, and a worse reading doesn't take away s
   expect tab.is_visible("The Postmistress, 3 of 3 seals") and tab.count(css(".earned")) == 3
 }
 
+test "a symbol that's singed after the last chosen one still costs its seal, saved and shown" {
+  set_time_limit(120s)
+  tab = open_game()
+  roll(tab, Aim { place: 253, turn: 3, push: 58 })
+  roll(tab, Aim { place: 203, turn: -48, push: 56 })
+  expect outcome(tab)[0] == "A mixed blessing 2 of 3 seals"
+  expect tab.texts(css(".fortune li")).last() == "The letter tells of an honor long overdue."
+  tab.reload()
+  tab.click("Callers")
+  expect tab.is_visible("The Postmistress, 2 of 3 seals")
+}
+
+test "a clean reading that's over par earns two seals, and leads on from a later caller too" {
+  set_time_limit(120s)
+  tab = open_game()
+  tab.click("Callers")
+  tab.click("The Farmer, 0 of 3 seals")
+  roll(tab, Aim { place: 191, turn: -70, push: 81 })
+  roll(tab, Aim { place: 16, turn: -75, push: 47 })
+  roll(tab, Aim { place: 178, turn: 19, push: 35 })
+  expect outcome(tab) == [
+    "A true reading 2 of 3 seals",
+    "Singed every chosen symbol",
+    "Spared all the rest",
+    "Took 3 rolls, and par is 2",
+  ]
+  expect tab.texts(css(".outcome li:has(.earned)")) == outcome(tab)[1..3]
+  tab.click("Next caller")
+  expect tab.texts(css(".caller h2")) == ["The Inspector par 3"]
+}
+
 test "the sun goes after seven rolls, and the sheet can be tried again" {
   set_time_limit(120s)
   tab = open_game()
