@@ -1,4 +1,5 @@
 import test_tabs { css, wait }
+import ./paint/glyph { path_of }
 import ./player { at_the_heart, at_the_letter, clock, open_game, reading_after, roll, set_aim }
 import ./rules/ball { Aim }
 
@@ -32,6 +33,11 @@ test "the fortune gains a line with each symbol, and its advice at the end" {
     "The letter tells of a love that asks for nothing.",
     "Say it first.",
   ]
+
+  for list in [".fortune", ".chosen"] {
+    expect tab.attribute(css("{list} li:nth-child(1) path"), "d") == "{path_of(:letter)}"
+    expect tab.attribute(css("{list} li:nth-child(2) path"), "d") == "{path_of(:heart)}"
+  }
 }
 
 test "the page says what a roll will singe, without burning anything" {

@@ -31,6 +31,7 @@ pub fn draw_heat(pen: Pen, heat: Int, color: Str) {
 }
 
 fn draw_ember(pen: Pen, symbol: Symbol, number: Int, is_chosen: Bool, seconds: F64) {
+  claim before draw_glyph(_, drawn, _, _) { drawn == symbol }
   claim before write(_, text, _, _, _) { text == "{number}" }
 
   (halo, core) = if is_chosen { ("255 110 20", "#ffd98a") } else { ("90 140 255", "#cfe0ff") }

@@ -20,6 +20,8 @@ const brass = "#c9a255"
 const faint_ink = "rgb(70 80 120 / 0.16)"
 
 pub fn draw_tabletop(pen: Pen, sheet: Sheet) {
+  claim before print_symbol(_, symbol, ring) { identical(sheet.rings.get(symbol), some(ring)) }
+
   var rng = random.new(451)
   draw_rim(pen, edit rng)
   draw_dial(pen)
@@ -113,6 +115,11 @@ fn draw_contours(pen: Pen) {
 }
 
 fn print_symbol(pen: Pen, symbol: Symbol, ring: Ring) {
+  // A ring shows its own symbol, by sign and by name, so what a player aims at is what's told.
+  claim before draw_glyph(_, drawn, _, _) { drawn == symbol }
+  claim before write(_, text, _, _, _) { text == symbol.title }
+  claim draw_glyph called and write called
+
   ink = if ring.is_chosen { "#a82318" } else { "#34507c" }
   disk(pen, middle, ring_radius, if ring.is_chosen { "#f8d98a" } else { "#e4e0cb" })
   circle(pen, middle, ring_radius, ink, 1.5)
