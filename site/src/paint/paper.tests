@@ -42,3 +42,23 @@ test "a fast line in sunlight has no breaks between its marks" {
     expect darkening(scorched, clean, (marks[i - 1].at + marks[i].at) / 2.0) > 8
   }
 }
+
+test "marks show with reduced motion too, and are just as dark after a later roll" {
+  set_time_limit(120s)
+  tab = open_game()
+  tab.set_reduced_motion(true)
+  tab.click("Fresh sheet")
+  aim = Aim { place: 253, turn: 3, push: 58 }
+  roll(tab, aim)
+  set_aim(tab, straight_across)
+  wait(1s)
+
+  // The dish's shading turns with the sun, but leaves this stretch of the line clear at both hours.
+  stretch = Vector { x: 115.0, y: 78.0 }
+  marks = reading_after([aim]).sheet.marks.filter(mark => mark.at.distance_to(stretch) < 15.0)
+  colors = marks.map(mark => color_of(tab, mark.at))
+  expect colors.size > 4 and colors.all(color => color.r < 200)
+
+  roll(tab, straight_across)
+  expect marks.map(mark => color_of(tab, mark.at)) == colors
+}
