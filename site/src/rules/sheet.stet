@@ -36,7 +36,8 @@ pub type Sheet {
 }
   // A symbol's heat is the sum of all the marks that were ever made in its ring.
   claim every symbol, ring in @rings {
-    (@heats.get(symbol) else 0) == @marks.sum(mark => ring.heat_from(mark))
+    (@heats.get(symbol) else 0)
+      == @marks.sum(mark => if ring.covers(mark.at) { mark.heat } else { 0 })
   }
   claim every symbol, _ in @heats { @rings.has(symbol) }
   // The singed symbols are just those whose heat has passed the threshold.
