@@ -19,7 +19,7 @@ pub fn foresee(reading: Reading, aim: Aim, seconds: Int) -> Forecast {
   spec real = after_ticks(after_roll(reading, aim), 120 * seconds)
   claim identical(result.sheet, real.sheet) and result.is_whole == (real.ball is none)
   claim every symbol: Symbol {
-    result.singes.has(symbol) == (reading.sheet.heat(symbol) <= 451 < real.sheet.heat(symbol))
+    result.singes.has(symbol) == (reading.sheet.heat(symbol) <= 451 < result.sheet.heat(symbol))
   }
 
   var future = copy reading, path = List<Glimpse>()
@@ -28,18 +28,30 @@ pub fn foresee(reading: Reading, aim: Aim, seconds: Int) -> Forecast {
     invariant identical(future, after_ticks(after_roll(reading, aim), tick))
 
     future.tick()
+    proof stays_settled(after_roll(reading, aim), tick + 1, 120 * seconds)
     ball = future.ball else break
     if tick % ticks_between_glimpses == 0 {
       path.push(Glimpse { at: future.sun().focus_of(ball.at), heat: future.mark_from(ball)?.heat })
     }
   }
 
-  singes = future.sheet.singed.filter(symbol => not reading.sheet.singed.has(symbol))
+  prove identical(future, real)
+  singes = future.sheet.singed_since(reading.sheet)
   Forecast { path, singes, is_whole: not future.is_rolling(), sheet: future.sheet }
 }
 
 spec fn after_ticks(reading: Reading, count: Int) -> Reading {
   if count <= 0 { reading } else { after_tick(after_ticks(reading, count - 1)) }
+}
+
+// This is why a forecast can stop early, once the ball has settled.
+proof fn stays_settled(reading: Reading, now: Int, later: Int) {
+  require 0 <= now <= later
+  claim if after_ticks(reading, now).ball is none {
+    identical(after_ticks(reading, later), after_ticks(reading, now))
+  }
+
+  if now < later { stays_settled(reading, now, later - 1) }
 }
 
 // A claim can't make a call that edits, so these two edit a copy.

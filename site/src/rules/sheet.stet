@@ -93,3 +93,11 @@ pub fn Sheet.missing(self) -> List<Symbol> { @chosen().filter(symbol => not @sin
 
 // The singed symbols that should have been spared.
 pub fn Sheet.strays(self) -> List<Symbol> { @singed.filter(symbol => not @is_chosen(symbol)) }
+
+pub fn Sheet.singed_since(self, earlier: Sheet) -> List<Symbol> {
+  claim every symbol: Symbol {
+    result.has(symbol) == (earlier.heat(symbol) <= 451 < @heat(symbol))
+  }
+
+  @singed.filter(symbol => not earlier.singed.has(symbol))
+}
