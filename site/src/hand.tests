@@ -76,3 +76,14 @@ test "a second finger is ignored, and an interrupted touch doesn't roll" {
   tab.cancel_touch()
   expect aim_shown(tab) == opening_aim and tab.is_enabled("Roll")
 }
+
+test "a tap on the ball that slips toward the middle doesn't roll it, on a phone" {
+  tab = open_game()
+  tab.resize(360, 740)
+  player.set_aim(tab, player.straight_across)
+  edge = pixel_of(tab, Vector { x: -333.0 })
+  tab.finger_down(canvas, edge.x, edge.y)
+  tab.finger_move(canvas, edge.x + 8.0, edge.y)
+  tab.finger_up()
+  expect tab.is_enabled("Roll") and aim_shown(tab) == "270 0 1"
+}
