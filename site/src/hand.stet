@@ -36,16 +36,26 @@ pub fn move(event: PointerEvent) {
   held = grip_of(event) else return
   point = point_of(event)
   pixels_moved = point.distance_to(held.pressed_at) * event.width / scene_width
-  gesture: Gesture = match held.gesture {
-    :carrying if point.length() < aiming_radius => :aiming
-    :tapping if pixels_moved >= tap_slack => :aiming
-    else => held.gesture
-  }
-
+  gesture = held.gesture.after_move(point, pixels_moved)
   @grip = Grip { ..held, gesture }
   game.set_aim(
     if gesture == :carrying { carried_to(game.aim, point) } else { pointed_at(game.aim, point) }
   )
+}
+
+// `pixels_moved` is how far the pointer now is from where it was pressed.
+fn Gesture.after_move(self, point: Vector, pixels_moved: F64) -> Gesture {
+  // Letting go while aiming spends a roll, so a slip of the finger never begins to aim.
+  claim if pixels_moved < 10.0 { result == self }
+
+  // A drag well in from the rim always does.
+  claim if pixels_moved >= 10.0 and point.length() < 300.0 { result == :aiming }
+
+  match self {
+    :carrying if point.length() < aiming_radius => :aiming
+    :tapping if pixels_moved >= tap_slack => :aiming
+    else => self
+  }
 }
 
 pub fn lift(event: PointerEvent) {
