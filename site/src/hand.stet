@@ -51,11 +51,8 @@ fn Gesture.after_move(self, point: Vector, pixels_moved: F64) -> Gesture {
   // A drag well in from the rim always does.
   claim if pixels_moved >= 10.0 and point.length() < 300.0 { result == :aiming }
 
-  match self {
-    :carrying if point.length() < aiming_radius => :aiming
-    :tapping if pixels_moved >= tap_slack => :aiming
-    else => self
-  }
+  if pixels_moved < tap_slack { return self }
+  if self == :carrying and point.length() >= aiming_radius { :carrying } else { :aiming }
 }
 
 pub fn lift(event: PointerEvent) {
