@@ -62,3 +62,14 @@ test "marks show with reduced motion too, and are just as dark after a later rol
   roll(tab, straight_across)
   expect marks.map(mark => color_of(tab, mark.at)) == colors
 }
+
+test "a slow blot doesn't spread into a shadow, and a fast line doesn't cross its tip" {
+  set_time_limit(120s)
+  (aim, shaded) = each(
+    (Aim { place: 292, turn: 79, push: 55 }, Vector { x: -103.2, y: 119.5 }),
+    (Aim { place: 309, turn: 23, push: 98 }, Vector { x: -60.0, y: 45.6 }),
+  )
+  reading = reading_after([])
+  expect reading.sun().is_hidden_from(shaded, reading.ornaments)
+  expect darkening(tab_after([aim]), tab_after([straight_across]), shaded) <= 2
+}
