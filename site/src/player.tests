@@ -1,4 +1,5 @@
 // What a player does and sees, for the page's tests to share.
+import random
 import test_tabs { BrowserTab, TestColor, css, open_tab, wait }
 import ./rules/ball { Aim }
 import ./rules/caller { callers }
@@ -27,6 +28,10 @@ pub const at_the_heart = Aim { place: 289, turn: -16, push: 83 }
 
 // The focus of this roll keeps to a level line just below the middle.
 pub const straight_across = Aim { place: 270, turn: 0, push: 1 }
+
+pub fn any_aim(edit rng: random.Rng) -> Aim {
+  Aim { place: rng.below(360), turn: rng.below(171) - 85, push: rng.below(100) + 1 }
+}
 
 pub fn open_game() -> BrowserTab {
   tab = open_tab("/")

@@ -1,6 +1,9 @@
+import random
 import test_tabs { BrowserTab, wait }
 import ../player { color_of, open_game, reading_after, roll, set_aim, straight_across }
 import ../rules/ball { Aim }
+import ../rules/caller { callers }
+import ../rules/reading { Reading }
 
 with test_tabs
 
@@ -72,4 +75,72 @@ test "a slow blot doesn't spread into a shadow, and a fast line doesn't cross it
   reading = reading_after([])
   expect reading.sun().is_hidden_from(shaded, reading.ornaments)
   expect darkening(tab_after([aim]), tab_after([straight_across]), shaded) <= 2
+}
+
+// One roll's marks, and the reading as it was before them, which has their sun.
+data Roll { before: Reading, marks: List<Mark> }
+
+// A pixel at the very edge of the light is partly in it, so this looks all round the point.
+fn Roll.lights(self, point: Vector) -> Bool {
+  around(point, 2.5).any(near => {
+    near.length() <= 410.0 and not @before.sun().is_hidden_from(near, @before.ornaments)
+  })
+}
+
+fn Roll.could_darken(self, point: Vector) -> Bool {
+  @lights(point) and @marks.any(mark => mark.at.distance_to(point) < 16.0)
+}
+
+fn around(point: Vector, radius: F64) -> List<Vector> {
+  List.filled_by(8, i => point + Vector.toward(45.0 * F64(i), length: radius))
+}
+
+// Points just beside a mark that no roll's light reached. The tabs' gauges differ, so none is near
+// a ring.
+fn unlit_points(rolls: [Roll]) -> List<Vector> {
+  beside = rolls.flat_map(its => {
+    its.marks.flat_map(mark => around(mark.at, 4.5)).filter(point => not its.lights(point))
+  })
+
+  beside.filter(point => {
+    rolls[0].before.sheet.rings.all((_, ring) => ring.center.distance_to(point) > 70.0)
+      and not rolls.any(its => its.could_darken(point))
+  })
+}
+
+// Makes a roll both on the page and in `reading`.
+fn play(tab: BrowserTab, edit reading: Reading, aim: Aim) -> Roll {
+  roll(tab, aim)
+  set_aim(tab, straight_across)
+  before = copy reading
+  reading.roll(aim)
+  while reading.is_rolling() { reading.tick() }
+  Roll { marks: reading.sheet.marks[before.sheet.marks.size..], before }
+}
+
+test "random rolls darken only paper that their own hour's sun fell on" {
+  set_time_limit(4m)
+  (one, other) = (open_game(), open_game())
+  for tab in [one, other] {
+    tab.click("Callers")
+    tab.click("The Fortune Teller, 0 of 3 seals")
+  }
+
+  var readings = List.filled(2, callers[6].deal.lay_out())
+  var rng = random.new(1), rolls = List<Roll>(), seen = List<Vector>(), darkened = 0
+  for _ in 0..5 {
+    for i, tab in [one, other] {
+      rolls.push(play(tab, edit readings[i], player.any_aim(edit rng)))
+    }
+
+    // This lets the smoke clear.
+    wait(3s)
+    points = unlit_points(rolls)
+    darkened += points.count(point => darkening(one, other, point).abs() > 2)
+    seen.extend(points)
+  }
+
+  expect seen.count(point => point.length() < 410.0) > 30
+  expect seen.count(point => point.length() > 410.0) > 3
+  expect darkened == 0
 }
