@@ -1,6 +1,7 @@
 // A picture to keep: the scorched sheet, with its fortune written underneath.
 import browser
 import ../rules/fortune
+import ../rules/reading { Reading }
 import ../rules/sheet { Sheet }
 import ../rules/vector { Vector }
 import ./gauge { draw_gauges }
@@ -10,12 +11,13 @@ import ./shapes { Pen, glow, prepare, scene_width, write }
 const pixels_per_unit = 1.5
 const line_height = 42.0
 
-pub fn draw_keepsake(sheet: Sheet, caller_name: Str) -> HTMLCanvasElement {
+pub fn draw_keepsake(reading: Reading, caller_name: Str) -> HTMLCanvasElement {
   // The paper goes into the picture only once it has this sheet's marks.
   claim before Paper.draw(_, _) {
-    any Paper.catch_up(_, shown) returned _ { identical(shown, sheet) }
+    any Paper.catch_up(_, shown) returned _ { identical(shown, reading) }
   }
 
+  sheet = reading.sheet
   canvas = document.create_element("canvas")
   pen = prepare(
     canvas,
@@ -25,7 +27,7 @@ pub fn draw_keepsake(sheet: Sheet, caller_name: Str) -> HTMLCanvasElement {
   glow(pen, Vector { y: -500.0 }, 2000.0, [(0.0, "#52283c"), (0.45, "#28132a"), (1.0, "#150b1a")])
 
   var paper = Paper(sheet, canvas.width)
-  paper.catch_up(sheet)
+  paper.catch_up(reading)
   paper.draw(pen)
   draw_gauges(pen, sheet, 0.0)
   write_fortune(pen, sheet, caller_name)

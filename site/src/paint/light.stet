@@ -4,7 +4,7 @@ import ../rules/ornament { Ornament }
 import ../rules/sheet { paper_radius }
 import ../rules/sun { Sun }
 import ../rules/vector { Vector }
-import ./shapes { Pen, disk, draw_at, glow, line, stroke, trace_circle, trace_polygon }
+import ./shapes { Pen, disk, draw_at, glow, line, scene_width, stroke, trace_circle, trace_polygon }
 import ./tabletop { dial_radius, star }
 
 // Where each ornament's thread is tied, along the top of the picture, and how long it is.
@@ -75,6 +75,20 @@ pub fn draw_coming_shadows(pen: Pen, sun: Sun, ornaments: [Ornament]) {
     pen.set_line_dash([4.0, 6.0])
     stroke(pen, "rgb(44 36 92 / 0.28)", 1.2)
   })
+}
+
+// Keeps the pen to the paper that the sun falls on at this hour, until it's restored.
+pub fn clip_to_sunlight(pen: Pen, hour: Int, ornaments: [Ornament]) {
+  sun = Sun.at(F64(hour))
+  trace_circle(pen, Vector {}, paper_radius)
+  pen.clip()
+
+  // Each shadow is cut out by itself, since two that overlapped in one path would cancel.
+  for ornament in ornaments {
+    trace_polygon(pen, ornament.shape.outline().map(corner => corner + sun.shadow_of(ornament)))
+    pen.rect(-scene_width / 2.0, -scene_width / 2.0, scene_width, scene_width)
+    pen.clip(:evenodd)
+  }
 }
 
 fn trace_shadows(pen: Pen, sun: Sun, ornaments: [Ornament], paint: fn()) {

@@ -1,8 +1,10 @@
 // The table and its scorch marks, kept on a canvas of their own so that the marks can build up.
 import browser
 import random
+import ../rules/reading { Reading }
 import ../rules/sheet { Mark, Sheet, ring_radius }
 import ../rules/vector { Vector }
+import ./light { clip_to_sunlight }
 import ./shapes { Pen, disk, glow, prepare, scene_width }
 import ./tabletop { draw_tabletop }
 
@@ -27,15 +29,35 @@ pub fn Paper.draw(self, pen: Pen) {
   pen.draw_image(@canvas, -scene_width / 2.0, -scene_width / 2.0, scene_width, scene_width)
 }
 
-pub fn Paper.catch_up(edit self, sheet: Sheet) {
+pub fn Paper.catch_up(edit self, reading: Reading) {
   // Each new mark is drawn once, and no old one is drawn again.
   claim before draw_mark(_, mark) {
-    identical(some(mark), sheet.marks.get(old @marks_drawn + draw_mark.calls.size))
+    identical(some(mark), reading.sheet.marks.get(old @marks_drawn + draw_mark.calls.size))
   }
 
-  claim @marks_drawn == sheet.marks.size and @marks_drawn == old @marks_drawn + draw_mark.calls.size
+  claim @marks_drawn == reading.sheet.marks.size
+    and @marks_drawn == old @marks_drawn + draw_mark.calls.size
 
-  for mark in sheet.marks[@marks_drawn..] { draw_mark(@pen, mark) }
+  // Each is kept to the light of the hour that made it.
+  claim before draw_mark(_, mark) { last clip_to_sunlight(hour: mark.hour) returned _ }
+
+  sheet = reading.sheet
+  var clipped_for: Int? = none
+  @pen.save()
+  for mark in sheet.marks[@marks_drawn..] {
+    invariant if clipped_for is some(hour) { last clip_to_sunlight(hour: hour) returned _ }
+
+    if clipped_for != mark.hour {
+      @pen.restore()
+      @pen.save()
+      clip_to_sunlight(@pen, mark.hour, reading.ornaments)
+      clipped_for = mark.hour
+    }
+
+    draw_mark(@pen, mark)
+  }
+
+  @pen.restore()
   for symbol in sheet.singed[@rings_charred..] {
     if sheet.rings.get(symbol) is some(ring) { char_ring(@pen, ring.center, Int(symbol)) }
   }

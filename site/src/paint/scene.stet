@@ -51,7 +51,7 @@ pub fn Scene.advance(edit self, seconds: F64, reading: Reading, aim: Aim) {
     @smoke.advance(seconds, reading.sheet)
   }
 
-  @paper.catch_up(reading.sheet)
+  @paper.catch_up(reading)
   if reading.ball is some(ball) {
     @hour = F64(reading.hour())
     @ball_at = ball.at

@@ -8,7 +8,9 @@ fn sheet_after(visits: [Symbol]) -> Sheet {
   var sheet =
     Sheet(Map.of(Symbol.all, each => (each, Ring { center: place_of(each), is_chosen: false })))
   for symbol in visits {
-    for _ in 0..15 { sheet.scorch(Mark { at: place_of(symbol), heat: 16 }) }
+    for _ in 0..15 {
+      sheet.scorch(Mark { at: place_of(symbol), heat: 16, hour: 9 })
+    }
   }
 
   sheet

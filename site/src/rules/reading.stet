@@ -81,7 +81,13 @@ pub fn Reading.tick(edit self) {
 
     // The paper darkens at the focus while the ball is in sunlight, and otherwise not at all.
     if sun.shines_through(moved.at, @ornaments) and focus.length() <= paper_radius {
-      mark = Mark { at: focus, heat: heat_of(moved), from: old @burning_at }
+      mark = Mark {
+        at: focus,
+        heat: heat_of(moved),
+        hour: (old self).hour(),
+        from: old @burning_at,
+      }
+
       identical(@sheet.marks, old @sheet.marks + [mark])
     } else {
       identical(@sheet, old @sheet)
@@ -135,7 +141,11 @@ pub fn Reading.mark_from(self, ball: Ball) -> Mark? {
   sun = @sun()
   focus = sun.focus_of(ball.at)
   is_burning = sun.shines_through(ball.at, @ornaments) and focus.length() <= paper_radius
-  if is_burning { Mark { at: focus, heat: heat_of(ball), from: @burning_at } } else { none }
+  if is_burning {
+    Mark { at: focus, heat: heat_of(ball), hour: @hour(), from: @burning_at }
+  } else {
+    none
+  }
 }
 
 fn heat_of(ball: Ball) -> Heat { heat_at(ball.speed().to_int_clamped(0, 10_000)) }

@@ -13,7 +13,7 @@ pub type Heat = Int where 1 <= it <= 24
 
 // One tick's worth of scorching. `from` is where the focus burned in the tick before, and is none
 // if the line starts here.
-pub data Mark { at: Vector, heat: Heat, from: Vector? = none }
+pub data Mark { at: Vector, heat: Heat, hour: Int, from: Vector? = none }
 
 // This is 1 for the hottest mark.
 pub fn Mark.strength(self) -> F64 { F64(@heat) / 24.0 }

@@ -8,7 +8,7 @@ fn three_rings() -> Sheet {
 }
 
 fn Sheet.warm(edit self, x: F64, degrees: Int) {
-  for _ in 0..degrees { @scorch(Mark { at: Vector { x }, heat: 1 }) }
+  for _ in 0..degrees { @scorch(Mark { at: Vector { x }, heat: 1, hour: 9 }) }
 }
 
 test "a symbol is singed when it passes 451, and not when it reaches it" {
