@@ -13,6 +13,21 @@ const shows = text => document.body?.innerText.includes(text)
 let restorations = 0
 addEventListener("contextrestored", () => restorations++, true)
 
+// These are the pens of all the page's canvases, whether or not they're in sight.
+const pens = []
+const { getContext } = HTMLCanvasElement.prototype
+HTMLCanvasElement.prototype.getContext = function (...options) {
+  const pen = getContext.apply(this, options)
+  pens.push(pen)
+  return pen
+}
+
+// This is what the HTML standard has a browser do to a canvas whose memory it has lost.
+function wipe(pen) {
+  pen.reset()
+  for (const name of ["contextlost", "contextrestored"]) pen.canvas.dispatchEvent(new Event(name))
+}
+
 function thumbnail() {
   const pen = new OffscreenCanvas(200, 200).getContext("2d")
   pen.drawImage(document.querySelector("canvas"), 0, 0, 200, 200)
@@ -104,6 +119,11 @@ def check(browser):
     browser.run("document.querySelector('.controls button').click()")
     browser.run("until(() => shows('6 rolls left'))")
     browser.run("steadyPicture().then(picture => window.scorched = picture)")
+
+    # The page may start over with new pens after each wipe, so this counts back from the newest.
+    for index in range(1, browser.run("pens.length") + 1):
+        if not browser.run(f"wipe(pens.at(-{index})), comesBack(scorched)"):
+            yield f"The picture didn't come back after canvas {index} was wiped."
 
     browser.call("Browser.crashGpuProcess")
     browser.run("until(() => restorations > 0)")
