@@ -37,6 +37,7 @@ fn animate(canvas: HTMLCanvasElement) {
       now = await Window.next_frame()
       seconds = min(now - last_frame, 250.0) / 1000.0
       last_frame = now
+      if scene.is_wiped() { break }
     }
   }
 }

@@ -25,6 +25,8 @@ pub fn Paper.new(sheet: Sheet, pixels: Int) -> Paper {
   Paper { canvas, pen }
 }
 
+pub fn Paper.is_wiped(self) -> Bool { shapes.is_wiped(@pen) }
+
 pub fn Paper.draw(self, pen: Pen) {
   pen.draw_image(@canvas, -scene_width / 2.0, -scene_width / 2.0, scene_width, scene_width)
 }

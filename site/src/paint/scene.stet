@@ -40,6 +40,8 @@ pub fn Scene.new(canvas: HTMLCanvasElement, pixels: Int, reading: Reading, aim: 
   }
 }
 
+pub fn Scene.is_wiped(self) -> Bool { shapes.is_wiped(@pen) or @paper.is_wiped() }
+
 pub fn Scene.advance(edit self, seconds: F64, reading: Reading, aim: Aim) {
   // While the paper can burn, the picture doesn't lag behind the game.
   claim if reading.ball is some(ball) {

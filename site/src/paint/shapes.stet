@@ -22,6 +22,9 @@ pub fn prepare(canvas: HTMLCanvasElement, pixels: Int, extra_height: Int = 0) ->
   pen
 }
 
+// A browser may wipe a canvas at any time, as when its GPU restarts. That undoes `prepare` too.
+pub fn is_wiped(pen: Pen) -> Bool { pen.get_transform().is_identity }
+
 // Draws with the origin moved to `place`, and then puts the pen back as it was.
 pub fn draw_at(pen: Pen, place: Vector, draw: fn()) {
   pen.save()
