@@ -35,3 +35,12 @@ test "a roll waits while its tab is hidden, and then goes on from where it was" 
   wait(1s)
   expect warmed(tab) == ["Letter singed", "Crown 93°"]
 }
+
+test "a sheet keeps its heat and its fortune through a reload" {
+  tab = open_game()
+  player.roll(tab, at_the_letter)
+  tab.reload()
+  expect warmed(tab) == ["Letter singed", "Crown 93°"]
+  expect tab.texts(css(".fortune li")) == ["I see a letter in a hand you know."]
+  expect player.clock(tab) == "10 a.m. 6 rolls left"
+}
