@@ -1,5 +1,8 @@
+import random
 import test_tabs { BrowserTab, css, wait }
-import ./player { at_the_letter, open_game }
+import ./player { at_the_heart, at_the_letter, open_game }
+import ./rules/symbol { Symbol }
+import ./rules/vector { Vector }
 
 with test_tabs
 
@@ -43,4 +46,69 @@ test "a sheet keeps its heat and its fortune through a reload" {
   expect warmed(tab) == ["Letter singed", "Crown 93°"]
   expect tab.texts(css(".fortune li")) == ["I see a letter in a hand you know."]
   expect player.clock(tab) == "10 a.m. 6 rolls left"
+}
+
+type Move = roll | fresh_sheet | let_in_a_caller | wish
+
+fn make_move(tab: BrowserTab, move: Move, edit rng: random.Rng) {
+  match move {
+    :roll => player.roll(tab, player.any_aim(edit rng))
+    :fresh_sheet => tab.click("Fresh sheet")
+    :let_in_a_caller => {
+      tab.click("Callers")
+      tab.click(css(".caller-list li:nth-child({1 + rng.below(callers.size)}) button"))
+    }
+    :wish => {
+      tab.click("Your own")
+      count = 1 + rng.below(5)
+      for symbol in rng.sample(Symbol.all, count) { tab.click(symbol.title) }
+      tab.click("Deal the sheet")
+    }
+  }
+}
+
+// Every roll ends near the middle, so that's where its darkest marks are.
+fn charred_points(tab: BrowserTab) -> List<Vector> {
+  // The smoke clears, and the sun stops gliding.
+  wait(3s)
+  grid = List.filled_by(81, i => Vector { x: F64(i % 9 - 3), y: F64(i / 9 - 2) } * 15.0)
+  grid.filter(point => player.color_of(tab, point).g < 60)
+}
+
+test "after any moves, a reload changes nothing that the page shows" {
+  set_time_limit(4m)
+  tab = open_game()
+  var rng = random.new(each(1, 2))
+  var moves = Move.all + List.filled(5, Move.roll)
+  rng.shuffle(edit moves)
+  for move in moves {
+    make_move(tab, move, edit rng)
+    (words, marks) = (tab.screen(), charred_points(tab))
+    tab.reload()
+    expect tab.screen() == words and charred_points(tab) == marks
+  }
+}
+
+test "a reload during the last roll neither takes it back nor loses its seals" {
+  tab = open_game()
+  player.roll(tab, at_the_letter)
+  player.set_aim(tab, at_the_heart)
+  tab.click("Roll")
+  tab.reload()
+  expect tab.texts(css(".outcome h2")) == ["A perfect reading 3 of 3 seals"]
+  tab.click("Callers")
+  expect tab.is_visible("The Postmistress, 3 of 3 seals")
+}
+
+test "two tabs that roll together each get their own sheet back, with no roll that was refused" {
+  set_time_limit(120s)
+  (first, second) = (open_game(), open_game())
+  start_rolling(first)
+  first.press("g")
+  player.roll(second, player.straight_across)
+  for tab in [first, second] {
+    words = tab.screen()
+    tab.reload()
+    expect tab.screen() == words
+  }
 }
