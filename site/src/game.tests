@@ -43,7 +43,7 @@ test "a sheet keeps its heat and its fortune through a reload" {
   tab = open_game()
   player.roll(tab, at_the_letter)
   tab.reload()
-  expect warmed(tab) == ["Letter singed", "Crown 93°"]
+  expect warmed(tab) == ["Letter singed", "Heart 119°", "Crown 93°"]
   expect tab.texts(css(".fortune li")) == ["I see a letter in a hand you know."]
   expect player.clock(tab) == "10 a.m. 6 rolls left"
 }
@@ -111,4 +111,32 @@ test "two tabs that roll together each get their own sheet back, with no roll th
     tab.reload()
     expect tab.screen() == words
   }
+}
+
+const saved_sheet =
+  `{"caller_name":"Yourself","wishes":["key"],"seed":7,"rolls":[{"place":9,"turn":0,"push":50}]}`
+
+test "a saved sheet is read, and one that's damaged or for an unknown caller is left" {
+  tab = open_game()
+  tab.store(:session, "burning-glass.sitting", saved_sheet)
+  tab.reload()
+  expect tab.texts(css(".caller h2, .controls h2")) == ["Yourself par 2", "10 a.m. 6 rolls left"]
+
+  for (good, bad) in [("Yourself", "The Bishop"), (`"key"`, ""), ("50", "500"), ("]}", "")] {
+    tab.store(:session, "burning-glass.sitting", saved_sheet.replace(good, bad))
+    tab.reload()
+    expect tab.texts(css(".caller h2, .controls h2"))
+      == ["The Postmistress par 2", "9 a.m. 7 rolls left"]
+  }
+}
+
+test "a roll that can't be saved still plays, and is saved with the next" {
+  tab = open_game()
+  tab.set_storage_full(true)
+  player.roll(tab, at_the_letter)
+  expect tab.is_visible("Your changes couldn't be saved on this device.")
+  tab.set_storage_full(false)
+  player.roll(tab, at_the_heart)
+  tab.reload()
+  expect warmed(tab) == ["Letter singed", "Heart singed", "Crown 93°"]
 }

@@ -51,10 +51,10 @@ test "a stray symbol enters the fortune, and a worse reading doesn't take away s
     "Answer by return of post.",
   ]
 
-  tab.reload()
-  expect tab.texts(css(".caller h2")) == ["The Deckhand par 3"]
-  tab.click("Callers")
-  expect tab.is_visible("The Postmistress, 3 of 3 seals") and tab.count(css(".earned")) == 3
+  later = open_game()
+  expect later.texts(css(".caller h2")) == ["The Deckhand par 3"]
+  later.click("Callers")
+  expect later.is_visible("The Postmistress, 3 of 3 seals") and later.count(css(".earned")) == 3
 }
 
 test "a symbol that's singed after the last chosen one still costs its seal, saved and shown" {
@@ -64,9 +64,9 @@ test "a symbol that's singed after the last chosen one still costs its seal, sav
   roll(tab, Aim { place: 203, turn: -48, push: 56 })
   expect outcome(tab)[0] == "A mixed blessing 2 of 3 seals"
   expect tab.texts(css(".fortune li")).last() == "The letter tells of an honor long overdue."
-  tab.reload()
-  tab.click("Callers")
-  expect tab.is_visible("The Postmistress, 2 of 3 seals")
+  later = open_game()
+  later.click("Callers")
+  expect later.is_visible("The Postmistress, 2 of 3 seals")
 }
 
 test "a clean reading that's over par earns two seals, and leads on from a later caller too" {

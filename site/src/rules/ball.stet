@@ -1,5 +1,6 @@
 // How the ball rolls in the dish. It moves in ticks of a fixed length, so a roll comes out the same
 // on every screen, and can be foreseen exactly.
+import json { Json }
 import ./vector { Vector }
 
 pub const ticks_per_second = 120
@@ -28,6 +29,7 @@ pub type Turn = Int where -85 <= it <= 85
 pub type Push = Int where 1 <= it <= 100
 
 pub data Aim { place: Place, turn: Turn, push: Push }
+pub Aim is Json
 
 pub fn Aim.start(self) -> Vector { Vector.toward(F64(@place), length: track_radius) }
 pub fn Aim.direction(self) -> Vector { Vector.toward(F64(@place + 180 + @turn)) }

@@ -1,3 +1,5 @@
+import json { Json }
+
 // The signs that can be printed on a sheet.
 pub table Symbol | title: Str {
   heart          | "Heart"
@@ -15,3 +17,5 @@ pub table Symbol | title: Str {
   storm          | "Storm"
   hourglass      | "Hourglass"
 }
+
+pub Symbol is Json

@@ -1,0 +1,33 @@
+// What's saved of a reading. The same deal and the same aims always burn the same marks, so this
+// is enough to bring the whole sheet back.
+import json { Json }
+import ./ball { Aim }
+import ./caller { Caller, callers, most_wishes, yourself }
+import ./reading { Reading }
+import ./symbol { Symbol }
+
+// `wishes` and `seed` are needed for a sheet of your own, whose caller isn't in the list.
+pub data Sitting { caller_name: Text, wishes: List<Symbol>, seed: Int, rolls: List<Aim> }
+  where 1 <= wishes.size <= most_wishes
+
+pub Sitting is Json
+
+pub fn Sitting.new(visitor: Caller, rolls: [Aim]) -> Sitting {
+  Sitting { caller_name: visitor.name, wishes: visitor.deal.chosen, seed: visitor.deal.seed, rolls }
+}
+
+// This is none if it was saved by a version of the game that had other callers.
+pub fn Sitting.caller(self) -> Caller? {
+  (callers + [yourself(@wishes, @seed)]).first_where(each => each.name == @caller_name)
+}
+
+// The caller's reading once the last of these rolls has settled.
+pub fn replay(visitor: Caller, rolls: [Aim]) -> Reading {
+  var reading = visitor.deal.lay_out()
+  for aim in rolls {
+    reading.roll(aim)
+    while reading.is_rolling() { reading.tick() }
+  }
+
+  reading
+}
