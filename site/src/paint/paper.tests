@@ -91,6 +91,15 @@ fn Roll.could_darken(self, point: Vector) -> Bool {
   @lights(point) and @marks.any(mark => mark.at.distance_to(point) < 16.0)
 }
 
+// Some of the places where the focus lingered, clear of any shadow's edge and of the gauges.
+fn Roll.slow_spots(self) -> List<Vector> {
+  spots = @marks.filter(mark => mark.heat >= 16).map(mark => mark.at)
+  spots.chunks(8).map(run => run[0]).filter(spot => {
+    around(spot, 2.5).all(near => not @before.sun().is_hidden_from(near, @before.ornaments))
+      and @before.sheet.rings.all((_, ring) => ring.center.distance_to(spot) > 70.0)
+  })
+}
+
 fn around(point: Vector, radius: F64) -> List<Vector> {
   List.filled_by(8, i => point + Vector.toward(45.0 * F64(i), length: radius))
 }
@@ -118,7 +127,7 @@ fn play(tab: BrowserTab, edit reading: Reading, aim: Aim) -> Roll {
   Roll { marks: reading.sheet.marks[before.sheet.marks.size..], before }
 }
 
-test "random rolls darken only paper that their own hour's sun fell on" {
+test "random rolls char the paper where they linger, and only where their hour's sun fell" {
   set_time_limit(4m)
   (one, other) = (open_game(), open_game())
   for tab in [one, other] {
@@ -127,7 +136,7 @@ test "random rolls darken only paper that their own hour's sun fell on" {
   }
 
   var readings = List.filled(2, callers[6].deal.lay_out())
-  var rng = random.new(1), rolls = List<Roll>(), seen = List<Vector>(), darkened = 0
+  var rng = random.new(1), rolls = List<Roll>(), seen = List<Vector>(), darkened = 0, charred = 0
   for _ in 0..5 {
     for i, tab in [one, other] {
       rolls.push(play(tab, edit readings[i], player.any_aim(edit rng)))
@@ -138,9 +147,14 @@ test "random rolls darken only paper that their own hour's sun fell on" {
     points = unlit_points(rolls)
     darkened += points.count(point => darkening(one, other, point).abs() > 2)
     seen.extend(points)
+    for i, tab in [one, other] {
+      spots = rolls[rolls.size - 2 + i].slow_spots()
+      expect spots.all(spot => color_of(tab, spot).r < 120)
+      charred += spots.size
+    }
   }
 
   expect seen.count(point => point.length() < 410.0) > 30
   expect seen.count(point => point.length() > 410.0) > 3
-  expect darkened == 0
+  expect darkened == 0 and charred > 100
 }
