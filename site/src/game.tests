@@ -1,6 +1,6 @@
 import random
 import test_tabs { BrowserTab, css, wait }
-import ./player { at_the_heart, at_the_letter, open_game }
+import ./player { at_the_heart, at_the_letter, open_game, warmed }
 import ./rules/symbol { Symbol }
 import ./rules/vector { Vector }
 
@@ -10,10 +10,6 @@ with test_tabs
 fn start_rolling(tab: BrowserTab) {
   player.set_aim(tab, at_the_letter)
   tab.click("Roll")
-}
-
-fn warmed(tab: BrowserTab) -> List<Text> {
-  tab.texts(css(".symbols li")).filter(row => not row.ends_with(" 0°"))
 }
 
 test "a roll burns the same, and as soon, at 4 frames a second and at 144" {

@@ -54,6 +54,10 @@ pub fn roll(tab: BrowserTab, aim: Aim) {
 
 pub fn clock(tab: BrowserTab) -> Text { tab.texts(css(".controls h2")).join("") }
 
+pub fn warmed(tab: BrowserTab) -> List<Text> {
+  tab.texts(css(".symbols li")).filter(row => not row.ends_with(" 0°"))
+}
+
 // The first caller's reading after these rolls, worked out without the page.
 pub fn reading_after(aims: [Aim]) -> Reading {
   var reading = callers[0].deal.lay_out()
