@@ -1,5 +1,5 @@
-import test_tabs { css, wait }
-import ./player { aim_shown, clock, open_game, warmed }
+import test_tabs { becomes_true, css, wait }
+import ./player { aim_shown, click_at, clock, open_game, warmed }
 
 with test_tabs
 
@@ -45,4 +45,36 @@ test "a dialog that's opened during a roll keeps the focus when the ball settles
   expect tab.count(css("dialog :focus")) == 1
   tab.click("Close")
   expect clock(tab) == "10 a.m. 6 rolls left"
+}
+
+const tab_order = ["Place", "Turn", "Push", "Roll", "Fresh sheet", "Callers"]
+
+test "a roll leaves the focus on whichever control had it, or has been given it since" {
+  set_time_limit(120s)
+  tab = open_game()
+  steps = each(0, 1)
+  for i in 0..tab_order.size - 1 {
+    tab.press_in(tab_order[i], "g")
+    wait(1s)
+    for _ in 0..steps { tab.press("tab") }
+    expect tab.is_disabled("Roll") and becomes_true(10s, () => tab.is_enabled("Roll"))
+    expect tab.is_focused(tab_order[i + steps])
+    tab.click("Fresh sheet")
+  }
+}
+
+test "during a roll, no key or click works the sliders or Roll" {
+  tab = open_game()
+  tab.press_in("Place", "g")
+  for control in tab_order[..4] {
+    expect tab.is_focused(control) and tab.is_disabled(control)
+    for key in ["enter", "space", "end", "left", "tab"] { tab.press(key) }
+    expect aim_shown(tab) == "305 35 45"
+  }
+
+  for control in tab_order[..4] { click_at(tab, tab.bounding_box(control)) }
+  expect aim_shown(tab) == "305 35 45"
+  wait(11s)
+  expect clock(tab) == "10 a.m. 6 rolls left" and aim_shown(tab) == "305 35 45"
+  expect tab_order.all(control => tab.is_enabled(control))
 }

@@ -1,6 +1,6 @@
 // What a player does and sees, for the page's tests to share.
 import random
-import test_tabs { BrowserTab, TestColor, css, open_tab, wait }
+import test_tabs { BoundingBox, BrowserTab, TestColor, css, open_tab, wait }
 import ./rules/ball { Aim }
 import ./rules/caller { callers }
 import ./rules/reading { Reading }
@@ -76,4 +76,12 @@ pub fn aim_shown(tab: BrowserTab) -> Text {
 pub fn point(tab: BrowserTab, x: F64, y: F64) {
   pixel = pixel_of(tab, Vector { x, y })
   tab.point_at(canvas, pixel.x, pixel.y)
+}
+
+// Clicks the middle of this part of the window, whatever is there now.
+pub fn click_at(tab: BrowserTab, box: BoundingBox) {
+  page = tab.bounding_box(css("main"))
+  tab.point_at(css("main"), box.x + box.width / 2.0 - page.x, box.y + box.height / 2.0 - page.y)
+  tab.pointer_down()
+  tab.pointer_up()
 }
