@@ -13,13 +13,16 @@ pub view Controls() {
       {hour_name(game.reading.hour())}" "
       <small>"{@rolls_left.with_noun("roll", "rolls")} left"</small>
     </h2>
-    <fieldset disabled={not game.can_roll}>
+    // A control that's `disabled` loses the focus. So these only say that they are, and it's the
+    // game that refuses them during a roll.
+    <fieldset>
       <label>
         "Place"
         <input
           type="range"
           min="0"
           max="359"
+          aria-disabled={not game.can_roll}
           value={game.aim.place}
           on.input={game.set_aim(Aim { ..game.aim, place: value })}
         />
@@ -30,6 +33,7 @@ pub view Controls() {
           type="range"
           min="-85"
           max="85"
+          aria-disabled={not game.can_roll}
           value={game.aim.turn}
           on.input={game.set_aim(Aim { ..game.aim, turn: value })}
         />
@@ -40,12 +44,20 @@ pub view Controls() {
           type="range"
           min="1"
           max="100"
+          aria-disabled={not game.can_roll}
           value={game.aim.push}
           on.input={game.set_aim(Aim { ..game.aim, push: value })}
         />
       </label>
     </fieldset>
-    <button class="primary" disabled={not game.can_roll} on.click={game.roll()}>"Roll"</button>
+    <button
+      class="primary"
+      aria-disabled={not game.can_roll}
+      on.keydown={if event.repeat and event.key == "Enter" { event.prevent_default() }}
+      on.click={game.roll()}
+    >
+      "Roll"
+    </button>
     <p class="foreseen" role="status">
       if game.foreseen is some(forecast) { {summary(forecast)} }
     </p>

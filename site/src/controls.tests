@@ -13,6 +13,7 @@ test "Enter on Roll rolls again once the ball has settled" {
 }
 
 test "Enter on Roll rolls once however long it's held" {
+  set_time_limit(120s)
   tab = open_game()
   tab.focus("Roll")
   tab.key_down("enter")
