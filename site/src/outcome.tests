@@ -1,6 +1,7 @@
 import test_tabs { BrowserTab, becomes_true, css, wait }
-import ./player { at_the_heart, at_the_letter, clock, color_of, open_game, ring_of, roll }
+import ./player { at_the_heart, at_the_letter, click_at, clock, color_of, open_game, ring_of, roll }
 import ./rules/ball { Aim }
+import ./rules/fortune { vision_of }
 import ./rules/vector { Vector }
 
 with test_tabs
@@ -150,4 +151,36 @@ test "two tabs that finish together each keep their seals" {
   first.click("Callers")
   expect first.is_visible("The Postmistress, 3 of 3 seals")
     and first.is_visible("The Farmer, 3 of 3 seals")
+}
+
+// Makes each roll by Enter, and then goes on pressing as if there were another to make.
+fn overshoot(tab: BrowserTab, aims: [Aim]) {
+  tab.focus("Roll")
+  roll_was_at = tab.bounding_box("Roll")
+  for aim in aims {
+    player.set_aim(tab, aim)
+    tab.press_in("Roll", "enter")
+    wait(11s)
+  }
+
+  tab.press("enter")
+  tab.press("space")
+  click_at(tab, roll_was_at)
+}
+
+test "stray presses after the winning roll leave the fortune where it is" {
+  set_time_limit(120s)
+  tab = open_game()
+  tab.resize(each(1280, 390), 800)
+  overshoot(tab, [at_the_letter, at_the_heart])
+  expect outcome(tab).first() == "A perfect reading 3 of 3 seals"
+}
+
+test "stray presses after the day's last roll leave the fortune where it is" {
+  set_time_limit(4m)
+  tab = open_game()
+  tab.resize(each(1280, 390), 800)
+  overshoot(tab, List.filled(7, player.straight_across))
+  expect outcome(tab).first() == "The sun has gone 0 of 3 seals"
+  expect tab.texts(css(".fortune b")) == [vision_of(:heart), vision_of(:coin)]
 }
