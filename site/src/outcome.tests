@@ -1,6 +1,7 @@
-import test_tabs { BrowserTab, becomes_true, css, wait }
+import test_tabs { BoundingBox, BrowserTab, becomes_true, css, wait }
 import ./player { at_the_heart, at_the_letter, click_at, clock, color_of, open_game, ring_of, roll }
 import ./rules/ball { Aim }
+import ./rules/caller { callers }
 import ./rules/fortune { vision_of }
 import ./rules/vector { Vector }
 
@@ -183,4 +184,93 @@ test "stray presses after the day's last roll leave the fortune where it is" {
   overshoot(tab, List.filled(7, player.straight_across))
   expect outcome(tab).first() == "The sun has gone 0 of 3 seals"
   expect tab.texts(css(".fortune b")) == [vision_of(:heart), vision_of(:coin)]
+}
+
+data Ending { caller: Int, rolls: List<Aim>, button: Text }
+
+const endings = [
+  Ending { caller: 0, rolls: [at_the_letter, at_the_heart], button: "Next caller" },
+  Ending { caller: 0, rolls: List.filled(7, player.straight_across), button: "Try again" },
+  Ending {
+    caller: 6,
+    rolls: [
+      Aim { place: 208, turn: -26, push: 54 },
+      Aim { place: 185, turn: 52, push: 89 },
+      Aim { place: 281, turn: -15, push: 37 },
+    ],
+    button: "Make a wish of your own",
+  },
+]
+
+fn aim_last_roll(tab: BrowserTab, ending: Ending) {
+  last = ending.rolls.size - 1
+  player.load_sheet(tab, callers[ending.caller], ending.rolls[..last])
+  player.set_aim(tab, ending.rolls[last])
+}
+
+test "however a reading ends, its heading takes the focus, where no key but Tab does anything" {
+  set_time_limit(120s)
+  tab = open_game()
+  tab.resize(390, 800)
+  control = each("Roll", "Fresh sheet")
+  for ending in endings {
+    aim_last_roll(tab, ending)
+    tab.press_in(control, "g")
+    wait(11s)
+    (words, place) = (tab.screen(), tab.bounding_box(ending.button))
+    for key in ["enter", "space", "shift+space", "g", "escape"] {
+      expect tab.is_focused(css(".outcome h2"))
+      tab.press(key)
+    }
+
+    wait(1s)
+    expect tab.screen() == words and tab.bounding_box(ending.button) == place
+    tab.press("tab")
+    expect tab.is_focused(ending.button)
+  }
+}
+
+test "a reading that ends behind a dialog leaves the focus in the dialog" {
+  tab = open_game()
+  aim_last_roll(tab, endings[0])
+  tab.click("Roll")
+  tab.click("How to play")
+  wait(11s)
+  expect tab.count(css("dialog :focus")) == 1
+  tab.press("escape")
+  expect outcome(tab).first() == "A perfect reading 3 of 3 seals" and tab.is_focused("How to play")
+}
+
+// A new sheet has a shorter card, so the page may scroll. Being lower than Roll isn't enough.
+fn is_beside(one: BoundingBox, other: BoundingBox) -> Bool {
+  one.x + one.width < other.x or other.x + other.width < one.x
+}
+
+test "no outcome's button lies where Roll was or will be, in any window, however it's scrolled" {
+  set_time_limit(120s)
+  tab = open_game()
+  for ending in endings {
+    aim_last_roll(tab, ending)
+    rolls = places_of(tab, "Roll")
+    player.load_sheet(tab, callers[ending.caller], ending.rolls)
+    for i, button in places_of(tab, ending.button) { expect is_beside(button, rolls[i]) }
+  }
+}
+
+fn places_of(tab: BrowserTab, button: Str) -> List<BoundingBox> {
+  player.windows.map(((width, height)) => {
+    tab.resize(width, height)
+    tab.bounding_box(button)
+  })
+}
+
+test "a double click on a caller who's listed over Roll doesn't spend the first roll" {
+  tab = open_game()
+  tab.resize(390, 800)
+  tab.click("Callers")
+  list = css(".caller-list")
+  (over, under) = (tab.bounding_box(list), tab.bounding_box(css(".controls button")))
+  tab.point_at(list, under.x + under.width / 2.0 - over.x, under.y + under.height / 2.0 - over.y)
+  tab.double_click(list)
+  expect tab.texts(css(".caller h2")) != ["The Postmistress par 2"] and tab.is_enabled("Roll")
 }

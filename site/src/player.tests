@@ -1,9 +1,11 @@
 // What a player does and sees, for the page's tests to share.
+import json
 import random
 import test_tabs { BoundingBox, BrowserTab, TestColor, css, open_tab, wait }
 import ./rules/ball { Aim }
-import ./rules/caller { callers }
+import ./rules/caller { Caller, callers }
 import ./rules/reading { Reading }
+import ./rules/sitting { Sitting }
 import ./rules/symbol { Symbol }
 import ./rules/vector { Vector }
 
@@ -39,6 +41,15 @@ pub fn open_game() -> BrowserTab {
   wait(1s)
   tab
 }
+
+// This is quicker than making the rolls.
+pub fn load_sheet(tab: BrowserTab, visitor: Caller, rolls: [Aim]) {
+  tab.store(:session, "burning-glass.sitting", json.encode(Sitting(visitor, rolls)))
+  tab.reload()
+}
+
+// Two desktops, the smallest window that has three columns, a tablet, and three phones.
+pub const windows = [(1920, 1080), (1280, 800), (1000, 400), (768, 1024), (390, 800), (320, 480), (800, 360)]
 
 pub fn set_aim(tab: BrowserTab, aim: Aim) {
   tab.type("Place", "{aim.place}")
