@@ -121,9 +121,20 @@ button {
   font-size: 1rem;
 }
 
+/* Roll has the right half and the outcome's button the left. So however the page scrolls when one
+   replaces the other, a click that's meant for the first can't land on the second. */
 .controls button,
 .outcome button {
-  width: 100%;
+  display: flex;
+  width: calc(50% - 0.25rem);
+  height: auto;
+  padding: 0.3rem 0.5rem;
+  line-height: 1.25;
+  white-space: normal;
+}
+
+.controls button {
+  margin-inline-start: auto;
 }
 
 .controls input {

@@ -9,20 +9,21 @@ pub view Outcome() {
   live verdict = game.caller.judge(game.reading)
 
   <section class="outcome" aria-label="The outcome">
-    <h2>{heading(@verdict)}" "<small>"{@verdict.seals()} of 3 seals"</small></h2>
+    // The heading takes any press that was meant for Roll. Space would scroll it out of sight.
+    <h2 tabindex="-1" autofocus on.keydown={if event.key == " " { event.prevent_default() }}>
+      {heading(@verdict)}" "<small>"{@verdict.seals()} of 3 seals"</small>
+    </h2>
     if @verdict.is_fulfilled {
       <SealList verdict={@verdict}/>
     } else {
       <p>"The day ended with {titles_of(game.reading.sheet.missing())} still to singe."</p>
     }
     if not @verdict.is_fulfilled {
-      <button class="primary" autofocus on.click={game.start_over()}>"Try again"</button>
+      <button class="primary" on.click={game.start_over()}>"Try again"</button>
     } else if game.next_caller is some(next) {
-      <button class="primary" autofocus on.click={game.receive(next)}>"Next caller"</button>
+      <button class="primary" on.click={game.receive(next)}>"Next caller"</button>
     } else {
-      <button class="primary" autofocus on.click={menu.open(:wishes)}>
-        "Make a wish of your own"
-      </button>
+      <button class="primary" on.click={menu.open(:wishes)}>"Make a wish of your own"</button>
     }
   </section>
 }

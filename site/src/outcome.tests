@@ -23,6 +23,7 @@ test "a perfect reading earns three seals, and leads to the next caller" {
     "Spared all the rest",
     "Took 2 rolls, and par is 2",
   ]
+  tab.press("tab")
   tab.press("enter")
   expect tab.texts(css(".caller h2")) == ["The Deckhand par 3"]
     and clock(tab) == "9 a.m. 7 rolls left"
@@ -260,6 +261,7 @@ test "no outcome's button lies where Roll was or will be, in any window, however
 fn places_of(tab: BrowserTab, button: Str) -> List<BoundingBox> {
   player.windows.map(((width, height)) => {
     tab.resize(width, height)
+    expect not tab.overflows_horizontally(button)
     tab.bounding_box(button)
   })
 }
