@@ -1,0 +1,48 @@
+// A tab's sheets: the one on the table, and the last one that was replaced after a roll.
+import ./ball { Aim }
+import ./caller { Caller }
+import ./sitting { Sitting }
+
+pub type Pile { pub readonly on_table: Sitting, pub readonly held: Sitting? = none }
+  // Only a sheet that has had a roll is held, and only while the one on the table has had none.
+  claim if @held is some(held) { held.rolls.size > 0 and @on_table.rolls.size == 0 }
+  // No one step loses a roll of the sheet on the table, even a step that's added later.
+  claim every method {
+    if old @on_table.rolls.size > 0 {
+      carries_on(@on_table, old @on_table) or identical(@held, some(old @on_table))
+    }
+  }
+
+// It's the same sheet, with all the rolls that it had.
+spec fn carries_on(later: Sitting, earlier: Sitting) -> Bool {
+  identical(later, Sitting { ..earlier, rolls: later.rolls })
+    and every i, aim in earlier.rolls { later.rolls.get(i) == aim }
+}
+
+pub fn Pile.new(take on_table: Sitting) -> Pile {
+  claim identical(result.on_table, on_table) and result.held is none
+
+  Pile { on_table }
+}
+
+pub fn Pile.deal(edit self, visitor: Caller) {
+  claim identical(@on_table, Sitting(visitor, []))
+  claim identical(@held, if old @on_table.rolls.size > 0 { some(old @on_table) } else { old @held })
+
+  replaced = replace(edit @on_table, Sitting(visitor, []))
+  if not replaced.rolls.is_empty() { @held = replaced }
+}
+
+pub fn Pile.add_roll(edit self, aim: Aim) {
+  claim @on_table.rolls == old @on_table.rolls + [aim] and @held is none
+  claim carries_on(@on_table, old @on_table)
+
+  @on_table.rolls.push(aim)
+  @held = none
+}
+
+pub fn Pile.bring_back(edit self) {
+  claim identical(@on_table, (old @held) else old @on_table) and @held is none
+
+  @on_table = @held.take() else return
+}

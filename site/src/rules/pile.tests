@@ -1,0 +1,33 @@
+import ./caller { callers }
+
+type Step = deal(Door) | roll(Aim) | bring_back
+type Door = Int where 0 <= it < 3
+
+test "the latest sheet to be rolled on is always on the table or held, whole" (steps: List<Step>) {
+  var pile = Pile(Sitting(callers[0], []))
+
+  // The model keeps every sheet that was ever dealt.
+  var sheets: List<Sitting> = [Sitting(callers[0], [])]
+  var shown = 0, last_rolled: Int? = none
+  for step in steps {
+    match step {
+      :deal(door) => {
+        pile.deal(callers[door])
+        shown = sheets.size
+        sheets.push(Sitting(callers[door], []))
+      }
+      :roll(aim) => {
+        pile.add_roll(aim)
+        sheets[shown].rolls.push(aim)
+        last_rolled = shown
+      }
+      :bring_back => {
+        pile.bring_back()
+        shown = last_rolled else shown
+      }
+    }
+
+    expect pile.on_table == sheets[shown]
+    expect pile.held == if last_rolled == shown { none } else { last_rolled.map(i => sheets[i]) }
+  }
+}
