@@ -48,6 +48,46 @@ h1 small {
   font-style: italic;
 }
 
+/* The offer takes the title's place, since no other button can ever be there. It's no wider than
+   the title, which keeps it clear of a dialog's buttons. */
+.masthead {
+  top: 0.5rem;
+  z-index: 1;
+  display: grid;
+}
+
+.masthead > * {
+  grid-area: 1 / 1;
+}
+
+.masthead:has(.offer) {
+  position: sticky;
+}
+
+.masthead:has(.offer) h1 {
+  color: transparent;
+}
+
+.offer {
+  gap: 0.6rem;
+  width: 12rem;
+  height: auto;
+  padding-block: 0;
+  border: 0;
+  background: #f1e3c0;
+  box-shadow: 0 0 1rem rgb(236 200 120 / 0.6);
+  color: #7a2a16;
+  font-size: 1.2rem;
+  font-weight: 700;
+  line-height: 1.1;
+  text-align: start;
+  white-space: normal;
+}
+
+.offer:hover {
+  background: #fff6df;
+}
+
 .stage {
   position: sticky;
   top: 0;
@@ -452,6 +492,11 @@ dialog h2 {
 
 /* In a narrow window, the two panels are dealt into one column round the table. */
 @media (max-width: 62rem) {
+  :root {
+    --masthead: 2.75rem;
+    scroll-padding-top: var(--masthead);
+  }
+
   .parlor {
     grid-template-columns: minmax(0, 42rem);
     align-content: start;
@@ -462,8 +507,28 @@ dialog h2 {
     display: contents;
   }
 
+  /* Any button can scroll to the top of the window, so the title stays there to keep the offer's
+     place, and dialogs stop short of it. */
+  .masthead {
+    position: sticky;
+    top: 0;
+    align-content: center;
+    height: var(--masthead);
+    margin: 0 -0.75rem -0.4rem;
+    padding-inline: 0.75rem;
+    background: #472337;
+  }
+
+  dialog {
+    max-height: calc(100dvh - 2 * var(--masthead));
+  }
+
+  .offer {
+    width: 100%;
+    min-height: 2.25rem;
+  }
+
   h1 {
-    margin-top: 0.75rem;
     font-size: 1.6rem;
   }
 
@@ -477,7 +542,7 @@ dialog h2 {
   }
 
   canvas {
-    max-width: 100svh;
+    max-width: calc(100svh - var(--masthead));
     margin-inline: auto;
   }
 

@@ -3,6 +3,7 @@ import ./card { FortuneCard }
 import ./controls { Controls }
 import ./game
 import ./keys
+import ./masthead { Masthead }
 import ./menu { Menu }
 import ./outcome { Outcome }
 import ./stage { Stage }
@@ -11,7 +12,7 @@ import ./symbols { SymbolLists }
 view Page() {
   <main class="parlor dark" on.keydown={keys.press(event)}>
     <div class="panel">
-      <h1><small>"The Rolling"</small>" Burning Glass"</h1>
+      <Masthead/>
       <section class="caller" aria-label="The caller">
         <h2>{game.caller.name}" "<small>"par {game.caller.par}"</small></h2>
         <p>"“{game.caller.request}”"</p>

@@ -4,6 +4,7 @@ import storage
 import ./rules/ball { Aim, ticks_per_second }
 import ./rules/caller { Caller, SealCount, callers }
 import ./rules/forecast { Forecast, foresee }
+import ./rules/pile { Pile }
 import ./rules/sitting { Sitting, replay }
 
 const opening_aim = Aim { place: 305, turn: 35, push: 45 }
@@ -14,19 +15,19 @@ Record is Json
 
 live record = storage.slot("burning-glass.record", Record {})
 
-// Each tab keeps its own sheet.
-live kept = storage.slot<Sitting?>("burning-glass.sitting", none, area: :session)
+// Each tab keeps its own sheets. They're in one slot, so that neither is saved without the other.
+live kept = storage.slot<Pile?>("burning-glass.sitting", none, area: :session)
 
-pub var caller = @kept.value?.caller() else first_without_a_seal()
-
-// The aim of each roll on this sheet, including one that's under way.
-var rolls: List<Aim> = match @kept.value {
-  some(saved) if saved.caller_name == @caller.name => saved.rolls
-  else => []
+// A sheet's rolls include one that's under way.
+var pile = match @kept.value {
+  some(saved) if saved.has_known_callers() => saved
+  else => Pile(Sitting(first_without_a_seal(), []))
 }
 
-pub var reading = replay(@caller, @rolls)
-pub var aim = @rolls.last() else opening_aim
+pub live caller = @pile.on_table.caller() else panic("the sheet's caller is unknown")
+
+pub var reading = replay(@caller, @pile.on_table.rolls)
+pub var aim = last_aim()
 
 // This changes with each new sheet, so that the picture knows to start over.
 pub var sheet_number = 0
@@ -36,6 +37,7 @@ var ticks_owed = 0.0
 
 pub live can_roll = @reading.can_roll()
 pub live is_over = @reading.is_over()
+pub live can_bring_back = @pile.held is not none
 
 pub live foreseen: Forecast? = if @can_roll {
   foresee(@reading, @aim, @caller.foresight)
@@ -57,17 +59,26 @@ fn first_without_a_seal() -> Caller {
   callers.first_where(each => best_seals(each) == 0) else callers[0]
 }
 
-pub fn receive(take visitor: Caller) {
-  @caller = visitor
-  start_over()
+fn last_aim() -> Aim { @pile.on_table.rolls.last() else opening_aim }
+
+pub fn receive(visitor: Caller) {
+  @pile.deal(visitor)
+  lay_table()
 }
 
-pub fn start_over() {
-  @reading = @caller.deal.lay_out()
-  @aim = opening_aim
+pub fn start_over() { receive(@caller) }
+
+pub fn bring_back() {
+  @pile.bring_back()
+  lay_table()
+  if @is_over { save_seals() }
+}
+
+fn lay_table() {
+  @reading = replay(@caller, @pile.on_table.rolls)
+  @aim = last_aim()
   @sheet_number += 1
-  @rolls.clear()
-  keep_sheet()
+  @kept.set(@pile)
 }
 
 pub fn set_aim(new_aim: Aim) {
@@ -77,11 +88,9 @@ pub fn set_aim(new_aim: Aim) {
 pub fn roll() {
   if not @can_roll { return }
   @reading.roll(@aim)
-  @rolls.push(@aim)
-  keep_sheet()
+  @pile.add_roll(@aim)
+  @kept.set(@pile)
 }
-
-fn keep_sheet() { @kept.set(Sitting(@caller, @rolls)) }
 
 pub fn advance(seconds: F64) {
   if not @reading.is_rolling() { return }

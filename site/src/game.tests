@@ -126,6 +126,20 @@ test "a saved sheet is read, and one that's damaged or for an unknown caller is 
   }
 }
 
+test "a sheet and seals that were saved before there was a Pile open, and can be played on" {
+  tab = open_game()
+  tab.store(:session, "burning-glass.sitting", saved_sheet)
+  tab.store(:local, "burning-glass.record", `{"best_seals":{"The Farmer":2}}`)
+  tab.reload()
+  expect player.aim_shown(tab) == "9 0 50"
+  tab.click("Roll")
+  tab.reload()
+  expect tab.texts(css(".chosen li")) == ["Key singed"]
+  expect tab.is_visible("Took 2 rolls, and par is 2")
+  tab.click("Callers")
+  expect tab.is_visible("The Farmer, 2 of 3 seals")
+}
+
 test "a roll that can't be saved still plays, and is saved with the next" {
   tab = open_game()
   tab.set_storage_full(true)

@@ -49,7 +49,9 @@ pub fn load_sheet(tab: BrowserTab, visitor: Caller, rolls: [Aim]) {
 }
 
 // Two desktops, the smallest window that has three columns, a tablet, and three phones.
-pub const windows = [(1920, 1080), (1280, 800), (1000, 400), (768, 1024), (390, 800), (320, 480), (800, 360)]
+pub const windows = [
+  (1920, 1080), (1280, 800), (1000, 400), (768, 1024), (390, 800), (320, 480), (800, 360),
+]
 
 pub fn set_aim(tab: BrowserTab, aim: Aim) {
   tab.type("Place", "{aim.place}")

@@ -1,4 +1,5 @@
 // A tab's sheets: the one on the table, and the last one that was replaced after a roll.
+import json { Json }
 import ./ball { Aim }
 import ./caller { Caller }
 import ./sitting { Sitting }
@@ -13,6 +14,12 @@ pub type Pile { pub readonly on_table: Sitting, pub readonly held: Sitting? = no
     }
   }
 
+pub Pile is Json {
+  is_saved = true
+  version = 2
+  fn upgrade(take old: Sitting) -> Pile { Pile(old) }
+}
+
 // It's the same sheet, with all the rolls that it had.
 spec fn carries_on(later: Sitting, earlier: Sitting) -> Bool {
   identical(later, Sitting { ..earlier, rolls: later.rolls })
@@ -23,6 +30,11 @@ pub fn Pile.new(take on_table: Sitting) -> Pile {
   claim identical(result.on_table, on_table) and result.held is none
 
   Pile { on_table }
+}
+
+// This is false if it was saved by a version of the game that had other callers.
+pub fn Pile.has_known_callers(self) -> Bool {
+  @on_table.caller() is not none and (@held is none or @held?.caller() is not none)
 }
 
 pub fn Pile.deal(edit self, visitor: Caller) {
