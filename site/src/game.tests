@@ -1,6 +1,6 @@
 import random
 import test_tabs { BrowserTab, css, wait }
-import ./player { at_the_heart, at_the_letter, open_game, warmed }
+import ./player { at_the_heart, at_the_letter, offer, open_game, warmed }
 import ./rules/symbol { Symbol }
 import ./rules/vector { Vector }
 
@@ -44,7 +44,7 @@ test "a sheet keeps its heat and its fortune through a reload" {
   expect player.clock(tab) == "10 a.m. 6 rolls left"
 }
 
-type Move = roll | fresh_sheet | let_in_a_caller | wish
+type Move = roll | fresh_sheet | let_in_a_caller | wish | bring_back
 
 fn make_move(tab: BrowserTab, move: Move, edit rng: random.Rng) {
   match move {
@@ -60,6 +60,7 @@ fn make_move(tab: BrowserTab, move: Move, edit rng: random.Rng) {
       for symbol in rng.sample(Symbol.all, count) { tab.click(symbol.title) }
       tab.click("Deal the sheet")
     }
+    :bring_back => if tab.is_visible(offer) { tab.click(offer) }
   }
 }
 
@@ -82,6 +83,26 @@ test "after any moves, a reload changes nothing that the page shows" {
     (words, marks) = (tab.screen(), charred_points(tab))
     tab.reload()
     expect tab.screen() == words and charred_points(tab) == marks
+  }
+}
+
+test "however a rolled sheet is replaced, and however often, it comes back as it was" {
+  set_time_limit(4m)
+  tab = open_game()
+  var rng = random.new(each(1, 2))
+  ways: List<Move> = [:fresh_sheet, :let_in_a_caller, :wish]
+  make_move(tab, :let_in_a_caller, edit rng)
+  for way in ways {
+    make_move(tab, :roll, edit rng)
+    (words, marks) = (tab.screen(), charred_points(tab))
+    make_move(tab, way, edit rng)
+    count = rng.below(3)
+    for again in rng.sample(ways, count) { make_move(tab, again, edit rng) }
+    if rng.below(2) == 0 { tab.reload() }
+    tab.click(offer)
+    expect tab.screen() == words and charred_points(tab) == marks
+    tab.reload()
+    expect tab.screen() == words
   }
 }
 
@@ -138,6 +159,30 @@ test "a sheet and seals that were saved before there was a Pile open, and can be
   expect tab.is_visible("Took 2 rolls, and par is 2")
   tab.click("Callers")
   expect tab.is_visible("The Farmer, 2 of 3 seals")
+}
+
+test "a held sheet isn't offered if its caller is unknown, or if it would replace a rolled one" {
+  tab = open_game()
+  unrolled = `{"caller_name":"Yourself","wishes":["cup"],"seed":1,"rolls":[]}`
+  for (on_table, held, is_offered) in [
+    (unrolled, saved_sheet, true),
+    (unrolled, saved_sheet.replace("Yourself", "The Bishop"), false),
+    (saved_sheet, saved_sheet, false),
+  ] {
+    saved = `{"stet_version":2,"on_table":` + on_table + `,"held":` + held + `}`
+    tab.store(:session, "burning-glass.sitting", saved)
+    tab.reload()
+    expect tab.is_visible(offer) == is_offered and tab.is_enabled("Roll")
+  }
+}
+
+test "a sheet that can't be saved still comes back with every roll" {
+  tab = open_game()
+  player.load_sheet(tab, callers[0], [at_the_letter])
+  tab.set_storage_full(true)
+  player.set_aim(tab, at_the_heart)
+  for button in ["Roll", "Fresh sheet", offer] { tab.press_in(button, "enter") }
+  expect warmed(tab) == ["Letter singed", "Heart singed", "Crown 93°"]
 }
 
 test "a roll that can't be saved still plays, and is saved with the next" {

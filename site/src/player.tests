@@ -10,6 +10,7 @@ import ./rules/symbol { Symbol }
 import ./rules/vector { Vector }
 
 pub const canvas = css("canvas")
+pub const offer = "Bring back the last sheet"
 
 pub fn ring_of(symbol: Symbol) -> Vector {
   reading_after([]).sheet.rings.get(symbol)?.center else panic("that isn't on the first sheet")
