@@ -16,6 +16,7 @@ pub live is_on = @setting.value
 var voices: Voices? = none
 
 live singed_count = game.reading.sheet.singed.size
+var sheet_heard = game.sheet_number
 
 pub fn toggle() { @setting.set(not @is_on) }
 
@@ -33,7 +34,13 @@ task follow_ball {
 }
 
 task chime {
-  restart on @singed_count
+  restart on @singed_count, game.sheet_number
+
+  // A sheet that's brought back has singed symbols too, but they aren't news.
+  if @sheet_heard != game.sheet_number {
+    @sheet_heard = game.sheet_number
+    return
+  }
 
   sheet = game.reading.sheet
   symbol = sheet.singed.last() else return
