@@ -1,5 +1,6 @@
 // The people who come for a fortune, and how a reading for one of them is judged.
 import ./deal { Deal }
+import ./order { has_slipped }
 import ./reading { Reading }
 import ./symbol { Symbol }
 
@@ -88,9 +89,10 @@ pub fn Verdict.seals(self) -> SealCount { Int(@is_fulfilled) + Int(@is_clean) + 
 
 pub fn Caller.judge(self, reading: Reading) -> Verdict {
   spec sheet = reading.sheet
-  claim result.is_fulfilled == (every symbol, ring in sheet.rings {
-    if ring.is_chosen { sheet.heat(symbol) > 451 }
-  })
+  claim result.is_fulfilled
+    == (not has_slipped(sheet.order, sheet.singed) and every symbol, ring in sheet.rings {
+      if ring.is_chosen { sheet.heat(symbol) > 451 }
+    })
 
   claim result.is_clean
     == (result.is_fulfilled and every symbol, ring in sheet.rings {
@@ -99,7 +101,7 @@ pub fn Caller.judge(self, reading: Reading) -> Verdict {
 
   claim result.is_swift == (result.is_fulfilled and reading.rolls_done <= @par)
 
-  is_fulfilled = reading.sheet.missing().is_empty()
+  is_fulfilled = reading.sheet.missing().is_empty() and reading.sheet.slip() is none
   Verdict {
     is_fulfilled,
     is_clean: is_fulfilled and reading.sheet.strays().is_empty(),

@@ -1,4 +1,5 @@
 import ./ball { Aim }
+import ./sheet { Mark, Sheet }
 
 // For each caller, the place, turn and push of some rolls that earn all three seals. A search found
 // them.
@@ -35,4 +36,17 @@ test "half a fortune earns no seal, however clean and quick it was" {
 test "one roll over par loses just the third seal" {
   verdict = Caller { ..callers[0], par: 1 }.judge(reading_after(callers[0], solutions[0]))
   expect verdict == Verdict { is_fulfilled: true, is_clean: true, is_swift: false }
+}
+
+test "the same marks earn three seals in the order that's asked for, and none against it" {
+  for (chosen, seals) in [([Symbol.letter, :heart], 3), ([Symbol.heart, :letter], 0)] {
+    rings = callers[0].deal.lay_out().sheet.rings
+    var sheet = Sheet(rings, order: chosen)
+    for symbol in [Symbol.letter, :heart] {
+      at = rings.get(symbol)?.center else panic("that isn't on the sheet")
+      for _ in 0..19 { sheet.scorch(Mark { at, heat: 24, hour: 9 }) }
+    }
+
+    expect sheet.missing().is_empty() and callers[0].judge(Reading(sheet, [])).seals() == seals
+  }
 }

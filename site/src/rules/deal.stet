@@ -7,10 +7,18 @@ import ./symbol { Symbol }
 import ./vector { Vector }
 
 // The sheet has the chosen symbols, and enough others to make `symbol_count` in all.
-pub data Deal { chosen: List<Symbol>, symbol_count: Int, ornament_count: Int, seed: Int }
-  where chosen.size <= symbol_count <= 12 and 0 <= ornament_count <= 4
+pub data Deal {
+  chosen: List<Symbol>,
+  symbol_count: Int,
+  ornament_count: Int,
+  seed: Int,
+  // Whether the chosen symbols have to be singed in the order that they're listed.
+  is_ordered: Bool = false,
+} where chosen.size <= symbol_count <= 12 and 0 <= ornament_count <= 4
 
 pub fn Deal.lay_out(self) -> Reading {
+  claim if @is_ordered { result.sheet.order == @chosen } else { result.sheet.order.is_empty() }
+
   var rng = random.new(@seed)
   others = Symbol.all.filter(symbol => not @chosen.has(symbol))
   symbols = @chosen + rng.sample(others, @symbol_count - @chosen.size)
@@ -21,7 +29,8 @@ pub fn Deal.lay_out(self) -> Reading {
     rings[symbol] = Ring { center: centers[i], is_chosen: @chosen.has(symbol) }
   }
 
-  Reading(Sheet(rings), hang_ornaments(@ornament_count, edit rng))
+  sheet = if @is_ordered { Sheet(rings, order: @chosen) } else { Sheet(rings) }
+  Reading(sheet, hang_ornaments(@ornament_count, edit rng))
 }
 
 // The rings zigzag round the sheet. The middle stays clear, since every roll ends there.

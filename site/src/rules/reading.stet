@@ -1,8 +1,10 @@
 // One day at the table with one sheet: the ball rolls, the focus burns, and the sun moves on.
 import ./ball { Aim, Ball }
+import ./order { first_unsinged, has_slipped }
 import ./ornament { Ornament }
 import ./sheet { Heat, Mark, Sheet, paper_radius }
 import ./sun { Sun }
+import ./symbol { Symbol }
 import ./vector { Vector }
 
 // There's one roll for each hour from 9 to 3.
@@ -39,9 +41,11 @@ pub fn Reading.sun(self) -> Sun {
 
 pub fn Reading.is_rolling(self) -> Bool { @ball is not none }
 
-// There's a roll left in the day, and a chosen symbol that still needs it.
+// There's a roll left in the day, nothing was out of turn, and a chosen symbol still needs
+// singeing.
 spec fn Reading.is_unfinished(self) -> Bool {
   @rolls_done < 7
+    and not has_slipped(@sheet.order, @sheet.singed)
     and any symbol, ring in @sheet.rings { ring.is_chosen and @sheet.heat(symbol) <= 451 }
 }
 
@@ -49,7 +53,14 @@ spec fn Reading.is_unfinished(self) -> Bool {
 pub fn Reading.is_over(self) -> Bool {
   claim result == (@ball is none and not @is_unfinished())
 
-  not @is_rolling() and (@rolls_done == rolls_in_a_day or @sheet.missing().is_empty())
+  not @is_rolling()
+    and (@rolls_done == rolls_in_a_day or @sheet.missing().is_empty() or @sheet.slip() is not none)
+}
+
+// The symbol whose turn it is. There's none without an order, after a slip, or at the end.
+pub fn Reading.due(self) -> Symbol? {
+  if @is_over() or @sheet.slip() is not none { return none }
+  first_unsinged(@sheet.order, @sheet.singed)
 }
 
 pub fn Reading.can_roll(self) -> Bool {
@@ -108,6 +119,7 @@ pub fn Reading.tick(edit self) {
   // What has been told is never taken back.
   claim every i, symbol in old @sheet.singed { @sheet.singed.get(i) == symbol }
   claim identical(@sheet.rings, old @sheet.rings) and identical(@ornaments, old @ornaments)
+  claim @sheet.order == old @sheet.order
 
   ball = (@ball else return).after_tick()
   new_mark = @mark_from(ball)

@@ -1,4 +1,6 @@
 import ./caller { callers }
+import ./deal { Deal }
+import ./order { Slip }
 import ./sheet { Ring }
 import ./symbol { Symbol }
 import ./vector { Vector }
@@ -104,4 +106,27 @@ test "a mark is joined to the one before just if that was made a tick earlier" (
       previous = mark?.at
     }
   }
+}
+
+fn letter_then_heart() -> Reading { Deal { ..callers[0].deal, is_ordered: true }.lay_out() }
+
+test "each symbol is due in its turn, however warm a later one is" {
+  var reading = letter_then_heart()
+  expect reading.due() == :letter and callers[0].deal.lay_out().due() is none
+  play(edit reading, Aim { place: 331, turn: 32, push: 20 })
+  expect reading.due() == :heart and reading.sheet.heat(:heart) == 119 and reading.can_roll()
+  play(edit reading, Aim { place: 289, turn: -16, push: 83 })
+  expect reading.due() is none and reading.is_over() and reading.sheet.slip() is none
+}
+
+test "a roll that slips plays out, and is the last" {
+  var reading = letter_then_heart()
+  reading.roll(Aim { place: 289, turn: -16, push: 83 })
+  while reading.is_rolling() and reading.sheet.singed.is_empty() { reading.tick() }
+  expect reading.sheet.slip() == Slip { early: :heart, due: :letter } and reading.due() is none
+  expect reading.is_rolling() and not reading.is_over()
+
+  while reading.is_rolling() { reading.tick() }
+  reading.roll(straight_up)
+  expect reading.is_over() and not reading.is_rolling() and reading.rolls_done == 1
 }

@@ -1,4 +1,5 @@
 // The paper: what's printed on it, what has been burned into it, and which symbols are singed.
+import ./order { Slip, first_slip, has_no_repeats }
 import ./symbol { Symbol }
 import ./vector { Vector }
 
@@ -30,6 +31,8 @@ fn Ring.heat_from(self, mark: Mark) -> Int {
 // Other files can't write these fields, so `scorch` is the only way to change a sheet.
 pub type Sheet {
   pub readonly rings: Map<Symbol, Ring>,
+  // The chosen symbols, in the order that's asked for. It's empty if any order will do.
+  pub readonly order: List<Symbol> = [],
   pub readonly marks: List<Mark> = [],
   pub readonly singed: List<Symbol> = [],
   heats: Map<Symbol, Int> = Map(),
@@ -48,11 +51,19 @@ pub type Sheet {
   claim every later in 0..@singed.size {
     every earlier in 0..later { @singed[earlier] != @singed[later] }
   }
+  claim @order.is_empty() or lists_the_chosen(@order, @rings)
 
-pub fn Sheet.new(take rings: Map<Symbol, Ring>) -> Sheet {
-  claim result.marks.is_empty() and result.singed.is_empty()
+fn lists_the_chosen(order: [Symbol], rings: Map<Symbol, Ring>) -> Bool {
+  has_no_repeats(order)
+    and order.all(symbol => rings.has(symbol))
+    and rings.all((symbol, ring) => ring.is_chosen == order.has(symbol))
+}
 
-  Sheet { rings }
+pub fn Sheet.new(take rings: Map<Symbol, Ring>, take order: List<Symbol> = []) -> Sheet {
+  require order.is_empty() or lists_the_chosen(order, rings)
+  claim result.marks.is_empty() and result.singed.is_empty() and result.order == order
+
+  Sheet { rings, order }
 }
 
 pub fn Sheet.heat(self, symbol: Symbol) -> Int { @heats.get(symbol) else 0 }
@@ -65,7 +76,7 @@ pub fn Sheet.scorch(edit self, mark: Mark) {
   // A newly singed symbol goes after all those that were singed before it.
   claim @singed.size >= old @singed.size
   claim every i, symbol in old @singed { @singed[i] == symbol }
-  claim identical(@rings, old @rings)
+  claim identical(@rings, old @rings) and @order == old @order
 
   for symbol, ring in @rings {
     invariant every each, its_ring in @rings {
@@ -85,7 +96,10 @@ pub fn Sheet.scorch(edit self, mark: Mark) {
 pub fn Sheet.is_chosen(self, symbol: Symbol) -> Bool { @rings.get(symbol)?.is_chosen else false }
 
 // The symbols to singe, and those to spare.
-pub fn Sheet.chosen(self) -> List<Symbol> { @rings.keys().filter(symbol => @is_chosen(symbol)) }
+pub fn Sheet.chosen(self) -> List<Symbol> {
+  if @order.is_empty() { @rings.keys().filter(symbol => @is_chosen(symbol)) } else { @order }
+}
+
 pub fn Sheet.others(self) -> List<Symbol> { @rings.keys().filter(symbol => not @is_chosen(symbol)) }
 
 // The chosen symbols that aren't singed yet.
@@ -93,6 +107,8 @@ pub fn Sheet.missing(self) -> List<Symbol> { @chosen().filter(symbol => not @sin
 
 // The singed symbols that should have been spared.
 pub fn Sheet.strays(self) -> List<Symbol> { @singed.filter(symbol => not @is_chosen(symbol)) }
+
+pub fn Sheet.slip(self) -> Slip? { first_slip(@order, @singed) }
 
 pub fn Sheet.singed_since(self, earlier: Sheet) -> List<Symbol> {
   claim every symbol: Symbol {

@@ -1,0 +1,34 @@
+const asked: List<Symbol> = [:letter, :ship, :heart]
+
+test "the first slip is named, with the symbol that was due, whatever follows it" {
+  expect first_slip(asked, [:letter, :heart, :ship]) == Slip { early: :heart, due: :ship }
+  expect first_slip(asked, [:coin, :heart, :ship, :letter]) == Slip { early: :heart, due: :letter }
+}
+
+test "other symbols never break the order, and nothing breaks an empty one" {
+  expect first_slip(asked, [:coin, :letter, :crown, :ship, :heart, :acorn]) is none
+  expect first_slip(asked, []) is none and first_slip([], [:heart, :letter]) is none
+}
+
+test "a slip is the first place where the chosen symbols that were singed differ from the order" (
+  picks: List<Symbol>,
+  burns: List<Symbol>,
+) {
+  (order, singed) = (without_repeats(picks), without_repeats(burns))
+  var expected: Slip? = none
+  for turn, early in reverse singed.filter(symbol => order.has(symbol)) {
+    if early != order[turn] { expected = Slip { early, due: order[turn] } }
+  }
+
+  expect first_slip(order, singed) == expected
+  expect has_no_repeats(picks) == (picks == order)
+}
+
+fn without_repeats(symbols: [Symbol]) -> List<Symbol> {
+  var kept = List<Symbol>()
+  for symbol in symbols {
+    if not kept.has(symbol) { kept.push(symbol) }
+  }
+
+  kept
+}
