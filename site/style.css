@@ -261,6 +261,23 @@ button {
   box-shadow: 0 0 8px var(--tint);
 }
 
+/* A symbol's place in the order is a square tag, here as on the paper. The one that's due is solid. */
+.turn {
+  padding: 0 0.25em;
+  border: 1px solid;
+  color: var(--ember);
+  font-size: 0.85em;
+  font-variant-numeric: lining-nums;
+  font-weight: 700;
+  white-space: nowrap;
+}
+
+.due .turn {
+  border-color: #f1e3c0;
+  background: #a82318;
+  color: #fff6df;
+}
+
 /* The fortune's card. */
 .fortune {
   align-self: start;
@@ -448,6 +465,10 @@ dialog h2 {
   border-radius: var(--radius);
   line-height: 1.2;
   text-align: start;
+}
+
+.choices .turn {
+  margin-inline-start: auto;
 }
 
 .choices small {

@@ -7,14 +7,18 @@ import ./symbols { titles_of }
 
 pub view Outcome() {
   live verdict = game.caller.judge(game.reading)
+  live slip = game.reading.sheet.slip()
 
   <section class="outcome" aria-label="The outcome">
     // The heading takes any press that was meant for Roll. Space would scroll it out of sight.
     <h2 tabindex="-1" autofocus on.keydown={if event.key == " " { event.prevent_default() }}>
-      {heading(@verdict)}" "<small>"{@verdict.seals()} of 3 seals"</small>
+      if @slip is none { {heading(@verdict)} } else { "Told out of turn" }
+      " "<small>"{@verdict.seals()} of 3 seals"</small>
     </h2>
     if @verdict.is_fulfilled {
       <SealList verdict={@verdict}/>
+    } else if @slip is some(slip) {
+      <p>"The {slip.early.title} came before the {slip.due.title}."</p>
     } else {
       <p>"The day ended with {titles_of(game.reading.sheet.missing())} still to singe."</p>
     }

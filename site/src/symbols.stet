@@ -1,12 +1,16 @@
 // The lists of symbols to singe and to spare, with their heat.
 import ./game
 import ./paint/glyph { path_of }
+import ./rules/order { turn_name }
 import ./rules/sheet { threshold }
 import ./rules/symbol { Symbol }
 
 pub view SymbolLists() {
   <section class="symbols" aria-label="Symbols">
-    <h2>"Singe these "<small>"past {threshold}°"</small></h2>
+    <h2>
+      if game.reading.sheet.order.is_empty() { "Singe these " } else { "Singe in order " }
+      <small>"past {threshold}°"</small>
+    </h2>
     <ul class="chosen">
       for symbol in game.reading.sheet.chosen() { <HeatRow symbol={symbol}/> }
     </ul>
@@ -20,10 +24,18 @@ pub view SymbolLists() {
 view HeatRow(symbol: Symbol) {
   live heat = game.reading.sheet.heat(symbol)
   live is_singed = game.reading.sheet.singed.has(symbol)
+  live is_due = game.reading.due() == symbol
 
-  <li class.singed={@is_singed}>
+  <li class.singed={@is_singed} class.due={@is_due}>
     <Glyph symbol={symbol}/>
-    <span>"{symbol.title} "</span>
+    <span class="name">
+      if turn_name(game.reading.sheet.order, symbol) is some(turn) {
+        <span class="turn">
+          if @is_due { "{turn}, due" } else { {turn} }
+        </span>" "
+      }
+      "{symbol.title} "
+    </span>
     <span class="degrees">
       if @is_singed { "singed" } else { "{@heat}°" }
     </span>

@@ -2,11 +2,13 @@
 import ./game
 import ./rules/caller { most_wishes, yourself }
 import ./rules/fortune { vision_of }
+import ./rules/order { turn_name }
 import ./rules/symbol { Symbol }
 import ./symbols { Glyph }
 
 pub view WishForm(on.done) {
   var wishes = List<Symbol>()
+  var is_ordered = false
 
   fn toggle(symbol: Symbol) {
     if @wishes.has(symbol) {
@@ -17,12 +19,13 @@ pub view WishForm(on.done) {
   }
 
   fn deal() {
-    game.receive(yourself(@wishes, Random.below(1_000_000)))
+    game.receive(yourself(@wishes, Random.below(1_000_000), @is_ordered))
     on.done()
   }
 
   <form class="wish-form" on.submit={deal()}>
     <p>"Choose up to {most_wishes} symbols. They'll be dealt onto a new sheet, among others."</p>
+    <label><input type="checkbox" checked={edit @is_ordered}/>"In this order"</label>
     <div class="choices">
       for symbol in Symbol.all {
         is_wished = @wishes.has(symbol)
@@ -36,9 +39,15 @@ pub view WishForm(on.done) {
         >
           <Glyph symbol={symbol}/>
           <span>{symbol.title}<small>{vision_of(symbol)}</small></span>
+          if @is_ordered and turn_name(@wishes, symbol) is some(turn) {
+            <span class="turn">{turn}</span>
+          }
         </button>
       }
     </div>
+    <p role="status">
+      if @is_ordered { {@wishes.map(symbol => symbol.title).join(", then ")} }
+    </p>
     <button class="primary" disabled={@wishes.is_empty()}>"Deal the sheet"</button>
   </form>
 }

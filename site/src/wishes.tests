@@ -1,5 +1,6 @@
-import test_tabs { css }
+import test_tabs { BrowserTab, css }
 import ./player { open_game }
+import ./rules/ball { Aim }
 
 with test_tabs
 
@@ -26,4 +27,65 @@ test "a form that's left half filled changes nothing, and its keys don't roll th
   expect tab.texts(css(".chosen li")) == ["Letter 0°", "Heart 0°"] and tab.is_enabled("Roll")
   tab.click("Your own")
   expect tab.is_disabled("Deal the sheet")
+}
+
+test "an ordered wish asks for the order of picking, and keeps it through a reload and a fresh sheet" {
+  tab = open_game()
+  for control in ["Your own", "In this order", "Key", "Cup", "Ship"] { tab.click(control) }
+  expect turns_picked(tab) == ["Key 1st", "Ship 3rd", "Cup 2nd"]
+  tab.click("Key")
+  expect turns_picked(tab) == ["Ship 2nd", "Cup 1st"]
+  tab.click("Key")
+  expect turns_picked(tab) == ["Key 3rd", "Ship 2nd", "Cup 1st"]
+  expect tab.is_visible("Cup, then Ship, then Key")
+
+  tab.click("Deal the sheet")
+  expect tab.texts(css(".chosen li")) == ["1st, due Cup 0°", "2nd Ship 0°", "3rd Key 0°"]
+  expect tab.texts(css(".caller h2")) == ["Yourself par 4"]
+  words = tab.screen()
+  tab.reload()
+  expect tab.screen() == words
+  tab.click("Fresh sheet")
+  expect tab.screen() == words
+
+  tab.click("Your own")
+  expect not tab.is_checked("In this order")
+}
+
+fn turns_picked(tab: BrowserTab) -> List<Text> {
+  Symbol.all.flat_map(symbol => {
+    tab.texts(css("[aria-label={symbol.title}] .turn")).map(turn => "{symbol.title} {turn}")
+  })
+}
+
+test "the same picks show no order, and have nothing due, while “In this order” is off" {
+  tab = open_game()
+  for control in ["Your own", "Key", "Cup", "Ship", "Key", "Key"] { tab.click(control) }
+  expect tab.count(css(".turn")) == 0
+  tab.click("In this order")
+  expect turns_picked(tab) == ["Key 3rd", "Ship 2nd", "Cup 1st"]
+  tab.click("In this order")
+  tab.click("Deal the sheet")
+  expect tab.texts(css(".chosen li")) == ["Cup 0°", "Ship 0°", "Key 0°"]
+  expect tab.count(css(".turn, .due")) == 0
+    and tab.texts(css(".symbols h2"))[0] == "Singe these past 451°"
+}
+
+const saved_wish =
+  `{"caller_name":"Yourself","wishes":["cup","key"],"seed":7,"is_ordered":true,"rolls":[]}`
+
+test "a slip ends a wish of your own too" {
+  tab = open_game()
+  tab.store(:session, "burning-glass.sitting", saved_wish)
+  tab.reload()
+  player.roll(tab, Aim { place: 51, turn: 40, push: 40 })
+  expect tab.texts(css(".outcome h2, .outcome p, .outcome button"))
+    == ["Told out of turn 0 of 3 seals", "The Key came before the Cup.", "Try again"]
+}
+
+test "a saved order that names a symbol twice is left" {
+  tab = open_game()
+  tab.store(:session, "burning-glass.sitting", saved_wish.replace("cup", "key"))
+  tab.reload()
+  expect tab.texts(css(".caller h2")) == ["The Postmistress par 2"]
 }

@@ -112,7 +112,7 @@ pub fn Caller.judge(self, reading: Reading) -> Verdict {
 pub const most_wishes = 5
 
 // The player as a caller, who has chosen the symbols.
-pub fn yourself(take wishes: List<Symbol>, seed: Int) -> Caller {
+pub fn yourself(take wishes: List<Symbol>, seed: Int, is_ordered: Bool) -> Caller {
   require 1 <= wishes.size <= most_wishes
 
   Caller {
@@ -120,6 +120,6 @@ pub fn yourself(take wishes: List<Symbol>, seed: Int) -> Caller {
     request: "Nobody's looking. It can't hurt to give fate a little push.",
     par: wishes.size + 1,
     foresight: 5,
-    deal: Deal { chosen: wishes, symbol_count: 10, ornament_count: 3, seed },
+    deal: Deal { chosen: wishes, symbol_count: 10, ornament_count: 3, seed, is_ordered },
   }
 }

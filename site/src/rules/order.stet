@@ -61,3 +61,13 @@ pub fn first_slip(order: [Symbol], singed: [Symbol]) -> Slip? {
 
   none
 }
+
+// A symbol's place in the order, as it's shown. The fortune's badges have bare figures.
+pub fn turn_name(order: [Symbol], symbol: Symbol) -> Text? {
+  match try order.find(symbol) {
+    0 => "1st"
+    1 => "2nd"
+    2 => "3rd"
+    position => "{position + 1}th"
+  }
+}

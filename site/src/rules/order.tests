@@ -32,3 +32,9 @@ fn without_repeats(symbols: [Symbol]) -> List<Symbol> {
 
   kept
 }
+
+test "each symbol's turn has a name, and a symbol that isn't in the order has none" {
+  order: List<Symbol> = [:cup, :ship, :key, :eye, :heart]
+  expect order.filter_map(symbol => turn_name(order, symbol)) == ["1st", "2nd", "3rd", "4th", "5th"]
+  expect turn_name(order, :coin) is none
+}

@@ -3,22 +3,35 @@
 import json { Json }
 import ./ball { Aim }
 import ./caller { Caller, callers, most_wishes, yourself }
+import ./order { has_no_repeats }
 import ./reading { Reading }
 import ./symbol { Symbol }
 
-// `wishes` and `seed` are needed for a sheet of your own, whose caller isn't in the list.
-pub data Sitting { caller_name: Text, wishes: List<Symbol>, seed: Int, rolls: List<Aim> }
-  where 1 <= wishes.size <= most_wishes
+// `wishes`, `seed` and `is_ordered` are needed for a sheet of your own, whose caller isn't listed.
+pub data Sitting {
+  caller_name: Text,
+  wishes: List<Symbol>,
+  seed: Int,
+  rolls: List<Aim>,
+  is_ordered: Bool = false,
+} where 1 <= wishes.size <= most_wishes and (not is_ordered or has_no_repeats(wishes))
 
 pub Sitting is Json
 
 pub fn Sitting.new(visitor: Caller, rolls: [Aim]) -> Sitting {
-  Sitting { caller_name: visitor.name, wishes: visitor.deal.chosen, seed: visitor.deal.seed, rolls }
+  deal = visitor.deal
+  Sitting {
+    caller_name: visitor.name,
+    wishes: deal.chosen,
+    seed: deal.seed,
+    rolls,
+    is_ordered: deal.is_ordered,
+  }
 }
 
 // This is none if it was saved by a version of the game that had other callers.
 pub fn Sitting.caller(self) -> Caller? {
-  (callers + [yourself(@wishes, @seed)]).first_where(each => each.name == @caller_name)
+  (callers + [yourself(@wishes, @seed, @is_ordered)]).first_where(each => each.name == @caller_name)
 }
 
 // The caller's reading once the last of these rolls has settled.
