@@ -4,10 +4,23 @@ import ./order { has_slipped }
 import ./reading { Reading }
 import ./symbol { Symbol }
 
-// `par` is how many rolls earn the third seal. `foresight` is how many seconds of a roll are shown
-// in advance.
-pub data Caller { name: Text, request: Text, deal: Deal, par: Int, foresight: Int }
+// A caller on one visit. `par` is how many rolls earn the third seal. `foresight` is how many
+// seconds of a roll are shown in advance.
+pub data Caller {
+  name: Text,
+  is_back: Bool = false,
+  request: Text,
+  deal: Deal,
+  par: Int,
+  foresight: Int,
+}
 
+// Sheets and seals are saved under this.
+pub fn Caller.title(self) -> Text {
+  if @is_back { "{@name}, second visit" } else { @name }
+}
+
+// The first visits.
 pub const callers: List<Caller> = [
   Caller {
     name: "The Postmistress",

@@ -14,14 +14,17 @@ pub data Deal {
   seed: Int,
   // Whether the chosen symbols have to be singed in the order that they're listed.
   is_ordered: Bool = false,
+  // The sheet has the symbols that it would if these were the chosen ones, in the same places.
+  laid_out_for: List<Symbol>? = none,
 } where chosen.size <= symbol_count <= 12 and 0 <= ornament_count <= 4
 
 pub fn Deal.lay_out(self) -> Reading {
   claim if @is_ordered { result.sheet.order == @chosen } else { result.sheet.order.is_empty() }
 
   var rng = random.new(@seed)
-  others = Symbol.all.filter(symbol => not @chosen.has(symbol))
-  symbols = @chosen + rng.sample(others, @symbol_count - @chosen.size)
+  wanted = @laid_out_for else @chosen
+  others = Symbol.all.filter(symbol => not wanted.has(symbol))
+  symbols = wanted + rng.sample(others, @symbol_count - wanted.size)
   centers = ring_centers(symbols.size, edit rng)
 
   var rings = Map<Symbol, Ring>()

@@ -2,10 +2,11 @@
 // is enough to bring the whole sheet back.
 import json { Json }
 import ./ball { Aim }
-import ./caller { Caller, callers, most_wishes, yourself }
+import ./caller { Caller, most_wishes, yourself }
 import ./order { has_no_repeats }
 import ./reading { Reading }
 import ./symbol { Symbol }
+import ./visits { visits }
 
 // `wishes`, `seed` and `is_ordered` are needed for a sheet of your own, whose caller isn't listed.
 pub data Sitting {
@@ -21,7 +22,7 @@ pub Sitting is Json
 pub fn Sitting.new(visitor: Caller, rolls: [Aim]) -> Sitting {
   deal = visitor.deal
   Sitting {
-    caller_name: visitor.name,
+    caller_name: visitor.title(),
     wishes: deal.chosen,
     seed: deal.seed,
     rolls,
@@ -31,7 +32,9 @@ pub fn Sitting.new(visitor: Caller, rolls: [Aim]) -> Sitting {
 
 // This is none if it was saved by a version of the game that had other callers.
 pub fn Sitting.caller(self) -> Caller? {
-  (callers + [yourself(@wishes, @seed, @is_ordered)]).first_where(each => each.name == @caller_name)
+  (visits + [yourself(@wishes, @seed, @is_ordered)]).first_where(
+    each => each.title() == @caller_name
+  )
 }
 
 // The caller's reading once the last of these rolls has settled.

@@ -1,0 +1,35 @@
+import ./ball { Aim }
+import ./sitting { Sitting, replay }
+
+// For each second visit, some rolls that earn all three seals. A search found them.
+const solutions: List<List<(Int, Int, Int)>> = [
+  [(331, 32, 20), (55, -38, 41), (300, 76, 83), (87, -12, 44)],
+  [(41, 25, 58), (134, -39, 62), (48, 17, 28)],
+  [(16, -75, 47), (107, -16, 59), (180, 51, 24)],
+  [(225, 55, 22), (171, 78, 54), (57, -16, 42)],
+  [(166, 3, 24), (348, 77, 9), (124, -27, 55)],
+  [(341, -71, 17), (25, 59, 4), (68, 31, 59), (234, 78, 46), (296, -46, 55)],
+  [(65, 84, 56), (165, -51, 46), (110, -42, 78), (70, 75, 38), (80, 49, 17)],
+]
+
+test "every second visit's three seals can be won, by just the symbols that it asks for" {
+  for i, visit in second_visits {
+    reading = replay(visit, solutions[i].map(((place, turn, push)) => Aim { place, turn, push }))
+    expect visit.judge(reading).seals() == 3 and reading.sheet.singed == visit.deal.chosen
+  }
+}
+
+test "a second visit asks for three to five symbols in order, on its first visit's table" {
+  expect second_visits.map(visit => visit.name) == callers.map(visit => visit.name)
+  for i, visit in second_visits {
+    (first, second) = (callers[i].deal.lay_out(), visit.deal.lay_out())
+    expect second.sheet.rings.map((symbol, ring) => (symbol, ring.center))
+      == first.sheet.rings.map((symbol, ring) => (symbol, ring.center))
+    expect second.ornaments == first.ornaments and visit.foresight == callers[i].foresight
+    expect 3 <= second.sheet.order.size <= 5 and first.sheet.order.is_empty()
+  }
+}
+
+test "a saved sheet knows its visit" {
+  for visit in visits { expect Sitting(visit, []).caller() == visit }
+}
