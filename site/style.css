@@ -191,6 +191,11 @@ button {
 }
 
 /* The caller, and the lists of symbols. */
+.caller h2 {
+  flex-wrap: wrap;
+  row-gap: 0;
+}
+
 .caller p {
   margin: 0;
   font-size: 1.05rem;
@@ -396,7 +401,7 @@ button {
 }
 
 .menu button:hover,
-.caller-list button:hover {
+.caller-list button:enabled:hover {
   background: rgb(255 255 255 / 0.08);
 }
 
@@ -413,31 +418,64 @@ dialog h2 {
 }
 
 .caller-list {
+  display: grid;
+  gap: 0.4rem;
   margin: 0;
   padding: 0;
   list-style: none;
 }
 
+.caller-list li {
+  display: grid;
+  grid-template-columns: 1fr 1fr;
+  gap: 0.15rem 0.4rem;
+  margin: 0;
+}
+
+.caller-list h3 {
+  grid-column: 1 / 3;
+  margin: 0;
+  font-size: 1.05rem;
+  font-weight: 400;
+}
+
 .caller-list button {
   display: grid;
   grid-template-columns: 1fr auto;
-  gap: 0.2rem 1rem;
-  width: 100%;
-  padding: 0.45rem 0.6rem;
-  font-size: 1.1rem;
+  align-items: center;
+  gap: 0.15rem;
+  padding: 0.25rem 0.4rem;
+  border: 1px solid var(--rule);
+  border-radius: var(--radius);
+  color: var(--dim);
+  font-size: 0.9rem;
+  line-height: 1.1;
   text-align: start;
+}
+
+/* A closed visit isn't dimmed, since it has something to say. */
+.caller-list button:disabled {
+  border-style: dashed;
+  opacity: 1;
+}
+
+.caller-list small,
+.wishes {
+  grid-column: 1 / 3;
+  font-style: italic;
+}
+
+.caller-list .sign,
+.caller-list .seal {
+  width: 1.25rem;
+  height: 1.25rem;
 }
 
 .wishes,
 .seals {
   display: flex;
-  gap: 0.3rem;
+  gap: 0.15rem;
   color: var(--ember);
-}
-
-.seals {
-  grid-area: 1 / 2 / 3;
-  align-items: center;
 }
 
 .help p {

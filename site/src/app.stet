@@ -14,7 +14,12 @@ view Page() {
     <div class="panel">
       <Masthead/>
       <section class="caller" aria-label="The caller">
-        <h2>{game.caller.name}" "<small>"par {game.caller.par}"</small></h2>
+        <h2>
+          {game.caller.name}" "
+          <small>
+            if game.caller.is_back { "second visit, " } "par {game.caller.par}"
+          </small>
+        </h2>
         <p>"“{game.caller.request}”"</p>
       </section>
       <SymbolLists/>

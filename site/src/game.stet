@@ -1,17 +1,13 @@
 // The state of play.
-import json { Json }
 import storage
 import ./rules/ball { Aim, ticks_per_second }
-import ./rules/caller { Caller, SealCount, callers }
+import ./rules/caller { Caller, SealCount }
 import ./rules/forecast { Forecast, foresee }
 import ./rules/pile { Pile }
+import ./rules/record { Record }
 import ./rules/sitting { Sitting, replay }
 
 const opening_aim = Aim { place: 305, turn: 35, push: 45 }
-
-// The most seals that each caller has given, by the caller's name.
-data Record { best_seals: Map<Text, SealCount> = Map() }
-Record is Json
 
 live record = storage.slot("burning-glass.record", Record {})
 
@@ -21,7 +17,7 @@ live kept = storage.slot<Pile?>("burning-glass.sitting", none, area: :session)
 // A sheet's rolls include one that's under way.
 var pile = match @kept.value {
   some(saved) if saved.has_known_callers() => saved
-  else => Pile(Sitting(first_without_a_seal(), []))
+  else => Pile(Sitting(@record.value.first_without_a_seal(), []))
 }
 
 pub live caller = @pile.on_table.caller() else panic("the sheet's caller is unknown")
@@ -45,19 +41,10 @@ pub live foreseen: Forecast? = if @can_roll {
   none
 }
 
-pub live next_caller: Caller? = if callers.find(@caller) is some(i) {
-  callers.get(i + 1)
-} else {
-  none
-}
+pub live next_caller = @record.value.next_after(@caller)
 
-pub fn best_seals(visitor: Caller) -> SealCount {
-  @record.value.best_seals.get(visitor.name) else 0
-}
-
-fn first_without_a_seal() -> Caller {
-  callers.first_where(each => best_seals(each) == 0) else callers[0]
-}
+pub fn best_seals(visit: Caller) -> SealCount { @record.value.best(visit) }
+pub fn is_open(visit: Caller) -> Bool { @record.value.is_open(visit) }
 
 fn last_aim() -> Aim { @pile.on_table.rolls.last() else opening_aim }
 
@@ -109,6 +96,6 @@ task save_replayed_seals {
 }
 
 fn save_seals() {
-  (name, seals) = (copy @caller.name, @caller.judge(@reading).seals())
-  @record.change(it => it.best_seals[name] = max(it.best_seals.get(name) else 0, seals))
+  (visit, seals) = (copy @caller, @caller.judge(@reading).seals())
+  @record.change(it => it.award(visit, seals))
 }

@@ -1,6 +1,7 @@
 import random
 import test_tabs { BrowserTab, css, wait }
 import ./player { at_the_heart, at_the_letter, offer, open_game, warmed }
+import ./rules/caller { callers }
 import ./rules/symbol { Symbol }
 import ./rules/vector { Vector }
 
@@ -52,7 +53,9 @@ fn make_move(tab: BrowserTab, move: Move, edit rng: random.Rng) {
     :fresh_sheet => tab.click("Fresh sheet")
     :let_in_a_caller => {
       tab.click("Callers")
-      tab.click(css(".caller-list li:nth-child({1 + rng.below(callers.size)}) button"))
+      tab.click(
+        css(".caller-list li:nth-child({1 + rng.below(callers.size)}) button:first-of-type")
+      )
     }
     :wish => {
       tab.click("Your own")

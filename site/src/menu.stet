@@ -4,7 +4,8 @@ import widgets/dialog { Dialog }
 import ./game
 import ./help { Help }
 import ./outcome { Seal }
-import ./rules/caller { callers }
+import ./rules/caller { Caller, callers }
+import ./rules/visits { second_visits }
 import ./sound
 import ./symbols { Glyph }
 import ./wishes { WishForm }
@@ -53,26 +54,49 @@ view Frame(title: Str, children: view()) {
 
 view CallerList() {
   <ul class="caller-list">
-    for visitor in callers key visitor.name {
-      seals = game.best_seals(visitor)
+    for i, visitor in callers key visitor.name {
       <li>
-        <button
-          class="plain"
-          aria-label="{visitor.name}, {seals} of 3 seals"
-          on.click={
-            game.receive(visitor)
-            close()
-          }
-        >
-          <span>{visitor.name}</span>
-          <span class="wishes">
-            for symbol in visitor.deal.chosen { <Glyph symbol={symbol}/> }
-          </span>
-          <span class="seals">
-            for number in 1..=3 { <Seal is_earned={number <= seals}/> }
-          </span>
-        </button>
+        <h3>{visitor.name}</h3>
+        <Visit visit={visitor}/>
+        <Visit visit={second_visits[i]}/>
       </li>
     }
   </ul>
+}
+
+view Visit(visit: Caller) {
+  live seals = game.best_seals(visit)
+  live is_open = game.is_open(visit)
+  how_to_open = "Opens with a seal from the first visit"
+
+  <button
+    class="plain"
+    aria-label={
+      if @is_open {
+        "{visit.title()}, {@seals} of 3 seals"
+      } else {
+        "{visit.title()}. {how_to_open}"
+      }
+    }
+    disabled={not @is_open}
+    on.click={
+      game.receive(visit)
+      close()
+    }
+  >
+    <span>
+      if visit.is_back { "Second visit" } else { "First visit" }
+    </span>
+    if @is_open {
+      <span class="seals">
+        for number in 1..=3 { <Seal is_earned={number <= @seals}/> }
+      </span>
+      <span class="wishes">
+        for symbol in visit.deal.chosen { <Glyph symbol={symbol}/> }
+      </span>
+    } else {
+      <Icon name={icons.lock}/>
+      <small>{how_to_open}</small>
+    }
+  </button>
 }

@@ -1,9 +1,10 @@
 import test_tabs { BoundingBox, BrowserTab, becomes_true, css, wait }
 import ./player { at_the_heart, at_the_letter, click_at, clock, color_of, open_game, ring_of, roll }
 import ./rules/ball { Aim }
-import ./rules/caller { callers }
+import ./rules/caller { Caller, callers }
 import ./rules/fortune { vision_of }
 import ./rules/vector { Vector }
+import ./rules/visits { second_visits }
 
 with test_tabs
 
@@ -187,25 +188,28 @@ test "stray presses after the day's last roll leave the fortune where it is" {
   expect tab.texts(css(".fortune b")) == [vision_of(:heart), vision_of(:coin)]
 }
 
-data Ending { caller: Int, rolls: List<Aim>, button: Text }
+data Ending { caller: Caller, rolls: List<Aim>, button: Text }
 
 const endings = [
-  Ending { caller: 0, rolls: [at_the_letter, at_the_heart], button: "Next caller" },
-  Ending { caller: 0, rolls: List.filled(7, player.straight_across), button: "Try again" },
+  Ending { caller: callers[0], rolls: [at_the_letter, at_the_heart], button: "Next caller" },
+  Ending { caller: callers[0], rolls: List.filled(7, player.straight_across), button: "Try again" },
   Ending {
-    caller: 6,
+    caller: second_visits[6],
     rolls: [
-      Aim { place: 208, turn: -26, push: 54 },
-      Aim { place: 185, turn: 52, push: 89 },
-      Aim { place: 281, turn: -15, push: 37 },
+      Aim { place: 65, turn: 84, push: 56 },
+      Aim { place: 165, turn: -51, push: 46 },
+      Aim { place: 110, turn: -42, push: 78 },
+      Aim { place: 70, turn: 75, push: 38 },
+      Aim { place: 80, turn: 49, push: 17 },
     ],
     button: "Make a wish of your own",
   },
+  Ending { caller: second_visits[0], rolls: player.out_of_turn, button: "Try again" },
 ]
 
 fn aim_last_roll(tab: BrowserTab, ending: Ending) {
   last = ending.rolls.size - 1
-  player.load_sheet(tab, callers[ending.caller], ending.rolls[..last])
+  player.load_sheet(tab, ending.caller, ending.rolls[..last])
   player.set_aim(tab, ending.rolls[last])
 }
 
@@ -253,7 +257,7 @@ test "no outcome's button lies where Roll was or will be, in any window, however
   for ending in endings {
     aim_last_roll(tab, ending)
     rolls = places_of(tab, "Roll")
-    player.load_sheet(tab, callers[ending.caller], ending.rolls)
+    player.load_sheet(tab, ending.caller, ending.rolls)
     for i, button in places_of(tab, ending.button) { expect is_beside(button, rolls[i]) }
   }
 }
@@ -269,6 +273,7 @@ fn places_of(tab: BrowserTab, button: Str) -> List<BoundingBox> {
 test "a double click on a caller who's listed over Roll doesn't spend the first roll" {
   tab = open_game()
   tab.resize(390, 800)
+  player.give_seals(tab, callers)
   tab.click("Callers")
   list = css(".caller-list")
   (over, under) = (tab.bounding_box(list), tab.bounding_box(css(".controls button")))

@@ -99,3 +99,53 @@ pub fn click_at(tab: BrowserTab, box: BoundingBox) {
   tab.pointer_down()
   tab.pointer_up()
 }
+
+pub fn roll_all(tab: BrowserTab, aims: [Aim]) {
+  for aim in aims { roll(tab, aim) }
+}
+
+// Gives each of these callers' first visits two seals, saved as the release before second visits
+// did.
+pub fn give_seals(tab: BrowserTab, visitors: [Caller]) {
+  entries = visitors.map(visitor => "\"{visitor.name}\":2").join(",")
+  tab.store(:local, "burning-glass.record", `{"best_seals":{` + entries + `}}`)
+}
+
+// The labels of the visits that "Callers" lets you choose.
+pub fn open_visits(tab: BrowserTab) -> List<Text> {
+  tab.click("Callers")
+  buttons = List.filled_by(
+    14,
+    i => css(".caller-list li:nth-child({i % 7 + 1}) button:nth-of-type({i / 7 + 1})"),
+  )
+  labels = buttons.filter(button => tab.is_enabled(button)).map(button => tab.name_of(button))
+  tab.click("Close")
+  labels
+}
+
+// On the Postmistress's second visit, these earn three seals.
+pub const in_turn = [
+  at_the_letter,
+  Aim { place: 55, turn: -38, push: 41 },
+  Aim { place: 300, turn: 76, push: 83 },
+  Aim { place: 87, turn: -12, push: 44 },
+]
+
+// These singe the Letter, and then the Heart and the Ship in one roll.
+pub const out_of_turn = [in_turn[0], in_turn[1], Aim { place: 311, turn: 29, push: 16 }]
+
+// These keep her order, but singe the Crown too.
+pub const with_the_crown = [
+  in_turn[0],
+  Aim { place: 322, turn: -72, push: 49 },
+  out_of_turn[2],
+  in_turn[3],
+]
+
+pub fn open_second_visit() -> BrowserTab {
+  tab = open_game()
+  give_seals(tab, callers[..1])
+  tab.click("Callers")
+  tab.click("The Postmistress, second visit, 0 of 3 seals")
+  tab
+}

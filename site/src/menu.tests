@@ -1,0 +1,65 @@
+import test_tabs { css }
+import ./player { give_seals, open_game, open_visits, roll_all }
+import ./rules/ball { Aim }
+import ./rules/caller { callers }
+import ./rules/visits { second_visits }
+
+with test_tabs
+
+test "a first seal opens that caller's second visit alone, and the first visits go on" {
+  set_time_limit(120s)
+  tab = open_game()
+  expect open_visits(tab) == callers.map(caller => "{caller.name}, 0 of 3 seals")
+  tab.click("Callers")
+  expect tab.texts(css(".caller-list :disabled small"))
+    == List.filled(7, "Opens with a seal from the first visit")
+  tab.click("Close")
+
+  roll_all(tab, [Aim { place: 68, turn: 60, push: 98 }, Aim { place: 147, turn: -63, push: 23 }])
+  expect tab.texts(css(".outcome h2, .fortune li")) == [
+    "A perfect reading 3 of 3 seals",
+    "I see a love that asks for nothing.",
+    "That love walks with you toward a letter in a hand you know.",
+  ]
+  visits = open_visits(tab)
+  expect visits[0] == "The Postmistress, 3 of 3 seals"
+  expect visits[7..] == ["The Postmistress, second visit, 0 of 3 seals"]
+  tab.click("Next caller")
+  expect tab.texts(css(".caller h2")) == ["The Deckhand par 3"]
+}
+
+test "seals that were saved before there were second visits open them, for Next caller too" {
+  set_time_limit(120s)
+  give_seals(open_game(), [callers[2]])
+  tab = open_game()
+  expect tab.texts(css(".caller h2")) == ["The Postmistress par 2"]
+  expect open_visits(tab)[7..] == ["The Farmer, second visit, 0 of 3 seals"]
+
+  tab.click("Callers")
+  tab.click("The Fortune Teller, 0 of 3 seals")
+  roll_all(tab, [
+    Aim { place: 208, turn: -26, push: 54 },
+    Aim { place: 185, turn: 52, push: 89 },
+    Aim { place: 281, turn: -15, push: 37 },
+  ])
+  tab.click("Next caller")
+  expect tab.texts(css(".caller h2")) == ["The Farmer second visit, par 5"]
+
+  give_seals(tab, callers)
+  expect open_game().texts(css(".caller h2")) == ["The Postmistress second visit, par 4"]
+}
+
+test "two tabs that finish one caller's two visits together each keep their own seals" {
+  set_time_limit(120s)
+  (first, second) = (open_game(), open_game())
+  give_seals(first, callers[..1])
+  player.load_sheet(first, callers[0], [player.at_the_letter])
+  player.load_sheet(second, second_visits[0], player.with_the_crown[..3])
+  player.set_aim(first, player.at_the_heart)
+  first.click("Roll")
+  player.roll(second, player.with_the_crown[3])
+  visits = open_visits(first)
+  expect visits[0] == "The Postmistress, 3 of 3 seals"
+  expect visits[7..] == ["The Postmistress, second visit, 2 of 3 seals"]
+  expect second.is_visible("Make a wish of your own")
+}
