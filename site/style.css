@@ -190,6 +190,11 @@ button {
   text-align: center;
 }
 
+.foreseen strong {
+  display: block;
+  color: #ff9fc6;
+}
+
 /* The caller, and the lists of symbols. */
 .caller h2 {
   flex-wrap: wrap;

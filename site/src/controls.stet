@@ -59,7 +59,13 @@ pub view Controls() {
       "Roll"
     </button>
     <p class="foreseen" role="status">
-      if game.foreseen is some(forecast) { {summary(forecast)} }
+      if game.foreseen is some(forecast) {
+        {summary(forecast)}
+        if forecast.sheet.slip() is some(slip) {
+          " "
+          <strong>"Out of turn: the {slip.early.title} would come before the {slip.due.title}."</strong>
+        }
+      }
     </p>
   </section>
 }

@@ -1,0 +1,127 @@
+// The Postmistress's second visit, played in and out of its order.
+import test_tabs { BrowserTab, becomes_true, css, wait }
+import ./player { in_turn, offer, open_second_visit, out_of_turn, roll, roll_all, warmed }
+import ./rules/ball { Aim }
+import ./rules/fortune { vision_of }
+import ./rules/symbol { Symbol }
+import ./rules/visits { second_visits }
+
+with test_tabs
+
+fn chosen(tab: BrowserTab) -> List<Text> { tab.texts(css(".chosen li")) }
+
+fn outcome(tab: BrowserTab) -> List<Text> {
+  tab.texts(css(".outcome h2, .outcome p, .outcome button"))
+}
+
+fn tells(tab: BrowserTab, symbols: [Symbol]) -> Bool {
+  tab.texts(css(".fortune b")) == symbols.map(symbol => "{vision_of(symbol)}")
+}
+
+// Makes the rolls, and returns the crystal's warning before each, or "" where it had none.
+fn warnings_before(tab: BrowserTab, aims: [Aim]) -> List<Text> {
+  aims.map(aim => {
+    player.set_aim(tab, aim)
+    warning = tab.texts(css(".foreseen strong")).join("")
+    roll(tab, aim)
+    warning
+  })
+}
+
+test "each symbol is due in its turn, and one that's warmed to exactly 451° breaks nothing" {
+  set_time_limit(120s)
+  tab = open_second_visit()
+  expect tab.texts(css(".symbols h2"))[0] == "Singe in order past 451°"
+  expect chosen(tab) == ["1st, due Letter 0°", "2nd Ship 0°", "3rd Heart 0°"]
+  roll_all(tab, in_turn[..2])
+  expect chosen(tab)[0] == "1st Letter singed" and chosen(tab)[2] == "3rd Heart 451°"
+  expect tab.texts(css(".due .name")) == ["2nd, due Ship"]
+  roll(tab, in_turn[2])
+  expect tab.texts(css(".due .name")) == ["3rd, due Heart"]
+
+  roll(tab, in_turn[3])
+  expect outcome(tab)[0] == "A perfect reading 3 of 3 seals"
+    and tells(tab, [:letter, :ship, :heart])
+  expect warmed(tab)
+    == ["1st Letter singed", "2nd Ship singed", "3rd Heart singed", "Coin 90°", "Crown 93°"]
+}
+
+test "a slip within one roll earns no seal, though every symbol is singed, and stays so" {
+  set_time_limit(120s)
+  tab = open_second_visit()
+  expect warnings_before(tab, out_of_turn)
+    == ["", "", "Out of turn: the Heart would come before the Ship."]
+  expect outcome(tab)
+    == ["Told out of turn 0 of 3 seals", "The Heart came before the Ship.", "Try again"]
+  expect tells(tab, [:letter, :heart, :ship]) and tab.texts(css(".advice")) == ["Pack light."]
+
+  words = tab.screen()
+  tab.reload()
+  expect tab.screen() == words
+  tab.click("Try again")
+  expect chosen(tab) == ["1st, due Letter 0°", "2nd Ship 0°", "3rd Heart 0°"]
+  tab.click(offer)
+  expect tab.screen() == words
+
+  visits = player.open_visits(tab)
+  expect visits[0] == "The Postmistress, 2 of 3 seals"
+  expect visits[7..] == ["The Postmistress, second visit, 0 of 3 seals"]
+}
+
+test "another symbol in the midst of the order costs only the second seal" {
+  set_time_limit(120s)
+  tab = open_second_visit()
+  expect warnings_before(tab, player.with_the_crown) == ["", "", "", ""]
+  expect outcome(tab)[0] == "A mixed blessing 2 of 3 seals"
+  expect tells(tab, [:letter, :crown, :ship, :heart])
+}
+
+test "the crystal warns just before the roll that slips, and then nothing rolls the ball" {
+  set_time_limit(120s)
+  tab = open_second_visit()
+  expect warnings_before(tab, List.filled(3, Aim { place: 305, turn: 35, push: 45 }))
+    == ["", "", "Out of turn: the Ship would come before the Letter."]
+  expect outcome(tab)[1] == "The Ship came before the Letter."
+  expect chosen(tab) == ["1st Letter 392°", "2nd Ship singed", "3rd Heart 72°"]
+
+  (words, saved) = (tab.screen(), tab.stored(:session, "burning-glass.sitting"))
+  tab.press("g")
+  player.point(tab, 0.0, 440.0)
+  tab.pointer_down()
+  player.point(tab, 0.0, 107.0)
+  tab.pointer_up()
+  wait(11s)
+  expect tab.screen() == words and tab.stored(:session, "burning-glass.sitting") == saved
+}
+
+test "a slip can end the reading on the first roll, once that has played out" {
+  tab = open_second_visit()
+  player.set_aim(tab, player.at_the_heart)
+  tab.click("Roll")
+  expect becomes_true(10s, () => chosen(tab)[2] == "3rd Heart singed")
+  expect tab.is_disabled("Roll") and tab.count(css(".due, .outcome")) == 0
+  wait(11s)
+  expect outcome(tab)
+    == ["Told out of turn 0 of 3 seals", "The Heart came before the Letter.", "Try again"]
+}
+
+test "a slip on the seventh roll is told out of turn, and seven rolls without one aren't" {
+  tab = open_second_visit()
+  player.load_sheet(tab, second_visits[0], List.filled(7, Aim { place: 346, turn: 14, push: 92 }))
+  expect outcome(tab)[..2] == ["Told out of turn 0 of 3 seals", "The Ship came before the Letter."]
+  player.load_sheet(tab, second_visits[0], List.filled(7, Aim { place: 25, turn: -20, push: 87 }))
+  expect outcome(tab)[..2] == [
+    "The sun has gone 0 of 3 seals",
+    "The day ended with the Ship and the Heart still to singe.",
+  ]
+}
+
+test "the crystal warns of a slip in the last tick that it sees, and not of one in the next" {
+  tab = player.open_game()
+  player.load_sheet(tab, second_visits[6], [])
+  player.set_aim(tab, Aim { place: 69, turn: 32, push: 18 })
+  expect tab.texts(css(".foreseen strong"))
+    == ["Out of turn: the Ship would come before the Hourglass."]
+  expect warnings_before(tab, [Aim { place: 65, turn: 19, push: 18 }]) == [""]
+  expect outcome(tab)[1] == "The Ship came before the Hourglass."
+}
