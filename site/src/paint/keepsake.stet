@@ -7,6 +7,7 @@ import ../rules/vector { Vector }
 import ./gauge { draw_gauges }
 import ./paper { Paper }
 import ./shapes { Pen, glow, prepare, scene_width, write }
+import ./turns { draw_turns }
 
 const pixels_per_unit = 1.5
 const line_height = 42.0
@@ -30,6 +31,7 @@ pub fn draw_keepsake(reading: Reading, caller_name: Str) -> HTMLCanvasElement {
   paper.catch_up(reading)
   paper.draw(pen)
   draw_gauges(pen, sheet, 0.0)
+  draw_turns(pen, reading, 16)
   write_fortune(pen, sheet, caller_name)
   canvas
 }

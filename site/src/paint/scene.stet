@@ -14,6 +14,7 @@ import ./light {
 import ./paper { Paper }
 import ./shapes { Pen, prepare, scene_width }
 import ./smoke { Smoke }
+import ./turns { draw_turns, draw_warning }
 
 const last_hour = first_hour + rolls_in_a_day - 1
 
@@ -95,8 +96,10 @@ pub fn Scene.draw(self, reading: Reading, aim: Aim, foreseen: Forecast?) {
 
     draw_forecast(@pen, forecast, @seconds)
     draw_arrow(@pen, aim)
+    draw_warning(@pen, forecast.sheet, 16)
   }
 
+  draw_turns(@pen, reading, 16)
   is_lit = reading.hour() <= last_hour and sun.shines_through(@ball_at, reading.ornaments)
   draw_crystal(@pen, @ball_at, sun, is_lit, @paper.canvas)
   @smoke.draw(@pen)

@@ -77,8 +77,12 @@ pub fn glow(pen: Pen, center: Vector, radius: F64, stops: [(F64, Str)]) {
   pen.fill()
 }
 
-pub fn write(pen: Pen, text: Str, center: Vector, size: Int, color: Str) {
+pub fn set_font(pen: Pen, size: Int) {
   pen.font = "600 {size}px 'Iowan Old Style', 'Palatino Linotype', Palatino, Georgia, serif"
+}
+
+pub fn write(pen: Pen, text: Str, center: Vector, size: Int, color: Str) {
+  set_font(pen, size)
   pen.fill_style = color
   pen.fill_text(text, center.x, center.y)
 }
