@@ -367,6 +367,22 @@ button {
   margin: 0 0 0.7rem;
 }
 
+.outcome blockquote {
+  margin: 0 0 0.7rem;
+  padding: 0 0 0 0.7rem;
+  border-inline-start: 2px solid var(--gold);
+  color: var(--cream);
+  font-style: italic;
+  line-height: 1.25;
+}
+
+.outcome cite {
+  display: block;
+  color: var(--gold);
+  font-size: 0.9rem;
+  font-style: normal;
+}
+
 .outcome li {
   display: flex;
   align-items: center;

@@ -21,6 +21,8 @@ test "a first seal opens that caller's second visit alone, and the first visits 
     "I see a love that asks for nothing.",
     "That love walks with you toward a letter in a hand you know.",
   ]
+  expect player.reply(tab)
+    == "“For me? With my own name on the front? Oh, I shall have to sit down.” The Postmistress"
   visits = open_visits(tab)
   expect visits[0] == "The Postmistress, 3 of 3 seals"
   expect visits[7..] == ["The Postmistress, second visit, 0 of 3 seals"]

@@ -22,6 +22,9 @@ pub view Outcome() {
     } else {
       <p>"The day ended with {titles_of(game.reading.sheet.missing())} still to singe."</p>
     }
+    if game.caller.reply(@verdict) is some(reply) {
+      <blockquote>"“{reply}” "<cite>{game.caller.name}</cite></blockquote>
+    }
     if not @verdict.is_fulfilled {
       <button class="primary" on.click={game.start_over()}>"Try again"</button>
     } else if game.next_caller is some(next) {

@@ -149,3 +149,5 @@ pub fn open_second_visit() -> BrowserTab {
   tab.click("The Postmistress, second visit, 0 of 3 seals")
   tab
 }
+
+pub fn reply(tab: BrowserTab) -> Text { tab.texts(css(".outcome blockquote")).join("") }

@@ -44,6 +44,7 @@ test "each symbol is due in its turn, and one that's warmed to exactly 451° bre
     and tells(tab, [:letter, :ship, :heart])
   expect warmed(tab)
     == ["1st Letter singed", "2nd Ship singed", "3rd Heart singed", "Coin 90°", "Crown 93°"]
+  expect player.reply(tab).starts_with("“The letter, the ship, and then him.")
 }
 
 test "a slip within one roll earns no seal, though every symbol is singed, and stays so" {
@@ -54,6 +55,7 @@ test "a slip within one roll earns no seal, though every symbol is singed, and s
   expect outcome(tab)
     == ["Told out of turn 0 of 3 seals", "The Heart came before the Ship.", "Try again"]
   expect tells(tab, [:letter, :heart, :ship]) and tab.texts(css(".advice")) == ["Pack light."]
+  expect player.reply(tab).starts_with("“Oh dear, that's been badly sorted.")
 
   words = tab.screen()
   tab.reload()
@@ -74,6 +76,7 @@ test "another symbol in the midst of the order costs only the second seal" {
   expect warnings_before(tab, player.with_the_crown) == ["", "", "", ""]
   expect outcome(tab)[0] == "A mixed blessing 2 of 3 seals"
   expect tells(tab, [:letter, :crown, :ship, :heart])
+  expect player.reply(tab).starts_with("“A few more stops than I'd have liked,")
 }
 
 test "the crystal warns just before the roll that slips, and then nothing rolls the ball" {
@@ -114,6 +117,7 @@ test "a slip on the seventh roll is told out of turn, and seven rolls without on
     "The sun has gone 0 of 3 seals",
     "The day ended with the Ship and the Heart still to singe.",
   ]
+  expect player.reply(tab).starts_with("“Oh dear, that's been badly sorted.")
 }
 
 test "the crystal warns of a slip in the last tick that it sees, and not of one in the next" {

@@ -74,13 +74,14 @@ test "the same picks show no order, and have nothing due, while “In this order
 const saved_wish =
   `{"caller_name":"Yourself","wishes":["cup","key"],"seed":7,"is_ordered":true,"rolls":[]}`
 
-test "a slip ends a wish of your own too" {
+test "a slip ends a wish of your own too, and nobody replies" {
   tab = open_game()
   tab.store(:session, "burning-glass.sitting", saved_wish)
   tab.reload()
   player.roll(tab, Aim { place: 51, turn: 40, push: 40 })
   expect tab.texts(css(".outcome h2, .outcome p, .outcome button"))
     == ["Told out of turn 0 of 3 seals", "The Key came before the Cup.", "Try again"]
+  expect player.reply(tab) == ""
 }
 
 test "a saved order that names a symbol twice is left" {

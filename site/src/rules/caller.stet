@@ -13,7 +13,11 @@ pub data Caller {
   deal: Deal,
   par: Int,
   foresight: Int,
+  replies: Replies? = none,
 }
+
+// `to_no_seal` has to suit both a slip and a day that ran out.
+pub data Replies { to_clean: Text, to_mixed: Text, to_no_seal: Text }
 
 // Sheets and seals are saved under this.
 pub fn Caller.title(self) -> Text {
@@ -28,6 +32,11 @@ pub const callers: List<Caller> = [
     deal: Deal { chosen: [:letter, :heart], symbol_count: 6, ornament_count: 1, seed: 11 },
     par: 2,
     foresight: 11,
+    replies: Replies {
+      to_clean: "For me? With my own name on the front? Oh, I shall have to sit down.",
+      to_mixed: "There's my letter, bless you. The rest must be meant for next door.",
+      to_no_seal: "Nothing for me, then. Never mind, dear. There's always the second post.",
+    },
   },
   Caller {
     name: "The Deckhand",
@@ -35,6 +44,11 @@ pub const callers: List<Caller> = [
     deal: Deal { chosen: [:ship, :coin, :house], symbol_count: 8, ornament_count: 2, seed: 20 },
     par: 3,
     foresight: 6,
+    replies: Replies {
+      to_clean: "Home, and rich! I'll stand you a drink the night we dock.",
+      to_mixed: "Home and rich, good. I don't like the look of that other cargo, though.",
+      to_no_seal: "That's not all I'd hoped to hear. I believe I'll learn to swim by Friday.",
+    },
   },
   Caller {
     name: "The Farmer",
@@ -42,6 +56,11 @@ pub const callers: List<Caller> = [
     deal: Deal { chosen: [:storm, :acorn, :cup], symbol_count: 8, ornament_count: 2, seed: 31 },
     par: 2,
     foresight: 5,
+    replies: Replies {
+      to_clean: "Rain, a crop and a harvest supper. I'd best go and mend the barn roof.",
+      to_mixed: "I'll take the rain, and the rest with it. You never get a crop without weeds.",
+      to_no_seal: "Hm. The almanac's no use either, but at least it lights the stove.",
+    },
   },
   Caller {
     name: "The Inspector",
@@ -54,6 +73,11 @@ pub const callers: List<Caller> = [
     },
     par: 3,
     foresight: 4,
+    replies: Replies {
+      to_clean: "Pure coincidence, madam. Kindly repeat it slowly, for my notebook.",
+      to_mixed: "A promising lead, madam, among a good deal that no court would admit.",
+      to_no_seal: "Just as I thought, madam. I shall go back to questioning the butler.",
+    },
   },
   Caller {
     name: "The Understudy",
@@ -66,6 +90,11 @@ pub const callers: List<Caller> = [
     },
     par: 3,
     foresight: 4,
+    replies: Replies {
+      to_clean: "Oh, the poor darling, how dreadful for her! I happen to know all her lines.",
+      to_mixed: "The part is mine! Though I don't recall those other scenes in the script.",
+      to_no_seal: "Third shepherdess again, then. I shall be magnificent, and nobody will look.",
+    },
   },
   Caller {
     name: "A Lady in a Veil",
@@ -78,6 +107,11 @@ pub const callers: List<Caller> = [
     },
     par: 4,
     foresight: 3,
+    replies: Replies {
+      to_clean: "We are delighted. That is, my friend is. She'll start packing the saucepans.",
+      to_mixed: "My friend is obliged, but you have seen rather more than she asked you to.",
+      to_no_seal: "Then my friend must stay and open Parliament. We were never here.",
+    },
   },
   Caller {
     name: "The Fortune Teller",
@@ -90,6 +124,11 @@ pub const callers: List<Caller> = [
     },
     par: 3,
     foresight: 3,
+    replies: Replies {
+      to_clean: "Well, now. Forty years at this table, and that's the first I've believed.",
+      to_mixed: "All true, and a bit extra. I used to pad them out myself, dear.",
+      to_no_seal: "That's good paper you've spoiled. Slower, child. Let the light do the work.",
+    },
   },
 ]
 
@@ -120,6 +159,13 @@ pub fn Caller.judge(self, reading: Reading) -> Verdict {
     is_clean: is_fulfilled and reading.sheet.strays().is_empty(),
     is_swift: is_fulfilled and reading.rolls_done <= @par,
   }
+}
+
+// What the caller says to a finished reading. You say nothing to your own.
+pub fn Caller.reply(self, verdict: Verdict) -> Text? {
+  replies = try @replies
+  if not verdict.is_fulfilled { return replies.to_no_seal }
+  if verdict.is_clean { replies.to_clean } else { replies.to_mixed }
 }
 
 pub const most_wishes = 5

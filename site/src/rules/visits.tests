@@ -1,4 +1,5 @@
 import ./ball { Aim }
+import ./caller { Verdict }
 import ./sitting { Sitting, replay }
 
 // For each second visit, some rolls that earn all three seals. A search found them.
@@ -32,4 +33,18 @@ test "a second visit asks for three to five symbols in order, on its first visit
 
 test "a saved sheet knows its visit" {
   for visit in visits { expect Sitting(visit, []).caller() == visit }
+}
+
+test "each of the fourteen visits has three replies of its own, whatever the par" {
+  var all = Set<Text>()
+  for visit in visits {
+    for (is_fulfilled, is_clean) in [(true, true), (true, false), (false, false)] {
+      verdict = Verdict { is_fulfilled, is_clean, is_swift: false }
+      reply = visit.reply(verdict) else panic("{visit.title()} has no reply")
+      expect visit.reply(Verdict { ..verdict, is_swift: is_fulfilled }) == reply
+      all.add(reply)
+    }
+  }
+
+  expect all.size == 42
 }
