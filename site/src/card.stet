@@ -37,7 +37,7 @@ pub view FortuneCard() {
 }
 
 fn save_picture() {
-  picture = draw_keepsake(game.reading, game.caller.title())
+  picture = draw_keepsake(game.reading, game.caller)
   image = await picture.blob("image/png") else panic("the browser couldn't make the picture")
   Files.download(File([image], "fortune.png", type: "image/png"))
 }

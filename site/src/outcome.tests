@@ -131,10 +131,10 @@ test "a finished reading can be saved as a picture, with room for each line" {
   tab.click("Save as a picture")
   expect becomes_true(10s, () => tab.downloads().size == 1)
 
-  // A PNG has its width at byte 16, and its height at byte 20.
+  // A PNG has its width at byte 16, and its height at byte 20. The reply takes three rows.
   picture = tab.downloads()[0]
   expect picture.name == "fortune.png"
-  expect picture.body.be32(16) == 1500 and picture.body.be32(20) == 1500 + 7 * 63
+  expect picture.body.be32(16) == 1500 and picture.body.be32(20) == 1500 + 10 * 63
 }
 
 test "two tabs that finish together each keep their seals" {

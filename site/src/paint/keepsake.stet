@@ -1,5 +1,8 @@
-// A picture to keep: the scorched sheet, with its fortune written underneath.
+// A picture to keep: the scorched sheet, with its fortune and the caller's reply written
+// underneath.
 import browser
+import unicode/wrapping
+import ../rules/caller { Caller }
 import ../rules/fortune
 import ../rules/reading { Reading }
 import ../rules/sheet { Sheet }
@@ -12,18 +15,23 @@ import ./turns { draw_turns }
 const pixels_per_unit = 1.5
 const line_height = 42.0
 
-pub fn draw_keepsake(reading: Reading, caller_name: Str) -> HTMLCanvasElement {
+// This many fit across the picture in a wide font.
+const letters_in_a_row = 52.0
+
+pub fn draw_keepsake(reading: Reading, caller: Caller) -> HTMLCanvasElement {
   // The paper goes into the picture only once it has this sheet's marks.
   claim before Paper.draw(_, _) {
     any Paper.catch_up(_, shown) returned _ { identical(shown, reading) }
   }
 
   sheet = reading.sheet
+  reply = reply_rows(reading, caller)
+  reply_room = if reply.is_empty() { 0 } else { reply.size + 1 }
   canvas = document.create_element("canvas")
   pen = prepare(
     canvas,
     pixels(scene_width),
-    extra_height: pixels(line_height * F64(sheet.singed.size + 5)),
+    extra_height: pixels(line_height * F64(sheet.singed.size + reply_room + 5)),
   )
   glow(pen, Vector { y: -500.0 }, 2000.0, [(0.0, "#52283c"), (0.45, "#28132a"), (1.0, "#150b1a")])
 
@@ -32,11 +40,24 @@ pub fn draw_keepsake(reading: Reading, caller_name: Str) -> HTMLCanvasElement {
   paper.draw(pen)
   draw_gauges(pen, sheet, 0.0)
   draw_turns(pen, reading, 16)
-  write_fortune(pen, sheet, caller_name)
+  write_fortune(pen, sheet, caller.title(), reply_room)
+  if not reply.is_empty() { write_reply(pen, reply, F64(sheet.singed.size) + 3.0) }
   canvas
 }
 
-fn write_fortune(pen: Pen, sheet: Sheet, caller_name: Str) {
+fn reply_rows(reading: Reading, caller: Caller) -> List<Text> {
+  reply = caller.reply(caller.judge(reading)) else return []
+  wrapping.at_spaces("“{reply}”", letters_in_a_row, word => F64(word.char_count()))
+}
+
+// The reply has a panel and a color of its own, so that nobody reads it as part of the fortune.
+fn write_reply(pen: Pen, rows: [Text], top: F64) {
+  pen.fill_style = "#1f3a4a"
+  pen.fill_rect(-440.0, row(top).y, 880.0, line_height * (F64(rows.size) + 0.6))
+  for i, text in rows { write(pen, text, row(top + F64(i) + 0.8), 24, "#cfe0ff") }
+}
+
+fn write_fortune(pen: Pen, sheet: Sheet, caller_name: Str, reply_room: Int) {
   // Between the caller's name and the game's come the fortune's sentences and then its advice.
   spec told = fortune.tell(sheet)
   claim write.calls.size == told.size + 3
@@ -55,7 +76,7 @@ fn write_fortune(pen: Pen, sheet: Sheet, caller_name: Str) {
   }
 
   write(pen, fortune.advice(sheet), row(F64(lines.size) + 2.1), 30, "#ff9447")
-  write(pen, "The Rolling Burning Glass", row(F64(lines.size) + 4.0), 18, "#9a8291")
+  write(pen, "The Rolling Burning Glass", row(F64(lines.size + reply_room) + 4.0), 18, "#9a8291")
 }
 
 fn pixels(length: F64) -> Int { (length * pixels_per_unit).to_int_clamped() }

@@ -1,6 +1,9 @@
-import test_tabs { becomes_true }
+import test_tabs { BrowserTab, becomes_true }
 import ../player { open_game, reading_after, ring_of, roll }
 import ../rules/ball { Aim }
+import ../rules/caller { yourself }
+import ../rules/sitting { replay }
+import ../rules/visits { second_visits }
 import ./png { Picture }
 
 with test_tabs
@@ -15,6 +18,10 @@ const rolls = [
 fn saved_picture() -> Picture {
   tab = open_game()
   for aim in rolls { roll(tab, aim) }
+  save(tab)
+}
+
+fn save(tab: BrowserTab) -> Picture {
   tab.click("Save as a picture")
   expect becomes_true(10s, () => tab.downloads().size == 1)
   png.decode(tab.downloads()[0].body)
@@ -58,8 +65,40 @@ test "the saved picture has every roll's marks, the singed rings, and the fortun
   badge = ring_of(:heart) + Vector.toward(45.0, length: 45.0)
   expect red_of(picture, badge + Vector { x: -9.0 }) == 255
 
-  // The caller's name comes first, and the advice and the game's name last. The three sentences
-  // between them have 35, 54 and 49 characters, so their widths give their order in any font.
+  // The caller's name comes first, and the advice, two rows of reply and the game's name last. The
+  // three sentences have 35, 54 and 49 characters, so their widths give their order in any font.
   widths = writing_widths(picture)
-  expect widths.size == 6 and widths[1] < widths[3] < widths[2]
+  expect widths.size == 8 and widths[1] < widths[3] < widths[2]
+}
+
+const panel_red = 31
+
+fn has_a_panel_at(picture: Picture, row: F64) -> Bool {
+  red_of(picture, Vector { x: -430.0, y: 500.0 + line_height * row }) == panel_red
+}
+
+test "the saved picture has the reply that was earned, on a panel below the advice" {
+  set_time_limit(120s)
+  tab = open_game()
+  player.load_sheet(tab, second_visits[0], player.with_the_crown)
+  picture = save(tab)
+  expect [6.1, 7.8, 8.8, 11.0].map(row => has_a_panel_at(picture, row))
+    == [false, true, true, false]
+
+  // The name, four sentences and the advice come first. Widths can't tell her replies apart.
+  widths = writing_widths(picture)
+  expect widths.size == 9 and widths[6] > widths[7] > widths[5]
+  expect reply_rows(replay(second_visits[0], player.with_the_crown), second_visits[0]).join(" ")
+    == "“A few more stops than I'd have liked, but I'm delivered to the right address.”"
+
+  // The order's tags are on the picture too.
+  expect red_of(picture, ring_of(:ship) + Vector { x: -4.0, y: -61.0 }) == 255
+}
+
+test "a picture of your own sheet has no reply, and no room for one" {
+  set_time_limit(120s)
+  tab = open_game()
+  player.load_sheet(tab, yourself([:cup, :key], 7, true), [Aim { place: 51, turn: 40, push: 40 }])
+  picture = save(tab)
+  expect writing_widths(picture).size == 4 and picture.height == 1500 + 6 * 63
 }
