@@ -148,6 +148,8 @@ button {
 /* The controls. */
 .controls fieldset {
   display: grid;
+  grid-template-columns: 1fr 2.1rem;
+  align-items: center;
   gap: 0.2rem;
   margin: 0 0 0.6rem;
   padding: 0;
@@ -179,6 +181,13 @@ button {
 
 .controls input {
   grid-column: 2;
+  min-width: 0;
+}
+
+.figure {
+  color: var(--gold);
+  font-variant-numeric: tabular-nums lining-nums;
+  text-align: end;
 }
 
 .foreseen {

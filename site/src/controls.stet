@@ -27,6 +27,7 @@ pub view Controls() {
           on.input={game.set_aim(Aim { ..game.aim, place: value })}
         />
       </label>
+      <Figure number={game.aim.place}/>
       <label>
         "Turn"
         <input
@@ -38,6 +39,7 @@ pub view Controls() {
           on.input={game.set_aim(Aim { ..game.aim, turn: value })}
         />
       </label>
+      <Figure number={game.aim.turn}/>
       <label>
         "Push"
         <input
@@ -49,6 +51,7 @@ pub view Controls() {
           on.input={game.set_aim(Aim { ..game.aim, push: value })}
         />
       </label>
+      <Figure number={game.aim.push}/>
     </fieldset>
     <button
       class="primary"
@@ -63,11 +66,18 @@ pub view Controls() {
         {summary(forecast)}
         if forecast.sheet.slip() is some(slip) {
           " "
-          <strong>"Out of turn: the {slip.early.title} would come before the {slip.due.title}."</strong>
+          <strong>
+            "Out of turn: the {slip.early.title} would come before the {slip.due.title}."
+          </strong>
         }
       }
     </p>
   </section>
+}
+
+// A screen reader gets this from the slider itself.
+view Figure(number: Int) {
+  <span class="figure" aria-hidden="true">"{number}"</span>
 }
 
 fn summary(forecast: Forecast) -> Text {

@@ -79,3 +79,15 @@ test "during a roll, no key or click works the sliders or Roll" {
   expect clock(tab) == "10 a.m. 6 rolls left" and aim_shown(tab) == "305 35 45"
   expect tab_order.all(control => tab.is_enabled(control))
 }
+
+test "each slider shows its number, however the ball was aimed" {
+  tab = open_game()
+  expect tab.texts(css(".figure")) == ["305", "35", "45"]
+  player.roll(tab, player.in_turn[1])
+  expect tab.texts(css(".figure")) == ["55", "-38", "41"]
+  tab.press("w")
+  expect tab.texts(css(".figure")) == ["55", "-38", "42"]
+  player.point(tab, 0.0, 440.0)
+  tab.pointer_down()
+  expect tab.texts(css(".figure")) == ["180", "-38", "42"]
+}

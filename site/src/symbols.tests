@@ -36,6 +36,7 @@ test "each symbol is due in its turn, and one that's warmed to exactly 451° bre
   roll_all(tab, in_turn[..2])
   expect chosen(tab)[0] == "1st Letter singed" and chosen(tab)[2] == "3rd Heart 451°"
   expect tab.texts(css(".due .name")) == ["2nd, due Ship"]
+  expect tab.texts(css(".figure")) == ["55", "-38", "41"]
   roll(tab, in_turn[2])
   expect tab.texts(css(".due .name")) == ["3rd, due Heart"]
 
