@@ -231,7 +231,7 @@ button {
 .symbols ul {
   display: grid;
   gap: 0.35rem;
-  margin: 0 0 1rem;
+  margin: 0;
   padding: 0;
 }
 
@@ -569,7 +569,6 @@ dialog h2 {
 @media (max-height: 48rem) {
   .symbols ul {
     row-gap: 0.2rem;
-    margin-bottom: 0.6rem;
     line-height: 1.3;
   }
 
@@ -579,37 +578,23 @@ dialog h2 {
   }
 }
 
-/* In a narrow window, the two panels are dealt into one column round the table. */
-@media (max-width: 62rem) {
+/* A window that's narrow or low has to fit the table, the chosen symbols and Roll on one screen. */
+@media (max-width: 62rem), (max-height: 30rem) {
   :root {
     --masthead: 2.75rem;
     scroll-padding-top: var(--masthead);
   }
 
-  .parlor {
-    grid-template-columns: minmax(0, 42rem);
-    align-content: start;
-    padding-inline: 0.75rem;
+  /* Dialogs stop short of the offer's place. */
+  dialog {
+    max-height: calc(100dvh - 2 * var(--masthead));
+    padding: 1rem;
   }
 
-  .panel {
-    display: contents;
-  }
-
-  /* Any button can scroll to the top of the window, so the title stays there to keep the offer's
-     place, and dialogs stop short of it. */
   .masthead {
-    position: sticky;
     top: 0;
     align-content: center;
     height: var(--masthead);
-    margin: 0 -0.75rem -0.4rem;
-    padding-inline: 0.75rem;
-    background: #472337;
-  }
-
-  dialog {
-    max-height: calc(100dvh - 2 * var(--masthead));
   }
 
   .offer {
@@ -621,13 +606,93 @@ dialog h2 {
     font-size: 1.6rem;
   }
 
+  h2 {
+    margin-bottom: 0.25rem;
+    padding-bottom: 0.1rem;
+    font-size: 1.05rem;
+  }
+
+  .caller p {
+    font-size: 0.95rem;
+    line-height: 1.2;
+  }
+
+  .symbols .sign {
+    width: 1.5rem;
+    height: 1.5rem;
+  }
+
+  .outcome .seal {
+    width: 1.3rem;
+    height: 1.3rem;
+  }
+
+  .foreseen {
+    margin-top: 0.25rem;
+    font-size: 0.9rem;
+    line-height: 1.15;
+  }
+}
+
+/* A phone on its side keeps the three columns, and gives the table its whole height. */
+@media (max-height: 30rem) and (min-width: 40.01rem) {
+  .parlor {
+    grid-template-columns: minmax(0, 19rem) min(100svh, 100vw - 26rem) minmax(0, 19rem);
+    column-gap: 0.25rem;
+    padding-inline: 0.75rem;
+  }
+
+  .panel {
+    gap: 0.4rem;
+    padding-top: 0;
+  }
+
+  .controls,
+  .outcome {
+    padding-top: 0.6rem;
+  }
+
+  .offer {
+    font-size: 1rem;
+  }
+
+  .symbols ul {
+    font-size: 0.9rem;
+  }
+
+  .menu button {
+    gap: 0.25rem;
+    padding-inline: 0.15rem;
+    font-size: 0.9rem;
+  }
+}
+
+/* In any other narrow window, the two panels are dealt into one column round the table. */
+@media (max-width: 62rem) and (min-height: 30.01rem), (max-width: 40rem) {
+  .parlor {
+    grid-template-columns: minmax(0, 42rem);
+    align-content: start;
+    row-gap: 0.4rem;
+    padding-inline: 0.75rem;
+  }
+
+  .panel,
+  .stage {
+    display: contents;
+  }
+
+  /* Any button can scroll to the top of the window, so the title stays there to keep the offer's
+     place. */
+  .masthead {
+    position: sticky;
+    margin-inline: -0.75rem;
+    padding-inline: 0.75rem;
+    background: #472337;
+  }
+
   h1 small {
     display: inline;
     font-size: 0.75em;
-  }
-
-  .stage {
-    position: static;
   }
 
   canvas {
@@ -635,12 +700,65 @@ dialog h2 {
     margin-inline: auto;
   }
 
-  .symbols {
+  .stage p {
     order: 1;
   }
 
-  .symbols ul {
+  .fortune {
+    order: 2;
+    margin-block: 0.5rem;
+  }
+
+  .spared,
+  .menu {
+    order: 3;
+  }
+
+  .stage .spent {
+    display: none;
+  }
+
+  .symbols .others {
     grid-template-columns: 1fr 1fr;
     column-gap: 1rem;
+  }
+
+  /* The chosen symbols stand in one row, in their order. */
+  .symbols .chosen {
+    grid-auto-columns: minmax(0, 1fr);
+    grid-auto-flow: column;
+    column-gap: 0.4rem;
+    font-size: 0.875rem;
+    line-height: 1.15;
+  }
+
+  .symbols .chosen li {
+    grid-template-columns: auto 1fr;
+    align-items: center;
+    column-gap: 0.15rem;
+  }
+
+  .chosen .name {
+    grid-area: 1 / 1 / 2 / 3;
+  }
+
+  .chosen .turn {
+    display: block;
+    width: fit-content;
+  }
+
+  .symbols .chosen .sign {
+    grid-row: auto;
+    width: 1.25rem;
+    height: 1.25rem;
+  }
+
+  .chosen .gauge {
+    grid-column: 1 / 3;
+  }
+
+  .controls fieldset {
+    row-gap: 0;
+    margin-bottom: 0.25rem;
   }
 }

@@ -1,7 +1,9 @@
-import test_tabs { css, wait }
+import test_tabs { BoundingBox, css, wait }
 import ./paint/glyph { path_of }
 import ./player { at_the_heart, at_the_letter, clock, open_game, reading_after, roll, set_aim }
 import ./rules/ball { Aim }
+import ./rules/caller { yourself }
+import ./rules/visits { visits }
 
 with test_tabs
 
@@ -112,4 +114,58 @@ test "the page and its dialogs fit a phone" {
 test "clicking about at random breaks nothing" {
   set_time_limit(120s)
   open_game().run_random_steps(40)
+}
+
+fn is_in_sight(box: BoundingBox, width: Int, height: Int) -> Bool {
+  box.width > 0.0
+    and box.x >= 0.0
+    and box.y >= 0.0
+    and box.x + box.width <= F64(width)
+    and box.y + box.height <= F64(height)
+}
+
+test "a phone shows the table, the order, the heats, the threshold and Roll at once, either way up" {
+  set_time_limit(4m)
+  tab = open_game()
+  (width, height) = each((390, 800), (844, 390))
+  tab.resize(width, height)
+  for visit in visits + [yourself([:hourglass, :serpent, :dagger, :letter, :storm], 5, true)] {
+    player.load_sheet(tab, visit, [])
+
+    // On the Fortune Teller's second visit, this brings a warning, which has to be in sight too.
+    set_aim(tab, Aim { place: 69, turn: 32, push: 18 })
+    expect tab.bounding_box(css("main")).y == 0.0 and not tab.overflows_horizontally(css("html"))
+    boxes = tab.bounding_boxes(
+      css("h1, canvas, .chosen li, .symbols h2 small, .controls button, .foreseen")
+    )
+    expect boxes.size == visit.deal.chosen.size + 5
+    for i, box in boxes {
+      expect is_in_sight(box, width, height) and not boxes[..i].any(other => other.overlaps(box))
+    }
+
+    expect tab.bounding_box(css("canvas")).width >= 360.0
+  }
+}
+
+test "a new sheet is in sight, however far a phone was scrolled to ask for it" {
+  set_time_limit(120s)
+  tab = open_game()
+  (width, height) = each((390, 800), (844, 390))
+  tab.resize(width, height)
+  ways: List<List<Text>> = [
+    ["Callers", "The Fortune Teller, 0 of 3 seals"],
+    ["Fresh sheet"],
+    ["Your own", "Ship", "Deal the sheet"],
+  ]
+  for buttons in ways {
+    tab.hover("Sound on")
+    expect tab.bounding_box(css("main")).y < 0.0
+    place = tab.bounding_box("Fresh sheet")
+    for button in buttons { tab.click(button) }
+    wait(1s)
+    expect tab.bounding_box(css("main")).y == 0.0
+
+    // A second press on Fresh sheet mustn't land on Roll, which would end the offer.
+    expect place.x + place.width <= tab.bounding_box("Roll").x + 1.0
+  }
 }

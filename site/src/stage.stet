@@ -22,6 +22,15 @@ pub view Stage() {
   </div>
 }
 
+// On a phone the menu is far below the table. A finished sheet scrolls to its outcome instead.
+task show_new_sheet {
+  restart on game.sheet_number
+
+  if game.sheet_number == 0 or game.is_over { return }
+  await next_draw()
+  window.scroll_to(0, 0)
+}
+
 fn animate(canvas: HTMLCanvasElement) {
   var last_frame = await Window.next_frame()
   loop {

@@ -177,3 +177,27 @@ fn ink_on_badge(tab: BrowserTab, center: Vector) -> List<Bool> {
     i => color_of(tab, corner + Vector { x: F64(i % 5), y: F64(i / 5) } * 2.0).r < 150,
   )
 }
+
+test "a name on the paper is as large on a phone as on a desktop" {
+  set_time_limit(120s)
+  tab = open_game()
+  set_aim(tab, straight_across)
+  widths = [(1280, 800), (390, 800), (844, 390)].map(((width, height)) => {
+    tab.resize(width, height)
+    wait(1s)
+    name_width(tab, ring_of(:acorn))
+  })
+
+  expect widths[0] >= 28 and widths.all(width => (width - widths[0]).abs() <= 3)
+}
+
+// How many pixels of the screen the blue name under this ring spans.
+fn name_width(tab: BrowserTab, center: Vector) -> Int {
+  size = 12_000.0 / tab.bounding_box(player.canvas).width
+  middle = player.pixel_of(tab, center + Vector { y: 52.0 + size / 2.0 })
+  inked = List.filled_by(50, x => x).filter(x => {
+    [0.0, 3.0].any(y => tab.color_at(player.canvas, middle.x + F64(x - 25), middle.y + y).r < 150)
+  })
+
+  (inked.last() else 0) - (inked.first() else 0)
+}

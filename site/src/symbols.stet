@@ -6,7 +6,7 @@ import ./rules/sheet { threshold }
 import ./rules/symbol { Symbol }
 
 pub view SymbolLists() {
-  <section class="symbols" aria-label="Symbols">
+  <section class="symbols" aria-label="Symbols to singe">
     <h2>
       if game.reading.sheet.order.is_empty() { "Singe these " } else { "Singe in order " }
       <small>"past {threshold}°"</small>
@@ -14,6 +14,8 @@ pub view SymbolLists() {
     <ul class="chosen">
       for symbol in game.reading.sheet.chosen() { <HeatRow symbol={symbol}/> }
     </ul>
+  </section>
+  <section class="symbols spared" aria-label="Symbols to spare">
     <h2>"Spare these"</h2>
     <ul class="others">
       for symbol in game.reading.sheet.others() { <HeatRow symbol={symbol}/> }

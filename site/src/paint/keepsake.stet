@@ -9,7 +9,7 @@ import ../rules/sheet { Sheet }
 import ../rules/vector { Vector }
 import ./gauge { draw_gauges }
 import ./paper { Paper }
-import ./shapes { Pen, glow, prepare, scene_width, write }
+import ./shapes { Pen, glow, prepare, scene_width, usual_text_size, write }
 import ./turns { draw_turns }
 
 const pixels_per_unit = 1.5
@@ -35,11 +35,11 @@ pub fn draw_keepsake(reading: Reading, caller: Caller) -> HTMLCanvasElement {
   )
   glow(pen, Vector { y: -500.0 }, 2000.0, [(0.0, "#52283c"), (0.45, "#28132a"), (1.0, "#150b1a")])
 
-  var paper = Paper(sheet, canvas.width)
+  var paper = Paper(sheet, canvas.width, usual_text_size)
   paper.catch_up(reading)
   paper.draw(pen)
   draw_gauges(pen, sheet, 0.0)
-  draw_turns(pen, reading, 16)
+  draw_turns(pen, reading, usual_text_size)
   write_fortune(pen, sheet, caller.title(), reply_room)
   if not reply.is_empty() { write_reply(pen, reply, F64(sheet.singed.size) + 3.0) }
   canvas

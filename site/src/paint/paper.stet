@@ -15,10 +15,10 @@ pub type Paper {
   rings_charred: Int = 0,
 }
 
-pub fn Paper.new(sheet: Sheet, pixels: Int) -> Paper {
+pub fn Paper.new(sheet: Sheet, pixels: Int, text_size: Int) -> Paper {
   canvas = document.create_element("canvas")
   pen = prepare(canvas, pixels)
-  draw_tabletop(pen, sheet)
+  draw_tabletop(pen, sheet, text_size)
 
   // From here on, whatever is drawn can only darken the paper.
   pen.global_composite_operation = :multiply

@@ -12,7 +12,7 @@ import ./light {
   draw_coming_shadows, draw_dusk, draw_ornaments, draw_shadows, draw_sun, shade_dish,
 }
 import ./paper { Paper }
-import ./shapes { Pen, prepare, scene_width }
+import ./shapes { Pen, prepare, scene_width, text_size_for }
 import ./smoke { Smoke }
 import ./turns { draw_turns, draw_warning }
 
@@ -24,6 +24,7 @@ pub type Scene {
   pen: Pen,
   paper: Paper,
   smoke: Smoke,
+  text_size: Int,
   is_calm: Bool,
   hour: F64,
   ball_at: Vector,
@@ -31,10 +32,12 @@ pub type Scene {
 }
 
 pub fn Scene.new(canvas: HTMLCanvasElement, pixels: Int, reading: Reading, aim: Aim) -> Scene {
+  text_size = text_size_for(canvas.client_width)
   Scene {
     pen: prepare(canvas, pixels),
-    paper: Paper(reading.sheet, pixels),
+    paper: Paper(reading.sheet, pixels, text_size),
     smoke: Smoke(reading.sheet),
+    text_size,
     is_calm: Window.matches_media("(prefers-reduced-motion: reduce)"),
     hour: F64(reading.hour()),
     ball_at: aim.start(),
@@ -96,10 +99,10 @@ pub fn Scene.draw(self, reading: Reading, aim: Aim, foreseen: Forecast?) {
 
     draw_forecast(@pen, forecast, @seconds)
     draw_arrow(@pen, aim)
-    draw_warning(@pen, forecast.sheet, 16)
+    draw_warning(@pen, forecast.sheet, @text_size)
   }
 
-  draw_turns(@pen, reading, 16)
+  draw_turns(@pen, reading, @text_size)
   is_lit = reading.hour() <= last_hour and sun.shines_through(@ball_at, reading.ornaments)
   draw_crystal(@pen, @ball_at, sun, is_lit, @paper.canvas)
   @smoke.draw(@pen)

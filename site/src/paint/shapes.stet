@@ -6,6 +6,9 @@ import ../rules/vector { Vector }
 // The canvas is this many of the table's units across.
 pub const scene_width = 1000.0
 
+// The size of the lettering on the paper, in the table's units, when there's room for it.
+pub const usual_text_size = 16
+
 pub type Pen = CanvasRenderingContext2D
 
 // Wipes the canvas, and gives it a new size. Any extra height goes below the table.
@@ -20,6 +23,11 @@ pub fn prepare(canvas: HTMLCanvasElement, pixels: Int, extra_height: Int = 0) ->
   pen.text_align = :center
   pen.text_baseline = :middle
   pen
+}
+
+// The lettering grows as the table shrinks, to stay 12 pixels high. Past 34, names would collide.
+pub fn text_size_for(width_on_screen: Int) -> Int {
+  (12.0 * scene_width / F64(width_on_screen)).round().to_int_clamped(usual_text_size, 34)
 }
 
 // A browser may wipe a canvas at any time, as when its GPU restarts. That undoes `prepare` too.

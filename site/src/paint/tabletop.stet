@@ -19,8 +19,8 @@ const middle = Vector {}
 const brass = "#c9a255"
 const faint_ink = "rgb(70 80 120 / 0.16)"
 
-pub fn draw_tabletop(pen: Pen, sheet: Sheet) {
-  claim before print_symbol(_, symbol, ring) { identical(sheet.rings.get(symbol), some(ring)) }
+pub fn draw_tabletop(pen: Pen, sheet: Sheet, text_size: Int) {
+  claim before print_symbol(_, symbol, ring, _) { identical(sheet.rings.get(symbol), some(ring)) }
 
   var rng = random.new(451)
   draw_rim(pen, edit rng)
@@ -28,7 +28,7 @@ pub fn draw_tabletop(pen: Pen, sheet: Sheet) {
   draw_paper(pen, edit rng)
   draw_contours(pen)
   for symbol, ring in sheet.rings {
-    draw_at(pen, ring.center, () => print_symbol(pen, symbol, ring))
+    draw_at(pen, ring.center, () => print_symbol(pen, symbol, ring, text_size))
   }
 }
 
@@ -114,7 +114,7 @@ fn draw_contours(pen: Pen) {
   stroke(pen, faint_ink, 1.5)
 }
 
-fn print_symbol(pen: Pen, symbol: Symbol, ring: Ring) {
+fn print_symbol(pen: Pen, symbol: Symbol, ring: Ring, text_size: Int) {
   // A ring shows its own symbol, by sign and by name, so what a player aims at is what's told.
   claim before draw_glyph(_, drawn, _, _) { drawn == symbol }
   claim before write(_, text, _, _, _) { text == symbol.title }
@@ -131,5 +131,5 @@ fn print_symbol(pen: Pen, symbol: Symbol, ring: Ring) {
   }
 
   draw_glyph(pen, symbol, ink, 2.2)
-  write(pen, symbol.title, Vector { y: ring_radius + 18.0 }, 16, ink)
+  write(pen, symbol.title, Vector { y: ring_radius + 10.0 + F64(text_size) / 2.0 }, text_size, ink)
 }
