@@ -131,5 +131,7 @@ fn print_symbol(pen: Pen, symbol: Symbol, ring: Ring, text_size: Int) {
   }
 
   draw_glyph(pen, symbol, ink, 2.2)
-  write(pen, symbol.title, Vector { y: ring_radius + 10.0 + F64(text_size) / 2.0 }, text_size, ink)
+  write(pen, symbol.title, name_offset(text_size), text_size, ink)
 }
+
+pub fn name_offset(text_size: Int) -> Vector { Vector { y: ring_radius + 10.0 + F64(text_size) / 2.0 } }

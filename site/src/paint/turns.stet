@@ -1,5 +1,6 @@
-// Shows the order that's asked for, and the crystal's warning of a slip. These are square tags on
-// top of the rings, so that nobody takes them for the round badges that number the fortune's lines.
+// Shows the order that's asked for, and the crystal's warning of a slip. These are square tags
+// with words on them, so that nobody takes them for the round badges that number the fortune's
+// lines.
 import browser
 import ../rules/order { turn_name }
 import ../rules/reading { Reading }
@@ -7,6 +8,7 @@ import ../rules/sheet { Sheet, ring_radius }
 import ../rules/symbol { Symbol }
 import ../rules/vector { Vector }
 import ./shapes { Pen, line, set_font, stroke, write }
+import ./tags { Patch, place_tag, printed_patches }
 
 const red = "#a82318"
 const cream = "#fff6df"
@@ -14,28 +16,34 @@ const warning = "#b0005a"
 
 pub fn draw_turns(pen: Pen, reading: Reading, text_size: Int) {
   // A tag has its own symbol's place in the order, and only the symbol that's due is marked so.
-  claim before draw_turn(_, sheet, symbol, turn, is_due, _) {
+  claim before draw_turn(_, sheet, symbol, turn, is_due, _, _) {
     identical(sheet, reading.sheet)
       and turn_name(sheet.order, symbol) == turn
       and is_due == (reading.due() == symbol)
   }
 
   sheet = reading.sheet
+  var taken = printed_patches(sheet, text_size)
   for symbol in sheet.order {
     turn = turn_name(sheet.order, symbol) else continue
-    draw_turn(pen, sheet, symbol, turn, reading.due() == symbol, text_size)
+    draw_turn(pen, sheet, symbol, turn, reading.due() == symbol, text_size, edit taken)
   }
 }
 
-fn draw_turn(pen: Pen, sheet: Sheet, symbol: Symbol, turn: Str, is_due: Bool, text_size: Int) {
-  size = F64(text_size)
-  above = center_of(sheet, symbol) - Vector { y: ring_radius + 3.0 + size / 2.0 }
-  if is_due {
-    draw_tag(pen, "{turn}, due", above, text_size, cream, red)
-  } else {
-    // This leaves room for a badge.
-    draw_tag(pen, turn, above - Vector { x: size / 4.0 }, text_size, red, cream)
-  }
+fn draw_turn(
+  pen: Pen,
+  sheet: Sheet,
+  symbol: Symbol,
+  turn: Str,
+  is_due: Bool,
+  text_size: Int,
+  edit taken: List<Patch>,
+) {
+  text = if is_due { "{turn}, due" } else { "{turn}" }
+  (ink, ground) = if is_due { (cream, red) } else { (red, cream) }
+  place = place_tag(text, center_of(sheet, symbol), text_size, taken)
+  draw_tag(pen, text, place.center, text_size, ink, ground)
+  taken.push(place)
 }
 
 // Crosses out the symbol that would be singed out of turn, on a sheet that's foreseen.
