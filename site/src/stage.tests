@@ -201,3 +201,12 @@ fn name_width(tab: BrowserTab, center: Vector) -> Int {
 
   (inked.last() else 0) - (inked.first() else 0)
 }
+
+test "the outline is dark on the pale paper, on a phone too" {
+  tab = open_game()
+  tab.resize(each(1280, 390), 800)
+  wait(1s)
+  later = reading_after([at_the_letter])
+  lip = later.sun().shadow_of(later.ornaments[0]) + Vector { x: -56.0, y: 45.0 }
+  expect darkest_red(tab, lip) < 110 and darkest_red(tab, lip + Vector { y: 10.0 }) > 180
+}

@@ -69,11 +69,13 @@ pub fn draw_shadows(pen: Pen, sun: Sun, ornaments: [Ornament]) {
   })
 }
 
-// Outlines the shadows that a later sun will cast.
-pub fn draw_coming_shadows(pen: Pen, sun: Sun, ornaments: [Ornament]) {
+// Outlines the shadows that a later sun will cast. The line grows with the lettering, so it's as
+// plain on a phone.
+pub fn draw_coming_shadows(pen: Pen, sun: Sun, ornaments: [Ornament], text_size: Int) {
+  width = F64(text_size) / 6.5
   trace_shadows(pen, sun, ornaments, () => {
-    pen.set_line_dash([4.0, 6.0])
-    stroke(pen, "rgb(44 36 92 / 0.28)", 1.2)
+    pen.set_line_dash([3.0 * width, 2.2 * width])
+    stroke(pen, "rgb(58 40 140 / 0.9)", width)
   })
 }
 

@@ -19,6 +19,20 @@ fn is_on_an_edge(reading: Reading, point: Vector) -> Bool {
   around.any(near => is_shaded(reading, near) != is_shaded(reading, point))
 }
 
+// The next hour's shadows have a dark outline, which isn't shade.
+fn is_on_an_outline(reading: Reading, point: Vector) -> Bool {
+  reading.ornaments.any(ornament => {
+    (corners, spot) = (ornament.shape.outline(), point - Sun.at(10.0).shadow_of(ornament))
+    List
+      .filled_by(corners.size, i => (corners[i], corners[(i + 1) % corners.size]))
+      .any(((from, to)) => {
+        side = to - from
+        share = ((spot - from).dot(side) / max(side.dot(side), 1e-9)).clamp(0.0, 1.0)
+        spot.distance_to(from + side * share) < 3.0
+      })
+  })
+}
+
 fn is_shaded(reading: Reading, point: Vector) -> Bool {
   reading.sun().is_hidden_from(point, reading.ornaments)
 }
@@ -37,8 +51,11 @@ test "each shadow is drawn just where it puts the focus out" {
   for ornament in reading.ornaments {
     corner = reading.sun().shadow_of(ornament) - 70.0
     grid = List.filled_by(121, i => corner + Vector { x: F64(i % 11), y: F64(i / 11) } * 14.0)
-    points =
-      grid.filter(point => is_bare_paper(reading, point) and not is_on_an_edge(reading, point))
+    points = grid.filter(
+      point => is_bare_paper(reading, point)
+        and not is_on_an_edge(reading, point)
+        and not is_on_an_outline(reading, point)
+    )
     dark = points.filter(point => color_of(tab, point).r < 185)
     expect dark == points.filter(point => is_shaded(reading, point))
     if not dark.is_empty() { shadows_seen += 1 }

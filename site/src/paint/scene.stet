@@ -94,7 +94,7 @@ pub fn Scene.draw(self, reading: Reading, aim: Aim, foreseen: Forecast?) {
   draw_ornaments(@pen, reading.ornaments, @seconds)
   if foreseen is some(forecast) {
     if reading.hour() < last_hour {
-      draw_coming_shadows(@pen, Sun.at(@hour + 1.0), reading.ornaments)
+      draw_coming_shadows(@pen, Sun.at(@hour + 1.0), reading.ornaments, @text_size)
     }
 
     draw_forecast(@pen, forecast, @seconds)
