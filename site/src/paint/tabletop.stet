@@ -134,4 +134,6 @@ fn print_symbol(pen: Pen, symbol: Symbol, ring: Ring, text_size: Int) {
   write(pen, symbol.title, name_offset(text_size), text_size, ink)
 }
 
-pub fn name_offset(text_size: Int) -> Vector { Vector { y: ring_radius + 10.0 + F64(text_size) / 2.0 } }
+pub fn name_offset(text_size: Int) -> Vector {
+  Vector { y: ring_radius + 10.0 + F64(text_size) / 2.0 }
+}

@@ -28,11 +28,23 @@ pub fn printed_patches(sheet: Sheet, text_size: Int) -> List<Patch> {
   patches
 }
 
-// A tag goes on top of its ring if there's room, and otherwise on whichever side covers least.
+// A tag goes on top of its ring if there's room, and otherwise wherever beside it covers least.
 pub fn place_tag(text: Str, ring_center: Vector, text_size: Int, taken: [Patch]) -> Patch {
   tag = patch_for(text, ring_center, text_size)
   above = Vector { y: -ring_radius - 3.0 - tag.height / 2.0 }
   beside = Vector { x: ring_radius + 6.0 + tag.width / 2.0 }
-  places = [above, -beside, beside].map(step => Patch { ..tag, center: ring_center + step })
+  (across, down) = (Vector { x: tag.width / 2.0 }, Vector { y: tag.height * 0.75 })
+  steps = [
+    above,
+    -beside,
+    beside,
+    above - across,
+    above + across,
+    -beside - down,
+    beside - down,
+    -beside + down,
+    beside + down,
+  ]
+  places = steps.map(step => Patch { ..tag, center: ring_center + step })
   places.min_by(place => taken.sum(other => place.area_shared(other)).to_int_clamped()) else tag
 }

@@ -28,3 +28,8 @@ test "on a sheet of your own, a tag covers less than half a letter" (seed: u32) 
   visit = yourself([:hourglass, :serpent, :dagger, :letter, :storm], seed, true)
   expect most_covered(visit, 34) < 0.55 * 34.0 * 34.0 / 2.0
 }
+
+test "a tag finds room on a sheet where it's crowded on top and on both sides" {
+  visit = yourself([:hourglass, :serpent, :dagger, :letter, :storm], 6046, true)
+  expect most_covered(visit, 34) < 0.55 * 34.0 * 34.0 / 2.0
+}
