@@ -91,10 +91,13 @@ test "the crystal sees as far ahead as the page says, to the tick" {
   }
 }
 
-test "the help gives the threshold and the keys, and closes" {
+test "the help gives the threshold, the order and the keys, and closes" {
   tab = open_game()
   tab.click("How to play")
   expect tab.has_text(css("dialog"), "passes 451°") and tab.has_text(css("dialog"), "Roll the ball")
+  expect ["comes back", "In this order", "out of turn"].all(
+    words => tab.has_text(css("dialog"), words)
+  )
   tab.click("Close")
   expect tab.count(css("dialog")) == 0
 }

@@ -21,6 +21,14 @@ pub view Help() {
       <b>"Singe all that a caller asks for, "</b>
       "and you earn a seal. You then earn another if you spared the rest, and another if you took no more rolls than par."
     </p>
+    <p>
+      <b>"Each caller comes back "</b>
+      "once their first visit has a seal, and then asks for symbols in an order, as you can with “In this order”. Square tags show the order, and the solid one is due. The round badges only number the fortune's lines."
+    </p>
+    <p>
+      <b>"Keep to the order. "</b>
+      "If you singe a red symbol before one that's asked for earlier, even in the same roll, it's out of turn. That roll plays out, and the reading ends with no seals. Warming it early is fine, and blue symbols never break the order. The crystal crosses out a slip that it can see, but won't stop you rolling."
+    </p>
     <shortcuts.Sheet commands={keys.commands}/>
   </div>
 }
