@@ -1,6 +1,7 @@
 // The people who come for a fortune, and how a reading for one of them is judged.
 import ./deal { Deal }
-import ./order { has_slipped }
+import ./fortune
+import ./order { has_slipped, no_slip_no_swap }
 import ./reading { Reading }
 import ./symbol { Symbol }
 
@@ -159,6 +160,30 @@ pub fn Caller.judge(self, reading: Reading) -> Verdict {
     is_clean: is_fulfilled and reading.sheet.strays().is_empty(),
     is_swift: is_fulfilled and reading.rolls_done <= @par,
   }
+}
+
+// Nobody gets a seal for a fortune that lacks a symbol of the order, or has two of them swapped.
+pub proof fn a_seal_means_the_order_was_told(caller: Caller, reading: Reading) {
+  require caller.judge(reading).seals() > 0
+
+  spec order = reading.sheet.order
+  spec told = fortune.tell(reading.sheet)
+  claim every symbol in order {
+    any line in told { line.symbol == symbol }
+  }
+
+  claim every later in 0..order.size {
+    every earlier in 0..later {
+      every i, one in told {
+        every j, other in told {
+          if one.symbol == order[earlier] and other.symbol == order[later] { i < j }
+        }
+      }
+    }
+  }
+
+  no_slip_no_swap(order, reading.sheet.singed)
+  prove every symbol in order { reading.sheet.singed.has(symbol) }
 }
 
 // What the caller says to a finished reading. You say nothing to your own.

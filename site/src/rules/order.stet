@@ -62,6 +62,20 @@ pub fn first_slip(order: [Symbol], singed: [Symbol]) -> Slip? {
   none
 }
 
+// Without a slip, any two symbols of the order were singed the right way round.
+pub proof fn no_slip_no_swap(order: [Symbol], singed: [Symbol]) {
+  require has_no_repeats(singed) and not has_slipped(order, singed)
+  claim every later in 0..order.size {
+    every earlier in 0..later {
+      every i, one in singed {
+        every j, other in singed {
+          if one == order[earlier] and other == order[later] { i < j }
+        }
+      }
+    }
+  }
+}
+
 // A symbol's place in the order, as it's shown. The fortune's badges have bare figures.
 pub fn turn_name(order: [Symbol], symbol: Symbol) -> Text? {
   match try order.find(symbol) {

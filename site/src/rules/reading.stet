@@ -59,6 +59,19 @@ pub fn Reading.is_over(self) -> Bool {
 
 // The symbol whose turn it is. There's none without an order, after a slip, or at the end.
 pub fn Reading.due(self) -> Symbol? {
+  claim (result is none)
+    == (@sheet.order.is_empty()
+      or has_slipped(@sheet.order, @sheet.singed)
+      or @sheet.missing().is_empty()
+      or @rolls_done == 7)
+  claim if result is some(due) {
+    any turn, symbol in @sheet.order {
+      symbol == due
+        and @sheet.heat(due) <= 451
+        and every earlier in 0..turn { @sheet.heat(@sheet.order[earlier]) > 451 }
+    }
+  }
+
   if @is_over() or @sheet.slip() is not none { return none }
   first_unsinged(@sheet.order, @sheet.singed)
 }
@@ -78,6 +91,9 @@ pub fn Reading.roll(edit self, aim: Aim) {
   }
 
   claim identical(self, Reading { ..old self, ball: @ball })
+
+  // A sheet that has had a slip takes no further roll.
+  claim if (old @sheet).slip() is not none { identical(self, old self) }
 
   if @can_roll() { @ball = Ball.launched(aim) }
 }
@@ -120,6 +136,9 @@ pub fn Reading.tick(edit self) {
   claim every i, symbol in old @sheet.singed { @sheet.singed.get(i) == symbol }
   claim identical(@sheet.rings, old @sheet.rings) and identical(@ornaments, old @ornaments)
   claim @sheet.order == old @sheet.order
+
+  // Nothing that's singed later makes up for a slip, or changes which slip is named.
+  claim if (old @sheet).slip() is some(slip) { @sheet.slip() == slip }
 
   ball = (@ball else return).after_tick()
   new_mark = @mark_from(ball)

@@ -97,16 +97,30 @@ pub fn Sheet.is_chosen(self, symbol: Symbol) -> Bool { @rings.get(symbol)?.is_ch
 
 // The symbols to singe, and those to spare.
 pub fn Sheet.chosen(self) -> List<Symbol> {
+  claim every symbol: Symbol { result.has(symbol) == @is_chosen(symbol) }
+
   if @order.is_empty() { @rings.keys().filter(symbol => @is_chosen(symbol)) } else { @order }
 }
 
 pub fn Sheet.others(self) -> List<Symbol> { @rings.keys().filter(symbol => not @is_chosen(symbol)) }
 
 // The chosen symbols that aren't singed yet.
-pub fn Sheet.missing(self) -> List<Symbol> { @chosen().filter(symbol => not @singed.has(symbol)) }
+pub fn Sheet.missing(self) -> List<Symbol> {
+  claim result.is_empty() == (every symbol, ring in @rings {
+    if ring.is_chosen { @heat(symbol) > 451 }
+  })
+
+  @chosen().filter(symbol => not @singed.has(symbol))
+}
 
 // The singed symbols that should have been spared.
-pub fn Sheet.strays(self) -> List<Symbol> { @singed.filter(symbol => not @is_chosen(symbol)) }
+pub fn Sheet.strays(self) -> List<Symbol> {
+  claim result.is_empty() == (every symbol, ring in @rings {
+    if not ring.is_chosen { @heat(symbol) <= 451 }
+  })
+
+  @singed.filter(symbol => not @is_chosen(symbol))
+}
 
 pub fn Sheet.slip(self) -> Slip? { first_slip(@order, @singed) }
 
