@@ -524,6 +524,7 @@ dialog h2 {
 }
 
 .choices button {
+  position: relative;
   justify-content: start;
   display: flex;
   align-items: center;
@@ -535,8 +536,17 @@ dialog h2 {
   text-align: start;
 }
 
+/* Neither a tag nor the line that lists the order moves the buttons when it appears. */
 .choices .turn {
-  margin-inline-start: auto;
+  position: absolute;
+  inset: 0.2rem 0.2rem auto auto;
+  font-size: 0.75rem;
+}
+
+.wish-form [role="status"] {
+  position: static;
+  min-height: 1lh;
+  color: var(--ember);
 }
 
 .choices small {

@@ -58,6 +58,15 @@ fn turns_picked(tab: BrowserTab) -> List<Text> {
   })
 }
 
+test "picking in order moves no button from under the finger" {
+  tab = open_game()
+  tab.resize(each(1280, 390), 800)
+  for control in ["Your own", "In this order"] { tab.click(control) }
+  places = tab.bounding_boxes(css(".choices button"))
+  for title in ["Key", "Cup", "Ship"] { tab.click(title) }
+  expect tab.bounding_boxes(css(".choices button")) == places
+}
+
 test "the same picks show no order, and have nothing due, while “In this order” is off" {
   tab = open_game()
   for control in ["Your own", "Key", "Cup", "Ship", "Key", "Key"] { tab.click(control) }
