@@ -98,11 +98,12 @@ pub fn Scene.draw(self, reading: Reading, aim: Aim, foreseen: Forecast?) {
     }
 
     draw_forecast(@pen, forecast, @seconds)
-    draw_arrow(@pen, aim)
     draw_warning(@pen, forecast.sheet, @text_size)
   }
 
+  // The tags lie over the forecast's glow, but mustn't hide the arrow's tip.
   draw_turns(@pen, reading, @text_size)
+  if foreseen is not none { draw_arrow(@pen, aim) }
   is_lit = reading.hour() <= last_hour and sun.shines_through(@ball_at, reading.ornaments)
   draw_crystal(@pen, @ball_at, sun, is_lit, @paper.canvas)
   @smoke.draw(@pen)

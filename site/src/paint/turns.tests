@@ -1,5 +1,6 @@
 import test_tabs { BrowserTab, TestColor, wait }
-import ../player { color_of, in_turn, open_second_visit, ring_of, roll, set_aim }
+import ../player { color_of, in_turn, open_second_visit, ring_of, roll, set_aim, straight_across }
+import ../rules/aiming { arrow_tip, pointed_at }
 import ../rules/ball { Aim }
 import ../rules/caller { callers }
 import ../rules/visits { second_visits }
@@ -55,4 +56,12 @@ test "the paper warns of just the symbol that the crystal sees out of turn" {
   player.load_sheet(tab, callers[0], [])
   set_aim(tab, player.at_the_heart)
   expect crossed_out(tab).is_empty()
+}
+
+test "the arrow's tip shows over a tag" {
+  tab = open_second_visit()
+  aim = pointed_at(straight_across, ring_of(:ship) + Vector { y: -53.0 })
+  set_aim(tab, aim)
+  wait(1s)
+  expect color_of(tab, arrow_tip(aim)) == TestColor { r: 74, g: 52, b: 140, a: 255 }
 }
