@@ -23,6 +23,14 @@ pub type Reading {
   claim 0 <= @rolls_done <= 7
   claim @ball is none or @rolls_done < 7
   claim @ball is not none or @burning_at is none
+  // However a roll ends, it uses exactly one of the day's seven, and nothing else uses any.
+  claim every method {
+    @rolls_done == old @rolls_done + Int(old @ball is not none and @ball is none)
+  }
+  // Nothing burns unless a ball is rolling.
+  claim every method {
+    if old @ball is none { identical(@sheet, old @sheet) }
+  }
 
 pub fn Reading.new(take sheet: Sheet, take ornaments: List<Ornament>) -> Reading {
   claim result.hour() == 9 and result.rolls_done == 0 and result.ball is none
@@ -49,7 +57,8 @@ spec fn Reading.is_unfinished(self) -> Bool {
     and any symbol, ring in @sheet.rings { ring.is_chosen and @sheet.heat(symbol) <= 451 }
 }
 
-// The last roll always plays out, so it can still singe something that should have been spared.
+// The last roll plays out unless it's caught, so it can still singe something that should have been
+// spared.
 pub fn Reading.is_over(self) -> Bool {
   claim result == (@ball is none and not @is_unfinished())
 
@@ -128,7 +137,7 @@ pub fn Reading.tick(edit self) {
     @burning_at is none
   }
 
-  // The sun moves on by an hour when the ball settles, and at no other time.
+  // A tick moves the sun on by an hour just if the ball settles.
   claim if old @ball is some(before) { @is_rolling() != before.after_tick().has_settled() }
   claim @rolls_done == old @rolls_done + Int((old self).is_rolling() and not @is_rolling())
 
@@ -144,13 +153,30 @@ pub fn Reading.tick(edit self) {
   new_mark = @mark_from(ball)
   if new_mark is some(mark) { @sheet.scorch(mark) }
   if ball.has_settled() {
-    @ball = none
-    @burning_at = none
-    @rolls_done += 1
+    @end_roll()
   } else {
     @ball = ball
     @burning_at = new_mark?.at
   }
+}
+
+pub fn Reading.catch_ball(edit self) {
+  // The roll is over and spent, and the paper is just as it was.
+  claim @ball is none and @hour() == (old self).hour() + Int((old self).is_rolling())
+  claim identical(@sheet, old @sheet) and identical(@ornaments, old @ornaments)
+
+  // Between rolls there's nothing to catch.
+  claim if old @ball is none { identical(self, old self) }
+
+  if @is_rolling() { @end_roll() }
+}
+
+fn Reading.end_roll(edit self) {
+  proved require @ball is not none
+
+  @ball = none
+  @burning_at = none
+  @rolls_done += 1
 }
 
 // What a ball burns in one tick at this hour. It's none in shade, or if the focus is off the paper.

@@ -130,3 +130,48 @@ test "a roll that slips plays out, and is the last" {
   reading.roll(straight_up)
   expect reading.is_over() and not reading.is_rolling() and reading.rolls_done == 1
 }
+
+fn play_and_catch(edit reading: Reading, aim: Aim, ticks: Int) {
+  reading.roll(aim)
+  for _ in 0..ticks { reading.tick() }
+  reading.catch_ball()
+}
+
+test "a roll that's caught at any tick keeps its line so far, and is spent once" (aim: Aim) {
+  var left_alone = with_heart_at(out_of_the_way)
+  play(edit left_alone, aim)
+
+  // The ball hasn't moved yet at the first of these, and has settled by the last.
+  ticks = each(0, 1, 200, 1320)
+  var reading = with_heart_at(out_of_the_way)
+  play_and_catch(edit reading, aim, ticks)
+  marks = copy reading.sheet.marks
+  expect marks == left_alone.sheet.marks[..marks.size] and marks.size <= ticks
+
+  reading.catch_ball()
+  for _ in 0..120 { reading.tick() }
+  expect reading.sheet.marks == marks and reading.rolls_done == 1 and reading.can_roll()
+}
+
+test "the line of the next roll isn't joined to where the ball was caught" {
+  var reading = with_heart_at(out_of_the_way)
+  play_and_catch(edit reading, straight_up, 60)
+  expect reading.sheet.marks.size == 60
+  play(edit reading, straight_up)
+  expect reading.sheet.marks[60].from is none and reading.sheet.marks[60].hour == 10
+}
+
+test "a catch ends the reading after the last chosen symbol, a slip or the seventh roll" {
+  var won = with_heart_at(first_turn), slipped = letter_then_heart()
+  play_and_catch(edit won, straight_up, 240)
+  play_and_catch(edit slipped, Aim { place: 289, turn: -16, push: 83 }, 720)
+  expect won.is_over() and slipped.is_over() and slipped.sheet.slip() is not none
+
+  var spent = with_heart_at(out_of_the_way)
+  for _ in 0..7 {
+    expect spent.can_roll()
+    play_and_catch(edit spent, straight_up, 0)
+  }
+
+  expect spent.is_over()
+}
