@@ -46,7 +46,7 @@ pub live next_caller = @record.value.next_after(@caller)
 pub fn best_seals(visit: Caller) -> SealCount { @record.value.best(visit) }
 pub fn is_open(visit: Caller) -> Bool { @record.value.is_open(visit) }
 
-fn last_aim() -> Aim { @pile.on_table.rolls.last() else opening_aim }
+fn last_aim() -> Aim { @pile.on_table.rolls.last()?.aim.value else opening_aim }
 
 pub fn receive(visitor: Caller) {
   @pile.deal(visitor)

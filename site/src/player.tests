@@ -5,7 +5,7 @@ import test_tabs { BoundingBox, BrowserTab, TestColor, css, open_tab, wait }
 import ./rules/ball { Aim }
 import ./rules/caller { Caller, callers }
 import ./rules/reading { Reading }
-import ./rules/sitting { Sitting }
+import ./rules/sitting { Roll, Sitting }
 import ./rules/symbol { Symbol }
 import ./rules/vector { Vector }
 
@@ -44,8 +44,8 @@ pub fn open_game() -> BrowserTab {
 }
 
 // This is quicker than making the rolls.
-pub fn load_sheet(tab: BrowserTab, visitor: Caller, rolls: [Aim]) {
-  tab.store(:session, "burning-glass.sitting", json.encode(Sitting(visitor, rolls)))
+pub fn load_sheet(tab: BrowserTab, visitor: Caller, aims: [Aim]) {
+  tab.store(:session, "burning-glass.sitting", json.encode(Sitting(visitor, aims.map(Roll.new))))
   tab.reload()
 }
 

@@ -2,7 +2,7 @@ import test_tabs { BrowserTab, becomes_true }
 import ../player { open_game, reading_after, ring_of, roll }
 import ../rules/ball { Aim }
 import ../rules/caller { yourself }
-import ../rules/sitting { replay }
+import ../rules/sitting { Roll, replay }
 import ../rules/visits { second_visits }
 import ./png { Picture }
 
@@ -88,7 +88,8 @@ test "the saved picture has the reply that was earned, on a panel below the advi
   // The name, four sentences and the advice come first. Widths can't tell her replies apart.
   widths = writing_widths(picture)
   expect widths.size == 9 and widths[6] > widths[7] > widths[5]
-  expect reply_rows(replay(second_visits[0], player.with_the_crown), second_visits[0]).join(" ")
+  reading = replay(second_visits[0], player.with_the_crown.map(Roll.new))
+  expect reply_rows(reading, second_visits[0]).join(" ")
     == "“A few more stops than I'd have liked, but I'm delivered to the right address.”"
 
   // The order's tags are on the picture too.

@@ -2,7 +2,7 @@
 import json { Json }
 import ./ball { Aim }
 import ./caller { Caller }
-import ./sitting { Sitting }
+import ./sitting { Roll, Sitting }
 
 pub type Pile { pub readonly on_table: Sitting, pub readonly held: Sitting? = none }
   // Only a sheet that has had a roll is held, and only while the one on the table has had none.
@@ -20,10 +20,16 @@ pub Pile is Json {
   fn upgrade(take old: Sitting) -> Pile { Pile(old) }
 }
 
-// It's the same sheet, with all the rolls that it had.
+// It's the same sheet, with all the rolls that it had. Only the last of them can have gained a
+// catch.
 spec fn carries_on(later: Sitting, earlier: Sitting) -> Bool {
-  identical(later, Sitting { ..earlier, rolls: later.rolls })
-    and every i, aim in earlier.rolls { later.rolls.get(i) == aim }
+  identical(later, Sitting { ..earlier, rolls: later.rolls }) and every i, roll in earlier.rolls {
+    if i == earlier.rolls.size - 1 and roll.caught_after is none {
+      later.rolls.get(i)?.aim == roll.aim
+    } else {
+      later.rolls.get(i) == roll
+    }
+  }
 }
 
 pub fn Pile.new(take on_table: Sitting) -> Pile {
@@ -46,11 +52,20 @@ pub fn Pile.deal(edit self, visitor: Caller) {
 }
 
 pub fn Pile.add_roll(edit self, aim: Aim) {
-  claim @on_table.rolls == old @on_table.rolls + [aim] and @held is none
+  claim @on_table.rolls == old @on_table.rolls + [Roll(aim)] and @held is none
   claim carries_on(@on_table, old @on_table)
 
-  @on_table.rolls.push(aim)
+  @on_table.rolls.push(Roll(aim))
   @held = none
+}
+
+// Notes that the latest roll was caught after this many ticks.
+pub fn Pile.add_catch(edit self, ticks: Size) {
+  require @on_table.rolls.last() is some(roll) and roll.caught_after is none
+  claim @on_table.rolls.last()?.caught_after == ticks and @held is none
+  claim carries_on(@on_table, old @on_table) and @on_table.rolls.size == old @on_table.rolls.size
+
+  @on_table.rolls[@on_table.rolls.size - 1].caught_after = ticks
 }
 
 pub fn Pile.bring_back(edit self) {

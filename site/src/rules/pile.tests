@@ -1,6 +1,6 @@
 import ./caller { callers }
 
-type Step = deal(Door) | roll(Aim) | bring_back
+type Step = deal(Door) | roll(Aim) | roll_and_catch(Aim, Size) | bring_back
 type Door = Int where 0 <= it < 3
 
 test "the latest sheet to be rolled on is always on the table or held, whole" (steps: List<Step>) {
@@ -18,7 +18,13 @@ test "the latest sheet to be rolled on is always on the table or held, whole" (s
       }
       :roll(aim) => {
         pile.add_roll(aim)
-        sheets[shown].rolls.push(aim)
+        sheets[shown].rolls.push(Roll(aim))
+        last_rolled = shown
+      }
+      :roll_and_catch(aim, ticks) => {
+        pile.add_roll(aim)
+        pile.add_catch(ticks)
+        sheets[shown].rolls.push(Roll { ..Roll(aim), caught_after: ticks })
         last_rolled = shown
       }
       :bring_back => {

@@ -17,12 +17,13 @@ pub type Reading {
   pub readonly rolls_done: Int = 0,
   // This is none between rolls.
   pub readonly ball: Ball? = none,
+  pub readonly ticks_rolled: Size = 0,
   // Where this roll's latest tick left a mark, if it left one.
   burning_at: Vector? = none,
 }
   claim 0 <= @rolls_done <= 7
   claim @ball is none or @rolls_done < 7
-  claim @ball is not none or @burning_at is none
+  claim @ball is not none or (@ticks_rolled == 0 and @burning_at is none)
   // However a roll ends, it uses exactly one of the day's seven, and nothing else uses any.
   claim every method {
     @rolls_done == old @rolls_done + Int(old @ball is not none and @ball is none)
@@ -156,6 +157,7 @@ pub fn Reading.tick(edit self) {
     @end_roll()
   } else {
     @ball = ball
+    @ticks_rolled += 1
     @burning_at = new_mark?.at
   }
 }
@@ -175,6 +177,7 @@ fn Reading.end_roll(edit self) {
   proved require @ball is not none
 
   @ball = none
+  @ticks_rolled = 0
   @burning_at = none
   @rolls_done += 1
 }

@@ -1,5 +1,6 @@
-// What's saved of a reading. The same deal and the same aims always burn the same marks, so this
+// What's saved of a reading. The same deal and the same rolls always burn the same marks, so this
 // is enough to bring the whole sheet back.
+import format { Flat }
 import json { Json }
 import ./ball { Aim }
 import ./caller { Caller, most_wishes, yourself }
@@ -8,18 +9,32 @@ import ./reading { Reading }
 import ./symbol { Symbol }
 import ./visits { visits }
 
+// `caught_after` counts ticks, and is none if the ball was left alone. The aim is flat, so a roll
+// that was saved as just its aim is read as one that was left alone.
+pub data Roll { aim: Flat<Aim>, caught_after: Size? = none }
+pub Roll is Json
+
+pub fn Roll.new(aim: Aim) -> Roll { Roll { aim: Flat(aim) } }
+
+fn Roll.play(self, edit reading: Reading) {
+  reading.roll(@aim.value)
+  while reading.is_rolling() {
+    if @caught_after == reading.ticks_rolled { reading.catch_ball() } else { reading.tick() }
+  }
+}
+
 // `wishes`, `seed` and `is_ordered` are needed for a sheet of your own, whose caller isn't listed.
 pub data Sitting {
   caller_name: Text,
   wishes: List<Symbol>,
   seed: Int,
-  rolls: List<Aim>,
+  rolls: List<Roll>,
   is_ordered: Bool = false,
 } where 1 <= wishes.size <= most_wishes and (not is_ordered or has_no_repeats(wishes))
 
 pub Sitting is Json
 
-pub fn Sitting.new(visitor: Caller, rolls: [Aim]) -> Sitting {
+pub fn Sitting.new(visitor: Caller, rolls: [Roll]) -> Sitting {
   deal = visitor.deal
   Sitting {
     caller_name: visitor.title(),
@@ -37,13 +52,9 @@ pub fn Sitting.caller(self) -> Caller? {
   )
 }
 
-// The caller's reading once the last of these rolls has settled.
-pub fn replay(visitor: Caller, rolls: [Aim]) -> Reading {
+// The caller's reading once the last of these rolls has ended.
+pub fn replay(visitor: Caller, rolls: [Roll]) -> Reading {
   var reading = visitor.deal.lay_out()
-  for aim in rolls {
-    reading.roll(aim)
-    while reading.is_rolling() { reading.tick() }
-  }
-
+  for roll in rolls { roll.play(edit reading) }
   reading
 }

@@ -1,6 +1,6 @@
 import ./ball { Aim }
 import ./caller { Verdict }
-import ./sitting { Sitting, replay }
+import ./sitting { Roll, Sitting, replay }
 
 // For each second visit, some rolls that earn all three seals. A search found them.
 const solutions: List<List<(Int, Int, Int)>> = [
@@ -15,7 +15,8 @@ const solutions: List<List<(Int, Int, Int)>> = [
 
 test "every second visit's three seals can be won, by just the symbols that it asks for" {
   for i, visit in second_visits {
-    reading = replay(visit, solutions[i].map(((place, turn, push)) => Aim { place, turn, push }))
+    reading =
+      replay(visit, solutions[i].map(((place, turn, push)) => Roll(Aim { place, turn, push })))
     expect visit.judge(reading).seals() == 3 and reading.sheet.singed == visit.deal.chosen
   }
 }
