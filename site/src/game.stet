@@ -79,6 +79,14 @@ pub fn roll() {
   @kept.set(@pile)
 }
 
+pub fn catch_ball() {
+  if not @reading.is_rolling() { return }
+  @pile.add_catch(@reading.ticks_rolled)
+  @reading.catch_ball()
+  @kept.set(@pile)
+  if @is_over { save_seals() }
+}
+
 pub fn advance(seconds: F64) {
   if not @reading.is_rolling() { return }
   @ticks_owed += seconds * F64(ticks_per_second)

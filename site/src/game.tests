@@ -45,11 +45,15 @@ test "a sheet keeps its heat and its fortune through a reload" {
   expect player.clock(tab) == "10 a.m. 6 rolls left"
 }
 
-type Move = roll | fresh_sheet | let_in_a_caller | wish | bring_back
+type Move = roll | roll_and_catch | fresh_sheet | let_in_a_caller | wish | bring_back
 
 fn make_move(tab: BrowserTab, move: Move, edit rng: random.Rng) {
   match move {
     :roll => player.roll(tab, player.any_aim(edit rng))
+    :roll_and_catch => {
+      time = 250ms * rng.below(24)
+      player.roll_and_catch(tab, player.any_aim(edit rng), time)
+    }
     :fresh_sheet => tab.click("Fresh sheet")
     :let_in_a_caller => {
       tab.click("Callers")

@@ -64,6 +64,15 @@ test "rolling by the key or the button in the middle of a drag uses one roll" {
   expect clock(tab) == "10 a.m. 6 rolls left" and aim_shown(tab) == "180 0 50"
 }
 
+test "C leaves a drag alone, since there's no ball to catch" {
+  tab = open_game()
+  draw_arrow(tab)
+  tab.press("c")
+  tab.pointer_up()
+  wait(11s)
+  expect clock(tab) == "10 a.m. 6 rolls left" and aim_shown(tab) == "180 0 50"
+}
+
 test "a second finger is ignored, and an interrupted touch doesn't roll" {
   tab = open_game()
   (rim, tip) = (pixel_of(tab, Vector { y: 440.0 }), pixel_of(tab, Vector { y: 107.0 }))

@@ -4,7 +4,7 @@ import ./game
 import ./hand
 import ./rules/aiming { nudged }
 
-pub type Action = carry(Int) | turn(Int) | push(Int) | roll | cancel
+pub type Action = carry(Int) | turn(Int) | push(Int) | roll | catch_ball | cancel
 
 pub const commands: List<Command<Action>> = [
   Command { id: :carry(-1), label: "Carry the ball counterclockwise", keys: "q" },
@@ -14,6 +14,7 @@ pub const commands: List<Command<Action>> = [
   Command { id: :push(1), label: "Push harder", keys: "w" },
   Command { id: :push(-1), label: "Push more gently", keys: "s" },
   Command { id: :roll, label: "Roll the ball", keys: "g" },
+  Command { id: :catch_ball, label: "Catch the ball", keys: "c" },
   Command { id: :cancel, label: "Call off a drag", keys: "escape" },
 ]
 
@@ -27,6 +28,11 @@ pub fn press(event: KeyEvent) {
     :turn(step) => game.set_aim(nudged(game.aim, turn: step))
     :push(step) => game.set_aim(nudged(game.aim, push: step))
     :roll => if not event.repeat { game.roll() }
+    :catch_ball => {
+      // No ball is rolling during a drag, so this key leaves one alone.
+      if not event.repeat { game.catch_ball() }
+      return
+    }
     :cancel => hand.cancel()
   }
 

@@ -4,6 +4,7 @@ import random
 import test_tabs { BoundingBox, BrowserTab, TestColor, css, open_tab, wait }
 import ./rules/ball { Aim }
 import ./rules/caller { Caller, callers }
+import ./rules/fortune { vision_of }
 import ./rules/reading { Reading }
 import ./rules/sitting { Roll, Sitting }
 import ./rules/symbol { Symbol }
@@ -64,6 +65,13 @@ pub fn roll(tab: BrowserTab, aim: Aim) {
   set_aim(tab, aim)
   tab.click("Roll")
   wait(11s)
+}
+
+pub fn roll_and_catch(tab: BrowserTab, aim: Aim, time: Duration) {
+  set_aim(tab, aim)
+  tab.click("Roll")
+  wait(time)
+  tab.press("c")
 }
 
 pub fn clock(tab: BrowserTab) -> Text { tab.texts(css(".controls h2")).join("") }
@@ -148,6 +156,10 @@ pub fn open_second_visit() -> BrowserTab {
   tab.click("Callers")
   tab.click("The Postmistress, second visit, 0 of 3 seals")
   tab
+}
+
+pub fn tells(tab: BrowserTab, symbols: [Symbol]) -> Bool {
+  tab.texts(css(".fortune b")) == symbols.map(symbol => "{vision_of(symbol)}")
 }
 
 pub fn reply(tab: BrowserTab) -> Text { tab.texts(css(".outcome blockquote")).join("") }

@@ -1,9 +1,7 @@
 // The Postmistress's second visit, played in and out of its order.
 import test_tabs { BrowserTab, becomes_true, css, wait }
-import ./player { in_turn, offer, open_second_visit, out_of_turn, roll, roll_all, warmed }
+import ./player { in_turn, offer, open_second_visit, out_of_turn, roll, roll_all, tells, warmed }
 import ./rules/ball { Aim }
-import ./rules/fortune { vision_of }
-import ./rules/symbol { Symbol }
 import ./rules/visits { second_visits }
 
 with test_tabs
@@ -12,10 +10,6 @@ fn chosen(tab: BrowserTab) -> List<Text> { tab.texts(css(".chosen li")) }
 
 fn outcome(tab: BrowserTab) -> List<Text> {
   tab.texts(css(".outcome h2, .outcome p, .outcome button"))
-}
-
-fn tells(tab: BrowserTab, symbols: [Symbol]) -> Bool {
-  tab.texts(css(".fortune b")) == symbols.map(symbol => "{vision_of(symbol)}")
 }
 
 // Makes the rolls, and returns the crystal's warning before each, or "" where it had none.
