@@ -163,8 +163,8 @@ button {
   font-size: 1rem;
 }
 
-/* Roll has the right half and the outcome's button the left. So however the page scrolls when one
-   replaces the other, a click that's meant for the first can't land on the second. */
+/* Roll and Catch have the right half and the outcome's button the left. So however the page scrolls
+   when one replaces another, a click that's meant for the first can't land on the second. */
 .controls button,
 .outcome button {
   display: flex;
@@ -177,6 +177,16 @@ button {
 
 .controls button {
   margin-inline-start: auto;
+}
+
+.catch {
+  margin-top: 0.4rem;
+  background: #a82318;
+  color: #fff6df;
+}
+
+.catch[aria-disabled="false"]:hover {
+  background: #c22d20;
 }
 
 .controls input {
@@ -770,5 +780,28 @@ dialog h2 {
   .controls fieldset {
     row-gap: 0;
     margin-bottom: 0.25rem;
+  }
+
+  /* The crystal's words go beside the buttons, since there's no room for them below. */
+  .controls {
+    display: grid;
+    grid-template: auto auto auto 1fr / 1fr 1fr;
+    align-items: start;
+    column-gap: 0.5rem;
+  }
+
+  .controls > :is(h2, fieldset) {
+    grid-column: 1 / 3;
+  }
+
+  .controls button {
+    grid-column: 2;
+    width: 100%;
+  }
+
+  .foreseen {
+    grid-area: 3 / 1 / 5;
+    margin-top: 0;
+    text-align: start;
   }
 }

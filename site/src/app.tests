@@ -127,7 +127,7 @@ fn is_in_sight(box: BoundingBox, width: Int, height: Int) -> Bool {
     and box.y + box.height <= F64(height)
 }
 
-test "a phone shows the table, the order, the heats, the threshold and Roll at once, either way up" {
+test "a phone shows the table, the order, the heats, the threshold and both buttons, either way up" {
   set_time_limit(4m)
   tab = open_game()
   (width, height) = each((390, 800), (844, 390))
@@ -137,16 +137,24 @@ test "a phone shows the table, the order, the heats, the threshold and Roll at o
 
     // On the Fortune Teller's second visit, this brings a warning, which has to be in sight too.
     set_aim(tab, Aim { place: 69, turn: 32, push: 18 })
-    expect tab.bounding_box(css("main")).y == 0.0 and not tab.overflows_horizontally(css("html"))
-    boxes = tab.bounding_boxes(
-      css("h1, canvas, .chosen li, .symbols h2 small, .controls button, .foreseen")
-    )
-    expect boxes.size == visit.deal.chosen.size + 5
-    for i, box in boxes {
-      expect is_in_sight(box, width, height) and not boxes[..i].any(other => other.overlaps(box))
-    }
+    for is_rolling in [false, true] {
+      if is_rolling {
+        tab.click("Roll")
+        wait(3s)
+      }
 
-    expect tab.bounding_box(css("canvas")).width >= 360.0
+      expect tab.is_enabled("Catch") == is_rolling
+      expect tab.bounding_box(css("main")).y == 0.0 and not tab.overflows_horizontally(css("html"))
+      boxes = tab.bounding_boxes(
+        css("h1, canvas, .chosen li, .symbols h2 small, .controls button, .foreseen")
+      )
+      expect boxes.size == visit.deal.chosen.size + 6
+      for i, box in boxes {
+        expect is_in_sight(box, width, height) and not boxes[..i].any(other => other.overlaps(box))
+      }
+
+      expect tab.bounding_box(css("canvas")).width >= 360.0
+    }
   }
 }
 

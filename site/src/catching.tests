@@ -5,7 +5,7 @@ import ./player {
   roll_and_catch, tells, warmed,
 }
 import ./rules/ball { Aim }
-import ./rules/vector { Vector }
+import ./rules/caller { callers }
 
 with test_tabs
 
@@ -13,7 +13,10 @@ fn outcome(tab: BrowserTab) -> List<Text> { tab.texts(css(".outcome h2, .outcome
 
 test "a caught roll is spent at once, keeps what it has burned, and can be followed by another" {
   tab = open_game()
-  roll_and_catch(tab, at_the_letter, 3s)
+  player.set_aim(tab, at_the_letter)
+  tab.click("Roll")
+  wait(3s)
+  tab.click("Catch")
   expect clock(tab) == "10 a.m. 6 rolls left" and aim_shown(tab) == "331 32 20"
   expect warmed(tab) == ["Letter singed", "Heart 119°", "Crown 93°"]
   tab.click("Roll")
@@ -74,6 +77,29 @@ test "a catch after the last chosen symbol spares the Crown, and its three seals
   tab.reload()
   tab.click(offer)
   expect tab.screen() == words
+}
+
+test "stray presses on Catch leave the fortune where it is, whether or not they came in time" {
+  set_time_limit(120s)
+  tab = open_game()
+  (width, height) = each((1280, 800), (390, 800), (844, 390))
+  tab.resize(width, height)
+  for (time, heading) in [
+    (3s, "A perfect reading 3 of 3 seals"),
+    (11s, "A mixed blessing 2 of 3 seals"),
+  ] {
+    player.load_sheet(tab, callers[0], [past_the_crown])
+    player.set_aim(tab, on_to_the_crown)
+    tab.click("Roll")
+    place = tab.bounding_box("Catch")
+    wait(time)
+    for _ in 0..2 {
+      player.click_at(tab, place)
+      wait(1s)
+    }
+
+    expect outcome(tab) == [heading] and tab.downloads().is_empty()
+  }
 }
 
 test "left alone, that roll singes the Crown, as the crystal says it will" {

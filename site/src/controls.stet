@@ -1,4 +1,4 @@
-// The hour, the sliders that aim the ball, and the button that rolls it.
+// The hour, the sliders that aim the ball, and the buttons that roll it and catch it.
 import ./game
 import ./rules/ball { Aim }
 import ./rules/forecast { Forecast }
@@ -14,7 +14,7 @@ pub view Controls() {
       <small>"{@rolls_left.with_noun("roll", "rolls")} left"</small>
     </h2>
     // A control that's `disabled` loses the focus. So these only say that they are, and it's the
-    // game that refuses them during a roll.
+    // game that refuses them.
     <fieldset>
       <label>
         "Place"
@@ -60,6 +60,13 @@ pub view Controls() {
       on.click={game.roll()}
     >
       "Roll"
+    </button>
+    <button
+      class="catch"
+      aria-disabled={not game.reading.is_rolling()}
+      on.click={game.catch_ball()}
+    >
+      "Catch"
     </button>
     <p class="foreseen" role="status">
       if game.foreseen is some(forecast) {

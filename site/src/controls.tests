@@ -48,7 +48,7 @@ test "a dialog that's opened during a roll keeps the focus when the ball settles
   expect clock(tab) == "10 a.m. 6 rolls left"
 }
 
-const tab_order = ["Place", "Turn", "Push", "Roll", "Fresh sheet", "Callers"]
+const tab_order = ["Place", "Turn", "Push", "Roll", "Catch", "Fresh sheet", "Callers"]
 
 test "a roll leaves the focus on whichever control had it, or has been given it since" {
   set_time_limit(120s)
@@ -77,7 +77,22 @@ test "during a roll, no key or click works the sliders or Roll" {
   expect aim_shown(tab) == "305 35 45"
   wait(11s)
   expect clock(tab) == "10 a.m. 6 rolls left" and aim_shown(tab) == "305 35 45"
-  expect tab_order.all(control => tab.is_enabled(control))
+  expect tab_order.all(control => tab.is_enabled(control) == (control != "Catch"))
+}
+
+test "Catch keeps the focus and its place, so a second press on it spends no roll" {
+  tab = open_game()
+  tab.resize(each(1280, 390), 800)
+  place = tab.bounding_box("Catch")
+  click_at(tab, place)
+  expect clock(tab) == "9 a.m. 7 rolls left" and tab.is_disabled("Catch")
+
+  tab.double_click("Roll")
+  expect tab.bounding_box("Catch") == place and tab.is_enabled("Catch")
+  for key in ["tab", "enter", "enter", "space"] { tab.press(key) }
+  wait(1s)
+  click_at(tab, place)
+  expect clock(tab) == "10 a.m. 6 rolls left" and tab.is_enabled("Roll") and tab.is_focused("Catch")
 }
 
 test "each slider shows its number, however the ball was aimed" {

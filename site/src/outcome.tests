@@ -251,14 +251,17 @@ fn is_beside(one: BoundingBox, other: BoundingBox) -> Bool {
   one.x + one.width < other.x or other.x + other.width < one.x
 }
 
-test "no outcome's button lies where Roll was or will be, in any window, however it's scrolled" {
+test "no outcome's button lies where Roll or Catch was or will be, in any window, however scrolled" {
   set_time_limit(120s)
   tab = open_game()
   for ending in endings {
     aim_last_roll(tab, ending)
-    rolls = places_of(tab, "Roll")
+    (rolls, catches) = (places_of(tab, "Roll"), places_of(tab, "Catch"))
     player.load_sheet(tab, ending.caller, ending.rolls)
-    for i, button in places_of(tab, ending.button) { expect is_beside(button, rolls[i]) }
+    for i, button in places_of(tab, ending.button) {
+      expect is_beside(button, rolls[i]) and is_beside(button, catches[i])
+      expect not catches[i].overlaps(rolls[i])
+    }
   }
 }
 
@@ -276,7 +279,7 @@ test "a double click on a caller who's listed over Roll doesn't spend the first 
   player.give_seals(tab, callers)
   tab.click("Callers")
   list = css(".caller-list")
-  (over, under) = (tab.bounding_box(list), tab.bounding_box(css(".controls button")))
+  (over, under) = (tab.bounding_box(list), tab.bounding_box(css(".controls .primary")))
   tab.point_at(list, under.x + under.width / 2.0 - over.x, under.y + under.height / 2.0 - over.y)
   tab.double_click(list)
   expect tab.texts(css(".caller h2")) != ["The Postmistress par 2"] and tab.is_enabled("Roll")
