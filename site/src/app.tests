@@ -91,13 +91,15 @@ test "the crystal sees as far ahead as the page says, to the tick" {
   }
 }
 
-test "the help gives the threshold, the order and the keys, and closes" {
+test "the help gives the threshold, the order, catching and the keys, and closes" {
   tab = open_game()
   tab.click("How to play")
   expect tab.has_text(css("dialog"), "passes 451°") and tab.has_text(css("dialog"), "Roll the ball")
-  expect ["comes back", "In this order", "out of turn"].all(
+  expect ["comes back", "In this order", "out of turn", "catching costs no seal"].all(
     words => tab.has_text(css("dialog"), words)
   )
+  row = tab.texts(css("dialog dt")).find("Catch the ball") else panic("catching has no key")
+  expect tab.texts(css("dialog dd"))[row] == "C"
   tab.click("Close")
   expect tab.count(css("dialog")) == 0
 }
