@@ -1,7 +1,7 @@
 // What the crystal shows of a roll before it's made. It plays the roll on a copy of the reading,
 // so it can't disagree with the real one.
 import ./ball { Aim, ticks_per_second }
-import ./reading { Reading }
+import ./reading { Reading, after_roll, after_ticks, stays_settled }
 import ./sheet { Heat, Sheet }
 import ./symbol { Symbol }
 import ./vector { Vector }
@@ -38,29 +38,4 @@ pub fn foresee(reading: Reading, aim: Aim, seconds: Int) -> Forecast {
   prove identical(future, real)
   singes = future.sheet.singed_since(reading.sheet)
   Forecast { path, singes, is_whole: not future.is_rolling(), sheet: future.sheet }
-}
-
-spec fn after_ticks(reading: Reading, count: Int) -> Reading {
-  if count <= 0 { reading } else { after_tick(after_ticks(reading, count - 1)) }
-}
-
-// This is why a forecast can stop early, once the ball has settled.
-proof fn stays_settled(reading: Reading, now: Int, later: Int) {
-  require 0 <= now <= later
-  claim if after_ticks(reading, now).ball is none {
-    identical(after_ticks(reading, later), after_ticks(reading, now))
-  }
-
-  if now < later { stays_settled(reading, now, later - 1) }
-}
-
-// A claim can't make a call that edits, so these two edit a copy.
-fn after_roll(take reading: Reading, aim: Aim) -> Reading {
-  reading.roll(aim)
-  reading
-}
-
-fn after_tick(take reading: Reading) -> Reading {
-  reading.tick()
-  reading
 }

@@ -142,6 +142,9 @@ pub fn Reading.tick(edit self) {
   claim if old @ball is some(before) { @is_rolling() != before.after_tick().has_settled() }
   claim @rolls_done == old @rolls_done + Int((old self).is_rolling() and not @is_rolling())
 
+  // The count of ticks is what's saved of a catch.
+  claim @ticks_rolled == if @is_rolling() { old @ticks_rolled + 1 } else { 0 }
+
   // What has been told is never taken back.
   claim every i, symbol in old @sheet.singed { @sheet.singed.get(i) == symbol }
   claim identical(@sheet.rings, old @sheet.rings) and identical(@ornaments, old @ornaments)
@@ -234,4 +237,44 @@ pub proof fn lingering_burns_twice_as_hot(reading: Reading, slow: Ball, fast: Ba
       and reading.mark_from(fast) is some(fast_mark) {
     slow_mark.heat >= 2 * fast_mark.heat
   }
+}
+
+pub spec fn after_ticks(reading: Reading, count: Int) -> Reading {
+  if count <= 0 { reading } else { after_tick(after_ticks(reading, count - 1)) }
+}
+
+// This is why a forecast or a replay can stop early, once the ball has settled.
+pub proof fn stays_settled(reading: Reading, now: Int, later: Int) {
+  require 0 <= now <= later
+  claim if after_ticks(reading, now).ball is none {
+    identical(after_ticks(reading, later), after_ticks(reading, now))
+  }
+
+  if now < later { stays_settled(reading, now, later - 1) }
+}
+
+// A claim can't make a call that edits, so these three edit a copy.
+pub fn after_roll(take reading: Reading, aim: Aim) -> Reading {
+  reading.roll(aim)
+  reading
+}
+
+fn after_tick(take reading: Reading) -> Reading {
+  reading.tick()
+  reading
+}
+
+pub fn after_catch(take reading: Reading) -> Reading {
+  reading.catch_ball()
+  reading
+}
+
+// However long you wait after a catch, nothing more burns and no other roll is spent.
+pub proof fn a_caught_roll_is_over(reading: Reading, wait: Int) {
+  require reading.is_rolling() and wait >= 0
+
+  spec later = after_ticks(after_catch(reading), wait)
+  claim identical(later.sheet, reading.sheet) and later.rolls_done == reading.rolls_done + 1
+
+  stays_settled(after_catch(reading), 0, wait)
 }

@@ -5,7 +5,7 @@ import json { Json }
 import ./ball { Aim }
 import ./caller { Caller, most_wishes, yourself }
 import ./order { has_no_repeats }
-import ./reading { Reading }
+import ./reading { Reading, after_catch, after_roll, after_ticks, stays_settled }
 import ./symbol { Symbol }
 import ./visits { visits }
 
@@ -17,10 +17,38 @@ pub Roll is Json
 pub fn Roll.new(aim: Aim) -> Roll { Roll { aim: Flat(aim) } }
 
 fn Roll.play(self, edit reading: Reading) {
-  reading.roll(@aim.value)
-  while reading.is_rolling() {
-    if @caught_after == reading.ticks_rolled { reading.catch_ball() } else { reading.tick() }
+  proved require reading.ball is none
+
+  // It's spent once, whether it's caught or it settles.
+  claim reading.ball is none
+  claim reading.rolls_done == old reading.rolls_done + Int((old reading).can_roll())
+
+  // A caught roll comes back just as it was when it was caught, and burns nothing more.
+  spec start = after_roll(old reading, @aim.value)
+  claim if @caught_after is some(ticks) {
+    identical(reading, after_catch(after_ticks(start, ticks)))
   }
+
+  reading.roll(@aim.value)
+  proof if @caught_after is some(ticks) { stays_settled(start, 0, ticks) }
+  while reading.is_rolling() and @caught_after != reading.ticks_rolled {
+    invariant reading.rolls_done + Int(reading.is_rolling())
+      == start.rolls_done + Int(start.is_rolling())
+    invariant if @caught_after is some(ticks) {
+      reading.ticks_rolled <= ticks
+        and identical(
+          reading,
+          after_ticks(start, if reading.is_rolling() { reading.ticks_rolled } else { ticks }),
+        )
+    }
+
+    spec before = reading.ticks_rolled
+    reading.tick()
+    proof if @caught_after is some(ticks) { stays_settled(start, before + 1, ticks) }
+  }
+
+  // This does nothing if the ball has settled.
+  reading.catch_ball()
 }
 
 // `wishes`, `seed` and `is_ordered` are needed for a sheet of your own, whose caller isn't listed.
