@@ -32,8 +32,6 @@ fn Roll.play(self, edit reading: Reading) {
   reading.roll(@aim.value)
   proof if @caught_after is some(ticks) { stays_settled(start, 0, ticks) }
   while reading.is_rolling() and @caught_after != reading.ticks_rolled {
-    invariant reading.rolls_done + Int(reading.is_rolling())
-      == start.rolls_done + Int(start.is_rolling())
     invariant if @caught_after is some(ticks) {
       reading.ticks_rolled <= ticks
         and identical(
