@@ -150,7 +150,10 @@ test "a roll that's caught at any tick keeps its line so far, and is spent once"
 
   reading.catch_ball()
   for _ in 0..120 { reading.tick() }
-  expect reading.sheet.marks == marks and reading.rolls_done == 1 and reading.can_roll()
+  expect reading.sheet.marks == marks and reading.rolls_done == 1
+
+  // A few aims do reach the Heart, and singeing it ends the reading.
+  expect reading.can_roll() == (reading.sheet.heat(:heart) <= 451)
 }
 
 test "the line of the next roll isn't joined to where the ball was caught" {
