@@ -1,8 +1,7 @@
 import random
 import test_tabs { BrowserTab, css, wait }
-import ./player { at_the_heart, at_the_letter, offer, open_game, warmed }
+import ./player { Move, at_the_heart, at_the_letter, make_move, offer, open_game, warmed }
 import ./rules/caller { callers }
-import ./rules/symbol { Symbol }
 import ./rules/vector { Vector }
 
 with test_tabs
@@ -43,32 +42,6 @@ test "a sheet keeps its heat and its fortune through a reload" {
   expect warmed(tab) == ["Letter singed", "Heart 119°", "Crown 93°"]
   expect tab.texts(css(".fortune li")) == ["I see a letter in a hand you know."]
   expect player.clock(tab) == "10 a.m. 6 rolls left"
-}
-
-type Move = roll | roll_and_catch | fresh_sheet | let_in_a_caller | wish | bring_back
-
-fn make_move(tab: BrowserTab, move: Move, edit rng: random.Rng) {
-  match move {
-    :roll => player.roll(tab, player.any_aim(edit rng))
-    :roll_and_catch => {
-      time = 250ms * rng.below(24)
-      player.roll_and_catch(tab, player.any_aim(edit rng), time)
-    }
-    :fresh_sheet => tab.click("Fresh sheet")
-    :let_in_a_caller => {
-      tab.click("Callers")
-      tab.click(
-        css(".caller-list li:nth-child({1 + rng.below(callers.size)}) button:first-of-type")
-      )
-    }
-    :wish => {
-      tab.click("Your own")
-      count = 1 + rng.below(5)
-      for symbol in rng.sample(Symbol.all, count) { tab.click(symbol.title) }
-      tab.click("Deal the sheet")
-    }
-    :bring_back => if tab.is_visible(offer) { tab.click(offer) }
-  }
 }
 
 // Every roll ends near the middle, so that's where its darkest marks are.

@@ -163,3 +163,29 @@ pub fn tells(tab: BrowserTab, symbols: [Symbol]) -> Bool {
 }
 
 pub fn reply(tab: BrowserTab) -> Text { tab.texts(css(".outcome blockquote")).join("") }
+
+pub type Move = roll | roll_and_catch | fresh_sheet | let_in_a_caller | wish | bring_back
+
+pub fn make_move(tab: BrowserTab, move: Move, edit rng: random.Rng) {
+  match move {
+    :roll => roll(tab, any_aim(edit rng))
+    :roll_and_catch => {
+      time = 250ms * rng.below(24)
+      roll_and_catch(tab, any_aim(edit rng), time)
+    }
+    :fresh_sheet => tab.click("Fresh sheet")
+    :let_in_a_caller => {
+      tab.click("Callers")
+      tab.click(
+        css(".caller-list li:nth-child({1 + rng.below(callers.size)}) button:first-of-type")
+      )
+    }
+    :wish => {
+      tab.click("Your own")
+      count = 1 + rng.below(5)
+      for symbol in rng.sample(Symbol.all, count) { tab.click(symbol.title) }
+      tab.click("Deal the sheet")
+    }
+    :bring_back => if tab.is_visible(offer) { tab.click(offer) }
+  }
+}

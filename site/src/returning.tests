@@ -1,6 +1,9 @@
 // Back and Forward, which bring up a page that the browser has kept just as it was left.
+import random
 import test_tabs { BrowserTab, css, wait }
-import ./player { at_the_heart, at_the_letter, clock, offer, open_game, roll, warmed }
+import ./player {
+  Move, at_the_heart, at_the_letter, clock, make_move, offer, open_game, roll, warmed,
+}
 
 with test_tabs
 
@@ -69,4 +72,101 @@ test "Back finishes a roll that was under way, and leaves nothing to catch" {
   words = tab.screen()
   tab.press("c")
   expect tab.screen() == words
+}
+
+const sheets_key = "burning-glass.sitting"
+
+// All that the page shows, without the line for its address.
+fn words_of(tab: BrowserTab) -> List<Text> { tab.screen().lines()[1..].map(line => "{line}") }
+
+// Leaves something unfinished that a reload wouldn't keep: a roll, an aim or a dialog.
+fn leave_a_loose_end(tab: BrowserTab, edit rng: random.Rng) {
+  match rng.below(4) {
+    0 => tab.press("g")
+    1 => tab.press("w")
+    2 => tab.click("How to play")
+    else => {}
+  }
+}
+
+test "after any moves on any of a tab's pages, Back and Forward show what a reload would" {
+  set_time_limit(4m)
+  (tab, witness) = (open_game(), open_game())
+  var rng = random.new(each(1, 2, 3))
+  open_again(tab)
+  var page = 2
+  var moves = Move.all[..] + [Move.roll_and_catch, Move.fresh_sheet, Move.bring_back]
+  rng.shuffle(edit moves)
+  for move in moves {
+    if tab.is_visible("Roll") { make_move(tab, move, edit rng) } else { tab.click("Fresh sheet") }
+    leave_a_loose_end(tab, edit rng)
+    witness.store(:session, sheets_key, tab.stored(:session, sheets_key))
+    witness.reload()
+    if page == 2 or (page == 1 and rng.below(2) == 0) {
+      tab.back()
+      page -= 1
+    } else {
+      tab.forward()
+      page += 1
+    }
+
+    expect words_of(tab) == words_of(witness)
+  }
+}
+
+test "after any moves that couldn't be saved, Back keeps the page's sheet and its offer" {
+  set_time_limit(4m)
+  tab = open_game()
+  var rng = random.new(each(1, 2))
+  roll(tab, player.straight_across)
+  tab.set_storage_full(true)
+  player.roll_and_catch(tab, at_the_letter, 500ms)
+  for move in Move.all {
+    make_move(tab, move, edit rng)
+    words = tab.screen()
+    tab.visit("/elsewhere")
+    tab.back()
+    expect tab.screen() == words
+  }
+}
+
+test "Back finishes a winning roll, and saves its seals" {
+  tab = open_game()
+  roll(tab, at_the_letter)
+  player.set_aim(tab, at_the_heart)
+
+  // The page in between can't find this roll in storage, so it won't save the seals itself.
+  tab.set_storage_full(true)
+  tab.click("Roll")
+  tab.visit("/elsewhere")
+  tab.set_storage_full(false)
+  tab.back()
+  expect shows_the_win(tab)
+  expect player.open_visits(open_game())[0] == "The Postmistress, 3 of 3 seals"
+}
+
+test "a sheet that couldn't be saved gives way to one that a later page did save" {
+  set_time_limit(120s)
+  tab = open_game()
+  tab.set_storage_full(true)
+  roll(tab, player.straight_across)
+  tab.set_storage_full(false)
+  open_again(tab)
+  player.roll_all(tab, [at_the_letter, at_the_heart])
+  back_twice(tab)
+  expect shows_the_win(tab)
+  tab.click("Next caller")
+  tab.reload()
+  tab.click(offer)
+  expect shows_the_win(tab)
+}
+
+test "Back keeps the page's sheet if the saved one has gone, or can't be used" {
+  tab = open_game()
+  roll(tab, at_the_letter)
+  saved = tab.stored(:session, sheets_key) else panic("the sheet wasn't saved")
+  tab.visit("/elsewhere")
+  tab.store(:session, sheets_key, each(none, some(saved[1..]), some(saved.replace("The", "A"))))
+  tab.back()
+  expect warmed(tab) == ["Letter singed", "Heart 119°", "Crown 93°"]
 }
