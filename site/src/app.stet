@@ -1,4 +1,5 @@
 // Roll a crystal ball through the sunlight, and scorch a fortune into paper.
+import browser
 import ./card { FortuneCard }
 import ./controls { Controls }
 import ./game
@@ -31,4 +32,14 @@ view Page() {
       <Menu/>
     </div>
   </main>
+}
+
+// The browser may keep a page that's left, and bring it up just as it was for Back or Forward.
+task follow_back_and_forward {
+  window.on_pagehide(_ => game.leave_page())
+  window.on_pageshow(event => {
+    if not event.persisted { return }
+    menu.close()
+    game.return_to_page()
+  })
 }

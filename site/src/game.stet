@@ -1,4 +1,5 @@
 // The state of play.
+import json
 import storage
 import ./rules/ball { Aim, ticks_per_second }
 import ./rules/caller { Caller, SealCount }
@@ -8,11 +9,12 @@ import ./rules/record { Record }
 import ./rules/sitting { Sitting, replay }
 
 const opening_aim = Aim { place: 305, turn: 35, push: 45 }
+const pile_key = "burning-glass.sitting"
 
 live record = storage.slot("burning-glass.record", Record {})
 
 // Each tab keeps its own sheets. They're in one slot, so that neither is saved without the other.
-live kept = storage.slot<Pile?>("burning-glass.sitting", none, area: :session)
+live kept = storage.slot<Pile?>(pile_key, none, area: :session)
 
 // A sheet's rolls include one that's under way.
 var pile = match @kept.value {
@@ -30,6 +32,9 @@ pub var sheet_number = 0
 
 // The part of a tick that's left over from the last frame.
 var ticks_owed = 0.0
+
+// If this isn't what's saved when Back or Forward returns here, another page has played since.
+var saved_on_leaving: Text? = none
 
 pub live can_roll = @reading.can_roll()
 pub live is_over = @reading.is_over()
@@ -50,6 +55,7 @@ fn last_aim() -> Aim { @pile.on_table.rolls.last()?.aim.value else opening_aim }
 
 pub fn receive(visitor: Caller) {
   @pile.deal(visitor)
+  @kept.set(@pile)
   lay_table()
 }
 
@@ -57,15 +63,28 @@ pub fn start_over() { receive(@caller) }
 
 pub fn bring_back() {
   @pile.bring_back()
+  @kept.set(@pile)
   lay_table()
-  if @is_over { save_seals() }
+}
+
+pub fn leave_page() { @saved_on_leaving = Storage.get(:session, pile_key) }
+
+pub fn return_to_page() {
+  if saved_since_leaving() is some(latest) and latest.has_known_callers() { @pile = latest }
+  lay_table()
+}
+
+// This doesn't ask the slot, which takes no other page's value once a save of its own has failed.
+fn saved_since_leaving() -> Pile? {
+  saved = try Storage.get(:session, pile_key)
+  if saved == @saved_on_leaving { none } else { json.try_decode<Pile>(saved) }
 }
 
 fn lay_table() {
   @reading = replay(@caller, @pile.on_table.rolls)
   @aim = last_aim()
   @sheet_number += 1
-  @kept.set(@pile)
+  if @is_over { save_seals() }
 }
 
 pub fn set_aim(new_aim: Aim) {

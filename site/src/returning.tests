@@ -138,8 +138,8 @@ test "Back finishes a winning roll, and saves its seals" {
   // The page in between can't find this roll in storage, so it won't save the seals itself.
   tab.set_storage_full(true)
   tab.click("Roll")
-  tab.visit("/elsewhere")
   tab.set_storage_full(false)
+  tab.visit("/elsewhere")
   tab.back()
   expect shows_the_win(tab)
   expect player.open_visits(open_game())[0] == "The Postmistress, 3 of 3 seals"
