@@ -1,5 +1,6 @@
-import test_tabs { BrowserTab, wait }
+import test_tabs { BrowserTab, css, wait }
 import ./player { aim_shown, canvas, clock, open_game, pixel_of }
+import ./rules/caller { callers }
 
 with test_tabs
 
@@ -95,4 +96,44 @@ test "a tap on the ball that slips toward the middle doesn't roll it, on a phone
   tab.finger_move(canvas, edge.x + 8.0, edge.y)
   tab.finger_up()
   expect tab.is_enabled("Roll") and aim_shown(tab) == "270 0 1"
+}
+
+fn is_untouched(tab: BrowserTab) -> Bool {
+  tab.is_enabled("Roll") and clock(tab) == "9 a.m. 7 rolls left" and aim_shown(tab) == opening_aim
+}
+
+test "a pinch on the paper rolls nothing, and leaves the aim and the offer" {
+  tab = open_game()
+  tab.resize(390, 800)
+  player.load_sheet(tab, callers[0], [player.at_the_letter, player.at_the_heart])
+  tab.tap("Next caller")
+  wait(1s)
+  tab.finger_down(canvas, 163.0, 183.0)
+  tab.finger_down(canvas, 203.0, 183.0, finger: 2)
+  tab.finger_move(canvas, 108.0, 183.0)
+  tab.finger_move(canvas, 258.0, 183.0, finger: 2)
+  for finger in each([1, 2], [2, 1]) { tab.finger_up(finger: finger) }
+  expect is_untouched(tab)
+  tab.tap(player.offer)
+  expect tab.texts(css(".outcome h2")) == ["A perfect reading 3 of 3 seals"]
+}
+
+test "a second finger calls off a drag, and none begins until both have left the table" {
+  tab = open_game()
+  tab.resize(390, 800)
+  tab.finger_down(canvas, 150.0, 150.0)
+  tab.finger_move(canvas, 210.0, 150.0)
+  expect aim_shown(tab) != opening_aim
+  tab.finger_down(canvas, 150.0, 250.0, finger: 2)
+  expect is_untouched(tab)
+  tab.finger_up(finger: 2)
+  tab.finger_down(canvas, 150.0, 250.0, finger: 2)
+  tab.finger_move(canvas, 210.0, 250.0, finger: 2)
+  for finger in each([1, 2], [2, 1]) { tab.finger_up(finger: finger) }
+  expect is_untouched(tab)
+
+  tab.finger_down(canvas, 150.0, 150.0)
+  tab.finger_move(canvas, 210.0, 150.0)
+  tab.finger_up()
+  expect tab.is_enabled("Catch")
 }
