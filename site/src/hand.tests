@@ -1,3 +1,4 @@
+import random
 import test_tabs { BrowserTab, css, wait }
 import ./player { aim_shown, canvas, clock, open_game, pixel_of }
 import ./rules/caller { callers }
@@ -135,5 +136,107 @@ test "a second finger calls off a drag, and none begins until both have left the
   tab.finger_down(canvas, 150.0, 150.0)
   tab.finger_move(canvas, 210.0, 150.0)
   tab.finger_up()
+  expect tab.is_enabled("Catch")
+}
+
+// The paper, the rim, the ball at its opening aim, and a corner.
+const landings = [
+  Vector { x: -100.0, y: 100.0 },
+  Vector { y: 440.0 },
+  Vector { x: -303.0, y: -212.0 },
+  Vector { x: 470.0, y: 470.0 },
+]
+
+data Touch { is_shared: Bool = false, is_dragged: Bool = false }
+
+// Puts down, drags and lifts up to three fingers at random, until the last has left the table.
+fn touch_at_random(tab: BrowserTab, edit rng: random.Rng) -> Touch {
+  var down = List<Int>(), touch = Touch {}
+  loop {
+    finger = 1 + rng.below(3)
+    if not down.has(finger) {
+      if not down.is_empty() and rng.below(2) == 0 { continue }
+      at = pixel_of(tab, landings[rng.below(landings.size)])
+      tab.finger_down(canvas, at.x, at.y, finger: finger)
+      down.push(finger)
+      if down.size > 1 { touch.is_shared = true }
+    } else if rng.below(2) == 0 {
+      to = pixel_of(tab, Vector { x: F64(rng.below(200)), y: -F64(rng.below(200)) })
+      tab.finger_move(canvas, to.x, to.y, finger: finger)
+      touch.is_dragged = true
+    } else {
+      tab.finger_up(finger: finger)
+      down.retain(other => other != finger)
+      if down.is_empty() { return touch }
+    }
+  }
+}
+
+test "a touch rolls the ball exactly if it's a drag that had the table to itself" {
+  set_time_limit(4m)
+  tab = open_game()
+  tab.resize(390, 800)
+  var rng = random.new(each(1, 2))
+  var touches = List<Touch>()
+  for _ in 0..16 {
+    touch = touch_at_random(tab, edit rng)
+    expect tab.is_enabled("Catch") == (touch.is_dragged and not touch.is_shared)
+    if touch.is_shared { expect is_untouched(tab) }
+    touches.push(touch)
+    tab.press_in("Fresh sheet", "enter")
+  }
+
+  expect touches.has(Touch { is_dragged: true })
+  expect touches.has(Touch { is_dragged: true, is_shared: true })
+}
+
+test "a finger shares the table even if it landed during a roll, or a key has ended its drag" {
+  tab = open_game()
+  tab.resize(390, 800)
+  if each(true, false) { tab.press("g") }
+  tab.finger_down(canvas, 150.0, 150.0)
+  for key in ["c", "escape"] { tab.press(key) }
+  tab.finger_down(canvas, 150.0, 250.0, finger: 2)
+  tab.finger_move(canvas, 210.0, 250.0, finger: 2)
+  tab.finger_up(finger: 2)
+  expect tab.is_enabled("Roll") and aim_shown(tab) == opening_aim
+}
+
+test "a finger that lands beside the table calls off a drag just if it slides on" {
+  tab = open_game()
+  tab.resize(390, 800)
+  tab.finger_down(canvas, 150.0, 150.0)
+  tab.finger_move(canvas, 210.0, 150.0)
+  tab.finger_down(css(".chosen"), 150.0, 10.0, finger: 2)
+  slides_on = each(true, false)
+  tab.finger_move(canvas, 150.0, if slides_on { 100.0 } else { -60.0 }, finger: 2)
+  tab.finger_up()
+  tab.finger_up(finger: 2)
+  expect if slides_on { is_untouched(tab) } else { tab.is_enabled("Catch") }
+}
+
+test "fingers that were interrupted, or lifted behind a dialog or on another page, hold up no drag" {
+  set_time_limit(120s)
+  tab = open_game()
+  tab.resize(390, 800)
+  tab.finger_down(canvas, 150.0, 150.0)
+  tab.finger_down(canvas, 150.0, 250.0, finger: 2)
+  match each("interrupted", "dialog", "page") {
+    "interrupted" => tab.cancel_touch()
+    "dialog" => {
+      tab.press_in("How to play", "enter")
+      for finger in [1, 2] { tab.finger_up(finger: finger) }
+      tab.press("escape")
+    }
+    else => {
+      tab.visit("/elsewhere")
+      for finger in [1, 2] { tab.finger_up(finger: finger) }
+      tab.back()
+    }
+  }
+
+  tab.finger_down(canvas, 150.0, 150.0, finger: 3)
+  tab.finger_move(canvas, 210.0, 150.0, finger: 3)
+  tab.finger_up(finger: 3)
   expect tab.is_enabled("Catch")
 }
