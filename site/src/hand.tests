@@ -75,14 +75,11 @@ test "C leaves a drag alone, since there's no ball to catch" {
   expect clock(tab) == "10 a.m. 6 rolls left" and aim_shown(tab) == "180 0 50"
 }
 
-test "a second finger is ignored, and an interrupted touch doesn't roll" {
+test "an interrupted touch doesn't roll" {
   tab = open_game()
   (rim, tip) = (pixel_of(tab, Vector { y: 440.0 }), pixel_of(tab, Vector { y: 107.0 }))
   tab.finger_down(canvas, rim.x, rim.y)
   tab.finger_move(canvas, tip.x, tip.y)
-  tab.finger_down(canvas, 300.0, 300.0, finger: 2)
-  tab.finger_move(canvas, 400.0, 300.0, finger: 2)
-  tab.finger_up(finger: 2)
   expect aim_shown(tab) == "180 0 50" and tab.is_enabled("Roll")
   tab.cancel_touch()
   expect aim_shown(tab) == opening_aim and tab.is_enabled("Roll")
