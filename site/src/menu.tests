@@ -1,5 +1,5 @@
-import test_tabs { css }
-import ./player { give_seals, open_game, open_visits, roll_all }
+import test_tabs { BrowserTab, css, wait }
+import ./player { clock, give_seals, offer, open_game, open_visits, roll_all }
 import ./rules/ball { Aim }
 import ./rules/caller { callers }
 import ./rules/visits { second_visits }
@@ -64,4 +64,27 @@ test "two tabs that finish one caller's two visits together each keep their own 
   expect visits[0] == "The Postmistress, 3 of 3 seals"
   expect visits[7..] == ["The Postmistress, second visit, 2 of 3 seals"]
   expect second.is_visible("Make a wish of your own")
+}
+
+// Leaves a rolled sheet for a visit that's listed just over Roll, on a phone.
+fn tap_her_second_visit() -> BrowserTab {
+  tab = open_game()
+  tab.resize(390, 800)
+  give_seals(tab, callers[6..])
+  player.load_sheet(tab, callers[0], [player.at_the_letter])
+  tab.tap("Callers")
+  tab.tap("The Fortune Teller, second visit, 0 of 3 seals")
+  tab
+}
+
+test "a slow second tap in Callers doesn't roll the ball or end the offer, and a later tap does" {
+  set_time_limit(120s)
+  tab = tap_her_second_visit()
+  pause = each(450ms, 700ms)
+  wait(pause)
+  tab.tap("Roll")
+  expect tab.is_disabled("Catch") and clock(tab) == "9 a.m. 7 rolls left" and tab.is_visible(offer)
+  wait(1500ms - pause)
+  tab.tap("Roll")
+  expect tab.is_enabled("Catch") and not tab.is_visible(offer)
 }
