@@ -88,3 +88,43 @@ test "a slow second tap in Callers doesn't roll the ball or end the offer, and a
   tab.tap("Roll")
   expect tab.is_enabled("Catch") and not tab.is_visible(offer)
 }
+
+const dialog_ways: List<List<Text>> = [
+  ["Callers", "The Farmer, 0 of 3 seals"],
+  ["Your own", "Ship", "Deal the sheet"],
+]
+
+const other_ways: List<List<Text>> = [["Fresh sheet"], ["Callers", "Close"]]
+
+type Press = tap | click | enter | space | g | drag
+
+fn try_to_roll(tab: BrowserTab, press: Press) {
+  match press {
+    :tap => tab.tap("Roll")
+    :click => tab.click("Roll")
+    :enter | :space => tab.press_in("Roll", press.name)
+    :g => tab.press("g")
+    :drag => {
+      player.point(tab, 0.0, 0.0)
+      tab.pointer_down()
+      player.point(tab, 100.0, 100.0)
+      tab.pointer_up()
+    }
+  }
+}
+
+test "a dialog's new sheet holds up just a tap or a click on Roll, and for just one second" {
+  set_time_limit(4m)
+  tab = open_game()
+  press = each(Press.all)
+  for buttons in dialog_ways + other_ways {
+    for pause in [0ms, 900ms, 1050ms] {
+      for button in buttons { tab.press_in(button, "enter") }
+      wait(pause)
+      try_to_roll(tab, press)
+      is_held_up = dialog_ways.has(buttons) and press is (:tap | :click) and pause < 1s
+      expect tab.is_enabled("Catch") != is_held_up
+      tab.press_in("Fresh sheet", "enter")
+    }
+  }
+}
