@@ -1,5 +1,6 @@
 // The hour, the sliders that aim the ball, and the buttons that roll it and catch it.
 import ./game
+import ./menu
 import ./rules/ball { Aim }
 import ./rules/forecast { Forecast }
 import ./rules/reading { rolls_in_a_day }
@@ -57,7 +58,7 @@ pub view Controls() {
       class="primary"
       aria-disabled={not game.can_roll}
       on.keydown={if event.repeat and event.key == "Enter" { event.prevent_default() }}
-      on.click={game.roll()}
+      on.click={press_roll(event)}
     >
       "Roll"
     </button>
@@ -80,6 +81,11 @@ pub view Controls() {
       }
     </p>
   </section>
+}
+
+fn press_roll(event: PointerEvent) {
+  is_by_key = event.click_count == 0
+  if is_by_key or not menu.has_just_dealt { game.roll() }
 }
 
 // A screen reader gets this from the slider itself.

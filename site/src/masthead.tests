@@ -93,6 +93,7 @@ test "a sheet of your own comes back with the same deal" {
   tab = open_game()
   tab.set_reduced_motion(true)
   for button in ["Your own", "Key", "Cup", "Deal the sheet"] { tab.click(button) }
+  wait(1s)
   roll(tab, player.straight_across)
   (words, colors) = (tab.screen(), picture(tab))
 

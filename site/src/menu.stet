@@ -17,6 +17,16 @@ var popup: Popup? = none
 pub fn open(wanted: Popup) { @popup = wanted }
 pub fn close() { @popup = none }
 
+// While this is true, a tap on Roll may be the second half of one that was meant for a dialog.
+pub live has_just_dealt = close_after_dealing.running
+
+action close_after_dealing() {
+  restart if running
+
+  close()
+  await sleep(1s)
+}
+
 pub view Menu() {
   <nav class="menu" aria-label="Menu">
     <button class="ghost" on.click={game.start_over()}>
@@ -34,7 +44,9 @@ pub view Menu() {
   </nav>
   match @popup {
     some(:callers) => <Frame title="Who's at the door?"><CallerList/></Frame>
-    some(:wishes) => <Frame title="Your own fortune"><WishForm on.done={close()}/></Frame>
+    some(:wishes) => <Frame title="Your own fortune">
+      <WishForm on.done={close_after_dealing()}/>
+    </Frame>
     some(:help) => <Frame title="How to play"><Help/></Frame>
     none => {}
   }
@@ -81,7 +93,7 @@ view Visit(visit: Caller) {
     disabled={not @is_open}
     on.click={
       game.receive(visit)
-      close()
+      close_after_dealing()
     }
   >
     <span>

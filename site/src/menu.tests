@@ -37,8 +37,7 @@ test "seals that were saved before there were second visits open them, for Next 
   expect tab.texts(css(".caller h2")) == ["The Postmistress par 2"]
   expect open_visits(tab)[7..] == ["The Farmer, second visit, 0 of 3 seals"]
 
-  tab.click("Callers")
-  tab.click("The Fortune Teller, 0 of 3 seals")
+  player.let_in(tab, "The Fortune Teller, 0 of 3 seals")
   roll_all(tab, [
     Aim { place: 208, turn: -26, push: 54 },
     Aim { place: 185, turn: 52, push: 89 },

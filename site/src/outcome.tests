@@ -76,8 +76,7 @@ test "a symbol that's singed after the last chosen one still costs its seal, sav
 test "a clean reading that's over par earns two seals, and leads on from a later caller too" {
   set_time_limit(120s)
   tab = open_game()
-  tab.click("Callers")
-  tab.click("The Farmer, 0 of 3 seals")
+  player.let_in(tab, "The Farmer, 0 of 3 seals")
   roll(tab, Aim { place: 191, turn: -70, push: 81 })
   roll(tab, Aim { place: 16, turn: -75, push: 47 })
   roll(tab, Aim { place: 178, turn: 19, push: 35 })
@@ -140,8 +139,7 @@ test "a finished reading can be saved as a picture, with room for each line" {
 test "two tabs that finish together each keep their seals" {
   set_time_limit(120s)
   (first, second) = (open_game(), open_game())
-  second.click("Callers")
-  second.click("The Farmer, 0 of 3 seals")
+  player.let_in(second, "The Farmer, 0 of 3 seals")
   for (one, other) in [
     (at_the_letter, Aim { place: 191, turn: -70, push: 81 }),
     (at_the_heart, Aim { place: 334, turn: 41, push: 92 }),

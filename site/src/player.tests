@@ -150,11 +150,17 @@ pub const with_the_crown = [
   in_turn[3],
 ]
 
+// Chooses from "Callers" by its label, and waits until Roll will take a click.
+pub fn let_in(tab: BrowserTab, visit: Str) {
+  tab.click("Callers")
+  tab.click(visit)
+  wait(1s)
+}
+
 pub fn open_second_visit() -> BrowserTab {
   tab = open_game()
   give_seals(tab, callers[..1])
-  tab.click("Callers")
-  tab.click("The Postmistress, second visit, 0 of 3 seals")
+  let_in(tab, "The Postmistress, second visit, 0 of 3 seals")
   tab
 }
 
@@ -175,16 +181,15 @@ pub fn make_move(tab: BrowserTab, move: Move, edit rng: random.Rng) {
     }
     :fresh_sheet => tab.click("Fresh sheet")
     :let_in_a_caller => {
-      tab.click("Callers")
-      tab.click(
-        css(".caller-list li:nth-child({1 + rng.below(callers.size)}) button:first-of-type")
-      )
+      row = 1 + rng.below(callers.size)
+      let_in(tab, css(".caller-list li:nth-child({row}) button:first-of-type"))
     }
     :wish => {
       tab.click("Your own")
       count = 1 + rng.below(5)
       for symbol in rng.sample(Symbol.all, count) { tab.click(symbol.title) }
       tab.click("Deal the sheet")
+      wait(1s)
     }
     :bring_back => if tab.is_visible(offer) { tab.click(offer) }
   }

@@ -130,10 +130,7 @@ fn play(tab: BrowserTab, edit reading: Reading, aim: Aim) -> Roll {
 test "random rolls char the paper where they linger, and only where their hour's sun fell" {
   set_time_limit(4m)
   (one, other) = (open_game(), open_game())
-  for tab in [one, other] {
-    tab.click("Callers")
-    tab.click("The Fortune Teller, 0 of 3 seals")
-  }
+  for tab in [one, other] { player.let_in(tab, "The Fortune Teller, 0 of 3 seals") }
 
   var readings = List.filled(2, callers[6].deal.lay_out())
   var rng = random.new(1), rolls = List<Roll>(), seen = List<Vector>(), darkened = 0, charred = 0
