@@ -1,9 +1,9 @@
-import test_tabs { BoundingBox, css, wait }
+import test_tabs { BoundingBox, BrowserTab, css, wait }
 import ./paint/glyph { path_of }
 import ./player { at_the_heart, at_the_letter, clock, open_game, reading_after, roll, set_aim }
 import ./rules/ball { Aim }
 import ./rules/caller { yourself }
-import ./rules/visits { visits }
+import ./rules/visits { second_visits, visits }
 
 with test_tabs
 
@@ -158,6 +158,35 @@ test "a phone shows the table, the order, the heats, the threshold and both butt
       expect tab.bounding_box(css("canvas")).width >= 360.0
     }
   }
+}
+
+// The table, the chosen symbols, the threshold, Roll and Catch are whole, and none covers another.
+fn expect_game_in_sight(tab: BrowserTab, width: Int, height: Int) {
+  expect tab.bounding_box(css("main")).y == 0.0 and not tab.overflows_horizontally(css("html"))
+  boxes = tab.bounding_boxes(css("h1, canvas, .chosen li, .symbols h2 small, .controls button"))
+  expect boxes.size == tab.count(css(".chosen li")) + 5
+  for i, box in boxes {
+    expect is_in_sight(box, width, height) and not boxes[..i].any(other => other.overlaps(box))
+  }
+
+  expect tab.bounding_box(css("canvas")).width >= 280.0
+  expect not tab.overflows_horizontally(css(".chosen li, .symbols h2, .controls button"))
+}
+
+test "on a short phone or a tablet, a roll that's made by dragging can be seen and caught" {
+  set_time_limit(120s)
+  tab = open_game()
+  (width, height) = each((390, 664), (360, 640), (768, 1024), (640, 360))
+  tab.resize(width, height)
+  player.give_seals(tab, [second_visits[6]])
+  player.let_in(tab, "The Fortune Teller, second visit, 0 of 3 seals")
+  expect tab.count(css(".chosen .turn")) == 5
+  expect_game_in_sight(tab, width, height)
+  player.drag_to_roll(tab)
+  wait(500ms)
+  expect_game_in_sight(tab, width, height)
+  tab.tap("Catch")
+  expect clock(tab) == "10 a.m. 6 rolls left"
 }
 
 test "a new sheet is in sight, however far a phone was scrolled to ask for it" {

@@ -103,12 +103,7 @@ fn try_to_roll(tab: BrowserTab, press: Press) {
     :click => tab.click("Roll")
     :enter | :space => tab.press_in("Roll", press.name)
     :g => tab.press("g")
-    :drag => {
-      player.point(tab, 0.0, 0.0)
-      tab.pointer_down()
-      player.point(tab, 100.0, 100.0)
-      tab.pointer_up()
-    }
+    :drag => player.drag_to_roll(tab)
   }
 }
 

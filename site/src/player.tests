@@ -100,6 +100,13 @@ pub fn point(tab: BrowserTab, x: F64, y: F64) {
   tab.point_at(canvas, pixel.x, pixel.y)
 }
 
+pub fn drag_to_roll(tab: BrowserTab) {
+  point(tab, 0.0, 0.0)
+  tab.pointer_down()
+  point(tab, 100.0, 100.0)
+  tab.pointer_up()
+}
+
 // Clicks the middle of this part of the window, whatever is there now.
 pub fn click_at(tab: BrowserTab, box: BoundingBox) {
   page = tab.bounding_box(css("main"))
