@@ -1,8 +1,9 @@
+import random
 import test_tabs { BoundingBox, BrowserTab, css, wait }
 import ./paint/glyph { path_of }
 import ./player { at_the_heart, at_the_letter, clock, open_game, reading_after, roll, set_aim }
 import ./rules/ball { Aim }
-import ./rules/caller { yourself }
+import ./rules/caller { callers, yourself }
 import ./rules/visits { second_visits, visits }
 
 with test_tabs
@@ -129,12 +130,14 @@ fn is_in_sight(box: BoundingBox, width: Int, height: Int) -> Bool {
     and box.y + box.height <= F64(height)
 }
 
+const long_names = yourself([:hourglass, :serpent, :dagger, :letter, :storm], 5, true)
+
 test "a phone shows the table, the order, the heats, the threshold and both buttons, either way up" {
   set_time_limit(4m)
   tab = open_game()
   (width, height) = each((390, 800), (844, 390))
   tab.resize(width, height)
-  for visit in visits + [yourself([:hourglass, :serpent, :dagger, :letter, :storm], 5, true)] {
+  for visit in visits + [long_names] {
     player.load_sheet(tab, visit, [])
 
     // On the Fortune Teller's second visit, this brings a warning, which has to be in sight too.
@@ -187,6 +190,46 @@ test "on a short phone or a tablet, a roll that's made by dragging can be seen a
   expect_game_in_sight(tab, width, height)
   tab.tap("Catch")
   expect clock(tab) == "10 a.m. 6 rolls left"
+}
+
+test "every visit is in sight in each promised window, before a roll and during one" {
+  set_time_limit(4m)
+  tab = open_game()
+  (width, height) = each(player.promised_windows)
+  tab.resize(width, height)
+  for visit in visits + [long_names] {
+    player.load_sheet(tab, visit, [])
+    expect_game_in_sight(tab, width, height)
+    player.drag_to_roll(tab)
+    wait(1s)
+    expect tab.is_enabled("Catch")
+    expect_game_in_sight(tab, width, height)
+  }
+}
+
+// Each side of each of the style sheet's breakpoints, and some sizes at random.
+fn any_windows() -> List<(Int, Int)> {
+  var rng = random.new(1)
+  edges = [360, 640, 641, 831, 832, 992, 993].flat_map(width => {
+    [360, 383, 384, 480, 481, 640, 799, 800].map(height => (width, height))
+  })
+
+  drawn = List.filled_by(40, _ => (360 + rng.below(900), 360 + rng.below(900)))
+  (edges + drawn).filter(((width, height)) => max(width, height) >= 640)
+}
+
+test "the game is in sight in any window that's at least 360 by 640, either way up" {
+  set_time_limit(4m)
+  tab = open_game()
+
+  // These have the most symbols, and a roll has given some of them heat.
+  (visit, aim) =
+    each((second_visits[6], Aim { place: 65, turn: 84, push: 56 }), (callers[5], at_the_heart))
+  player.load_sheet(tab, visit, [aim])
+  for (width, height) in any_windows() {
+    tab.resize(width, height)
+    expect_game_in_sight(tab, width, height)
+  }
 }
 
 test "a new sheet is in sight, however far a phone was scrolled to ask for it" {

@@ -263,6 +263,22 @@ test "no outcome's button lies where Roll or Catch was or will be, in any window
   }
 }
 
+test "however a reading ends, a late press on Catch meets no button in any promised window" {
+  set_time_limit(4m)
+  tab = open_game()
+  (width, height) = each(player.promised_windows)
+  tab.resize(width, height)
+  for ending in endings {
+    aim_last_roll(tab, ending)
+    tab.scroll_by(css("h1"), 0.0, -2000.0)
+    tab.press("g")
+    place = tab.bounding_box("Catch")
+    wait(11s)
+    expect tab.is_visible(ending.button)
+    expect not tab.bounding_boxes(css("button")).any(button => button.overlaps(place))
+  }
+}
+
 fn places_of(tab: BrowserTab, button: Str) -> List<BoundingBox> {
   player.windows.map(((width, height)) => {
     tab.resize(width, height)

@@ -50,10 +50,14 @@ pub fn load_sheet(tab: BrowserTab, visitor: Caller, aims: [Aim]) {
   tab.reload()
 }
 
-// Two desktops, the smallest window that has three columns, a tablet, and three phones.
-pub const windows = [
-  (1920, 1080), (1280, 800), (1000, 400), (768, 1024), (390, 800), (320, 480), (800, 360),
+// The phones and the tablet that README.md names.
+pub const promised_windows = [
+  (390, 800), (844, 390), (390, 664), (360, 640), (768, 1024), (640, 360),
 ]
+
+// Those, three desktops and two more phones.
+pub const windows =
+  promised_windows[..] + [(1920, 1080), (1280, 800), (1000, 400), (320, 480), (800, 360)]
 
 pub fn set_aim(tab: BrowserTab, aim: Aim) {
   tab.type("Place", "{aim.place}")
