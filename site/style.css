@@ -598,10 +598,12 @@ dialog h2 {
   }
 }
 
-/* A window that's narrow or low has to fit the table, the chosen symbols and Roll on one screen. */
+/* A window that's narrow or low has to fit the table, the chosen symbols and the buttons on
+   one screen. */
 @media (max-width: 62rem), (max-height: 30rem) {
   :root {
     --masthead: 2.75rem;
+    --least-table: 17.5rem;
     scroll-padding-top: var(--masthead);
   }
 
@@ -654,10 +656,15 @@ dialog h2 {
   }
 }
 
-/* A phone on its side keeps the three columns, and gives the table its whole height. */
-@media (max-height: 30rem) and (min-width: 40.01rem) {
+/* One that's on its side keeps the three columns, and gives the table all the height that it can. */
+@media (min-width: 40rem) and (max-height: 30rem),
+  (min-width: 40rem) and (max-width: 62rem) and (orientation: landscape) {
+  :root {
+    --table: min(100svh, max(var(--least-table), 100vw - 26rem));
+  }
+
   .parlor {
-    grid-template-columns: minmax(0, 19rem) min(100svh, 100vw - 26rem) minmax(0, 19rem);
+    grid-template-columns: minmax(0, 19rem) var(--table) minmax(0, 19rem);
     column-gap: 0.25rem;
     padding-inline: 0.75rem;
   }
@@ -685,11 +692,43 @@ dialog h2 {
     padding-inline: 0.15rem;
     font-size: 0.9rem;
   }
+
+  /* Narrower columns take smaller print, and put the caller's words below the chosen symbols. */
+  @media (max-width: 52rem) {
+    .caller {
+      display: contents;
+    }
+
+    .caller p,
+    .spared {
+      order: 1;
+    }
+
+    h2 {
+      flex-wrap: wrap;
+      row-gap: 0;
+      font-size: 1rem;
+    }
+
+    .symbols li {
+      column-gap: 0.25rem;
+      font-size: 0.875rem;
+    }
+
+    .menu button {
+      height: auto;
+      line-height: 1.1;
+      text-align: start;
+      white-space: normal;
+    }
+  }
 }
 
 /* In any other narrow window, the two panels are dealt into one column round the table. */
-@media (max-width: 62rem) and (min-height: 30.01rem), (max-width: 40rem) {
+@media (max-width: 62rem) and (orientation: portrait), (max-width: 39.99rem) {
   .parlor {
+    /* The height of all that has to be in sight above and below the table. */
+    --rest: 27rem;
     grid-template-columns: minmax(0, 42rem);
     align-content: start;
     row-gap: 0.4rem;
@@ -716,7 +755,7 @@ dialog h2 {
   }
 
   canvas {
-    max-width: calc(100svh - var(--masthead));
+    max-width: min(100svh - var(--masthead), max(var(--least-table), 100svh - var(--rest)));
     margin-inline: auto;
   }
 
@@ -803,5 +842,37 @@ dialog h2 {
     grid-area: 3 / 1 / 5;
     margin-top: 0;
     text-align: start;
+  }
+
+  /* A shorter window puts the sliders and the caller's words below the buttons. */
+  @media (max-height: 49.99rem) {
+    .parlor {
+      --rest: 19.5rem;
+    }
+
+    .caller {
+      display: contents;
+    }
+
+    .caller h2 {
+      margin-bottom: 0;
+    }
+
+    .caller p {
+      order: 1;
+    }
+
+    /* Catch's row has room for the crystal to say more without moving the sliders. */
+    .controls {
+      grid-template-rows: auto auto minmax(4rem, auto) auto;
+    }
+
+    .controls fieldset {
+      grid-row: 4;
+    }
+
+    .foreseen {
+      grid-area: 2 / 1 / 4;
+    }
   }
 }

@@ -235,7 +235,7 @@ test "the game is in sight in any window that's at least 360 by 640, either way 
 test "a new sheet is in sight, however far a phone was scrolled to ask for it" {
   set_time_limit(120s)
   tab = open_game()
-  (width, height) = each((390, 800), (844, 390))
+  (width, height) = each(player.promised_windows)
   tab.resize(width, height)
   ways: List<List<Text>> = [
     ["Callers", "The Fortune Teller, 0 of 3 seals"],

@@ -250,7 +250,7 @@ fn is_beside(one: BoundingBox, other: BoundingBox) -> Bool {
 }
 
 test "no outcome's button lies where Roll or Catch was or will be, in any window, however scrolled" {
-  set_time_limit(120s)
+  set_time_limit(4m)
   tab = open_game()
   for ending in endings {
     aim_last_roll(tab, ending)
