@@ -77,7 +77,7 @@ pub fn return_to_page() {
 // This doesn't ask the slot, which takes no other page's value once a save of its own has failed.
 fn saved_since_leaving() -> Pile? {
   saved = try Storage.get(:session, pile_key)
-  if saved == @saved_on_leaving { none } else { json.try_decode<Pile>(saved) }
+  if saved == @saved_on_leaving { none } else { try json.try_decode<Pile?>(saved) }
 }
 
 fn lay_table() {
