@@ -1,7 +1,7 @@
 import random
-import test_tabs { BoundingBox, BrowserTab, css, wait }
+import test_tabs { BrowserTab, css, wait }
 import ./paint/glyph { path_of }
-import ./player { at_the_heart, at_the_letter, clock, open_game, reading_after, roll, set_aim }
+import ./player { at_the_heart, at_the_letter, clock, is_in_sight, open_game, reading_after, roll, set_aim }
 import ./rules/ball { Aim }
 import ./rules/caller { callers, yourself }
 import ./rules/visits { second_visits, visits }
@@ -120,14 +120,6 @@ test "the page and its dialogs fit a phone" {
 test "clicking about at random breaks nothing" {
   set_time_limit(120s)
   open_game().run_random_steps(40)
-}
-
-fn is_in_sight(box: BoundingBox, width: Int, height: Int) -> Bool {
-  box.width > 0.0
-    and box.x >= 0.0
-    and box.y >= 0.0
-    and box.x + box.width <= F64(width)
-    and box.y + box.height <= F64(height)
 }
 
 const long_names = yourself([:hourglass, :serpent, :dagger, :letter, :storm], 5, true)

@@ -1,6 +1,7 @@
 // Stet's own notice that a save has failed, which floats over the page.
-import test_tabs { css, wait }
+import test_tabs { BrowserTab, css, wait }
 import ./player { at_the_letter, clock, open_game, warmed }
+import ./rules/visits { visits }
 
 with test_tabs
 
@@ -23,4 +24,43 @@ test "the notice leaves Catch free, and Back keeps the catch that couldn't be sa
   tab.visit("/elsewhere")
   tab.back()
   expect clock(tab) == "10 a.m. 6 rolls left" and warmed(tab) == ["Crown 93°"]
+}
+
+fn covers(tab: BrowserTab, selector: Str) -> Bool {
+  box = tab.bounding_box(notice)
+  tab.bounding_boxes(css(selector)).any(other => other.overlaps(box))
+}
+
+test "the notice is in sight, and covers none of the game, on any visit in any promised window" {
+  set_time_limit(4m)
+  tab = open_game()
+  for visit in visits {
+    tab.set_storage_full(false)
+    player.load_sheet(tab, visit, [])
+    tab.set_storage_full(true)
+    tab.press("g")
+    for (width, height) in player.promised_windows {
+      tab.resize(width, height)
+      expect tab.is_visible(warning) and not tab.overflows_horizontally(notice)
+      expect player.is_in_sight(tab.bounding_box(notice), width, height)
+      expect not covers(tab, ".controls button, canvas, .masthead, .chosen, .symbols h2 small")
+    }
+  }
+}
+
+test "no scrolling brings Roll or Catch under the notice, which can be dismissed" {
+  set_time_limit(120s)
+  tab = open_game()
+  (width, height) = each(player.promised_windows)
+  tab.resize(width, height)
+  tab.set_storage_full(true)
+  tab.press("g")
+  for _ in 0..8 {
+    expect not covers(tab, ".controls button")
+    tab.scroll_by(notice, 0.0, 40.0)
+  }
+
+  expect tab.bounding_box(css("main")).y < 0.0
+  tab.click("Dismiss")
+  expect not tab.is_visible(warning)
 }

@@ -59,6 +59,14 @@ pub const promised_windows = [
 pub const windows =
   promised_windows[..] + [(1920, 1080), (1280, 800), (1000, 400), (320, 480), (800, 360)]
 
+pub fn is_in_sight(box: BoundingBox, width: Int, height: Int) -> Bool {
+  box.width > 0.0
+    and box.x >= 0.0
+    and box.y >= 0.0
+    and box.x + box.width <= F64(width)
+    and box.y + box.height <= F64(height)
+}
+
 pub fn set_aim(tab: BrowserTab, aim: Aim) {
   tab.type("Place", "{aim.place}")
   tab.type("Turn", "{aim.turn}")
