@@ -654,6 +654,20 @@ dialog h2 {
     font-size: 0.9rem;
     line-height: 1.15;
   }
+
+  /* Stet's notice of a failed save comes up as a roll begins, so it keeps to a spare corner. */
+  #notices {
+    margin: 0;
+    padding: 0 0.5rem;
+    font-size: 0.875rem;
+    line-height: 1.2;
+  }
+
+  #notices p {
+    flex-wrap: wrap;
+    gap: 0.25rem 1rem;
+    margin-block: 0.4rem;
+  }
 }
 
 /* One that's on its side keeps the three columns, and gives the table all the height that it can. */
@@ -667,6 +681,11 @@ dialog h2 {
     grid-template-columns: minmax(0, 19rem) var(--table) minmax(0, 19rem);
     column-gap: 0.25rem;
     padding-inline: 0.75rem;
+  }
+
+  #notices {
+    inset: auto 0.5rem 0.5rem auto;
+    width: min(19rem, (100% - var(--table)) / 2 - 0.75rem);
   }
 
   .panel {
@@ -733,6 +752,12 @@ dialog h2 {
     align-content: start;
     row-gap: 0.4rem;
     padding-inline: 0.75rem;
+  }
+
+  /* Roll and Catch have the right half, however the page is scrolled. */
+  #notices {
+    inset: auto auto 0.5rem 0.5rem;
+    width: calc(50% - 0.75rem);
   }
 
   .panel,
