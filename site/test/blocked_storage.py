@@ -9,8 +9,6 @@ function middleOf(selector) {
   return JSON.stringify({ x: x + width / 2, y: y + height / 2 })
 }
 
-const words = () => document.querySelector("main").innerText
-
 let wasKept = false
 addEventListener("pageshow", event => wasKept = event.persisted)
 """
@@ -24,7 +22,6 @@ def tap(browser, selector):
 
 def check(browser, address):
     browser.open(address, HELPERS)
-    browser.wait_for_address(address)
     browser.call("Emulation.setDeviceMetricsOverride",
                  width=390, height=800, deviceScaleFactor=1, mobile=True)
     browser.run("until(() => shows('7 rolls left') && innerWidth == 390).then(() => frames(5))")
@@ -37,10 +34,8 @@ def check(browser, address):
 
     browser.run("until(() => shows('6 rolls left'))")
     words = browser.run("words()")
-    browser.call("Page.navigate", url=address + "licenses.txt")
-    browser.wait_for_address(address + "licenses.txt")
-    browser.run("void setTimeout(() => history.back(), 100)")
-    browser.wait_for_address(address)
+    browser.visit(address + "licenses.txt")
+    browser.travel(-1, address)
     browser.run("frames(5)")
 
     # A browser is free to drop a page, and then has nowhere to get the sheet from.

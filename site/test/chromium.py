@@ -6,6 +6,7 @@ HELPERS = """
 const frames = async count => { while (count--) await new Promise(requestAnimationFrame) }
 const until = async condition => { while (!condition()) await frames(1) }
 const shows = text => document.body?.innerText.includes(text)
+const words = () => document.querySelector("main").innerText
 """
 
 
@@ -56,7 +57,16 @@ class Browser:
         # This holds the picture still between rolls.
         self.call("Emulation.setEmulatedMedia",
                   features=[{"name": "prefers-reduced-motion", "value": "reduce"}])
+        self.visit(address)
+
+    def visit(self, address):
         self.call("Page.navigate", url=address)
+        self.wait_for_address(address)
+
+    def travel(self, steps, address):
+        """Goes back or forward in the tab's history, to a page that has this address."""
+        self.run(f"void setTimeout(() => history.go({steps}), 100)")
+        self.wait_for_address(address)
 
     def wait_for_address(self, address):
         while True:
