@@ -1,7 +1,9 @@
 import random
 import test_tabs { BrowserTab, css, wait }
 import ./paint/glyph { path_of }
-import ./player { at_the_heart, at_the_letter, clock, is_in_sight, open_game, reading_after, roll, set_aim }
+import ./player {
+  at_the_heart, at_the_letter, clock, is_in_sight, open_game, reading_after, roll, set_aim,
+}
 import ./rules/ball { Aim }
 import ./rules/caller { callers, yourself }
 import ./rules/visits { second_visits, visits }

@@ -1,4 +1,5 @@
 // The state of play.
+import browser
 import json
 import storage
 import ./rules/ball { Aim, ticks_per_second }
@@ -36,6 +37,10 @@ var ticks_owed = 0.0
 // If this isn't what's saved when Back or Forward returns here, another page has played since.
 var saved_on_leaving: Text? = none
 
+// In Chromium, a page that's kept for Back may never see another's saves, even once it's reloaded.
+// But it's dropped, and loaded afresh, if a message reaches a channel that it has left open.
+var open_while_away: BroadcastChannel? = none
+
 pub live can_roll = @reading.can_roll()
 pub live is_over = @reading.is_over()
 pub live can_bring_back = @pile.held is not none
@@ -55,7 +60,7 @@ fn last_aim() -> Aim { @pile.on_table.rolls.last()?.aim.value else opening_aim }
 
 pub fn receive(visitor: Caller) {
   @pile.deal(visitor)
-  @kept.set(@pile)
+  save_pile()
   lay_table()
 }
 
@@ -63,13 +68,30 @@ pub fn start_over() { receive(@caller) }
 
 pub fn bring_back() {
   @pile.bring_back()
-  @kept.set(@pile)
+  save_pile()
   lay_table()
 }
 
-pub fn leave_page() { @saved_on_leaving = Storage.get(:session, pile_key) }
+fn save_pile() {
+  @kept.set(@pile)
+  if @kept.has_failed { return }
+  channel = BroadcastChannel(pile_key)
+  channel.post_message("saved")
+  channel.close()
+}
+
+pub fn leave_page() {
+  @saved_on_leaving = Storage.get(:session, pile_key)
+
+  // A page that has the only copy of its sheet mustn't be dropped.
+  if @kept.has_failed { return }
+
+  // A browser that blocks site data may refuse a channel too, and then has no saves to miss.
+  @open_while_away = BroadcastChannel(pile_key) catch _ { return }
+}
 
 pub fn return_to_page() {
+  if @open_while_away.take() is some(channel) { channel.close() }
   if saved_since_leaving() is some(latest) and latest.has_known_callers() { @pile = latest }
   lay_table()
 }
@@ -95,14 +117,14 @@ pub fn roll() {
   if not @can_roll { return }
   @reading.roll(@aim)
   @pile.add_roll(@aim)
-  @kept.set(@pile)
+  save_pile()
 }
 
 pub fn catch_ball() {
   if not @reading.is_rolling() { return }
   @pile.add_catch(@reading.ticks_rolled)
   @reading.catch_ball()
-  @kept.set(@pile)
+  save_pile()
   if @is_over { save_seals() }
 }
 

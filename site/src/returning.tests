@@ -161,6 +161,18 @@ test "a sheet that couldn't be saved gives way to one that a later page did save
   expect shows_the_win(tab)
 }
 
+test "a sheet that couldn't be saved outlasts another tab's saves" {
+  (tab, other) = (open_game(), open_game())
+  tab.set_storage_full(true)
+  roll(tab, at_the_letter)
+  tab.visit("/elsewhere")
+  other.set_storage_full(false)
+  other.click("Roll")
+  expect other.stored(:session, sheets_key) is not none
+  tab.back()
+  expect warmed(tab) == ["Letter singed", "Heart 119°", "Crown 93°"]
+}
+
 test "Back keeps the page's sheet if the saved one has gone, or can't be used" {
   tab = open_game()
   roll(tab, at_the_letter)
