@@ -734,7 +734,8 @@ dialog h2 {
       font-size: 0.875rem;
     }
 
-    .menu button {
+    .menu button,
+    .fortune button {
       height: auto;
       line-height: 1.1;
       text-align: start;

@@ -282,7 +282,7 @@ test "however a reading ends, a late press on Catch meets no button in any promi
 fn places_of(tab: BrowserTab, button: Str) -> List<BoundingBox> {
   player.windows.map(((width, height)) => {
     tab.resize(width, height)
-    expect not tab.overflows_horizontally(button)
+    expect not tab.overflows_horizontally(button) and not tab.overflows_horizontally(css("html"))
     tab.bounding_box(button)
   })
 }
