@@ -143,6 +143,22 @@ test "seven caught rolls use up the day" {
   expect outcome(tab)[0] == "The sun has gone 0 of 3 seals" and tells(tab, [])
 }
 
+test "each roll has its hour, and a day of rolls that are caught at once tells nothing" {
+  tab = open_game()
+  for hour in ["9 a.m.", "10 a.m.", "11 a.m.", "Noon", "1 p.m.", "2 p.m.", "3 p.m."] {
+    expect clock(tab).starts_with("{hour} ")
+    roll_and_catch(tab, Aim { place: 305, turn: 35, push: 45 }, 0s)
+  }
+
+  expect outcome(tab) == [
+    "The sun has gone 0 of 3 seals",
+    "The day ended with the Letter and the Heart still to singe.",
+  ]
+  expect tab.texts(css(".fortune li, .fortune p")) == ["The paper keeps its secrets today."]
+  expect player.reply(tab)
+    == "“Nothing for me, then. Never mind, dear. There's always the second post.” The Postmistress"
+}
+
 test "C does nothing before a roll, after one has settled, or to a sheet that's held" {
   tab = open_game()
   tab.press("c")

@@ -1,6 +1,7 @@
 import random
 import test_tabs { BrowserTab, css, wait }
 import ./player { Move, at_the_heart, at_the_letter, make_move, offer, open_game, warmed }
+import ./rules/ball { Aim }
 import ./rules/caller { callers }
 import ./rules/vector { Vector }
 
@@ -42,6 +43,18 @@ test "a sheet keeps its heat and its fortune through a reload" {
   expect warmed(tab) == ["Letter singed", "Heart 119°", "Crown 93°"]
   expect tab.texts(css(".fortune li")) == ["I see a letter in a hand you know."]
   expect player.clock(tab) == "10 a.m. 6 rolls left"
+}
+
+test "a sheet comes back with its last roll's aim, and a fresh one has the opening aim" {
+  tab = open_game()
+  player.roll(tab, at_the_letter)
+  player.set_aim(tab, Aim { place: 10, turn: 10, push: 10 })
+  tab.reload()
+  expect player.aim_shown(tab) == "331 32 20"
+  tab.click("Fresh sheet")
+  expect player.aim_shown(tab) == "305 35 45"
+  tab.click(offer)
+  expect player.aim_shown(tab) == "331 32 20"
 }
 
 // Every roll ends near the middle, so that's where its darkest marks are.

@@ -66,6 +66,16 @@ test "rolling by the key or the button in the middle of a drag uses one roll" {
   expect clock(tab) == "10 a.m. 6 rolls left" and aim_shown(tab) == "180 0 50"
 }
 
+test "a key that aims takes over from a drag, which then neither aims nor rolls" {
+  tab = open_game()
+  draw_arrow(tab)
+  tab.press("w")
+  player.point(tab, 100.0, -100.0)
+  tab.pointer_up()
+  expect tab.is_enabled("Roll") and clock(tab) == "9 a.m. 7 rolls left"
+  expect aim_shown(tab) == "180 0 51"
+}
+
 test "C leaves a drag alone, since there's no ball to catch" {
   tab = open_game()
   draw_arrow(tab)

@@ -1,5 +1,6 @@
 import test_tabs { wait }
 import ./player { aim_shown, clock, open_game }
+import ./rules/ball { Aim }
 
 with test_tabs
 
@@ -24,4 +25,14 @@ test "the key that rolls works after the button has, and rolls once however long
   wait(11s)
   tab.key_repeat("g")
   expect clock(tab) == "11 a.m. 5 rolls left" and tab.is_enabled("Roll")
+}
+
+test "the keys take the ball on round the rim, and stop at the ends of the other two sliders" {
+  tab = open_game()
+  player.set_aim(tab, Aim { place: 359, turn: 85, push: 100 })
+  for letter in ["e", "d", "w"] { tab.press(letter) }
+  expect aim_shown(tab) == "1 85 100"
+  player.set_aim(tab, Aim { place: 0, turn: -85, push: 1 })
+  for letter in ["q", "a", "s"] { tab.press(letter) }
+  expect aim_shown(tab) == "358 -85 1"
 }

@@ -122,3 +122,13 @@ test "a dialog's new sheet holds up just a tap or a click on Roll, and for just 
     }
   }
 }
+
+test "Roll takes a click straight after Next caller, since no dialog laid that sheet" {
+  tab = open_game()
+  roll_all(tab, [player.at_the_letter, player.at_the_heart])
+  tab.click("Next caller")
+  expect tab.is_visible(offer)
+  tab.click("Roll")
+  expect tab.texts(css(".caller h2")) == ["The Deckhand par 3"]
+  expect tab.is_enabled("Catch") and not tab.is_visible(offer)
+}

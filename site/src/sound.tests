@@ -11,3 +11,10 @@ test "the game plays with the sound off, and it stays off after a reload" {
   tab.reload()
   expect tab.is_visible("Sound off")
 }
+
+test "turning the sound off in one tab turns it off in the others, and in a later one" {
+  (first, second) = (open_game(), open_game())
+  expect first.is_visible("Sound on")
+  second.click("Sound on")
+  expect first.is_visible("Sound off") and open_game().is_visible("Sound off")
+}

@@ -41,6 +41,27 @@ test "the paper is charred where the ball was slow, and stays so through a wait 
   expect color_of(tab, slowest).r < 40
 }
 
+test "resizing the window during a roll doesn't change what it burns" {
+  set_time_limit(120s)
+  tab = open_game()
+  roll(tab, at_the_letter)
+  set_aim(tab, at_the_heart)
+  tab.click("Roll")
+  for (width, height) in [(640, 360), (360, 640)] {
+    wait(1s)
+    tab.resize(width, height)
+  }
+
+  wait(9s)
+  expect tab.texts(css(".outcome h2")) == ["A perfect reading 3 of 3 seals"]
+  expect player.warmed(tab) == ["Letter singed", "Heart singed", "Crown 93°"]
+  expect tab.texts(css(".fortune li, .advice")) == [
+    "I see a letter in a hand you know.",
+    "The letter tells of a love that asks for nothing.",
+    "Say it first.",
+  ]
+}
+
 test "the sun and the shadow move on after a roll, and not during it" {
   tab = open_game()
   sun_at_nine = Vector.toward(-75.0, length: 446.0)

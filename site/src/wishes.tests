@@ -52,6 +52,15 @@ test "an ordered wish asks for the order of picking, and keeps it through a relo
   expect not tab.is_checked("In this order")
 }
 
+test "a single wish can be in order too, among nine symbols to spare" {
+  tab = open_game()
+  for control in ["Your own", "In this order", "Key", "Deal the sheet"] { tab.click(control) }
+  expect tab.texts(css(".caller h2")) == ["Yourself par 2"]
+  expect tab.texts(css(".symbols h2"))[0] == "Singe in order past 451°"
+  expect tab.texts(css(".chosen li")) == ["1st, due Key 0°"] and tab.count(css(".others li")) == 9
+  expect tab.has_text(css(".foreseen"), "The crystal sees 5 seconds ahead")
+}
+
 fn turns_picked(tab: BrowserTab) -> List<Text> {
   Symbol.all.flat_map(symbol => {
     tab.texts(css("[aria-label={symbol.title}] .turn")).map(turn => "{symbol.title} {turn}")
