@@ -16,12 +16,12 @@ view Page() {
       <Masthead/>
       <section class="caller" aria-label="The caller">
         <h2>
-          {game.caller.name}" "
+          {game.visit.caller}" "
           <small>
-            if game.caller.is_back { "second visit, " } "par {game.caller.par}"
+            if game.visit.is_second { "second visit, " } "par {game.visit.par}"
           </small>
         </h2>
-        <p>"“{game.caller.request}”"</p>
+        <p>"“{game.visit.request}”"</p>
       </section>
       <SymbolLists/>
     </div>

@@ -5,8 +5,8 @@ import ./player {
   at_the_heart, at_the_letter, clock, is_in_sight, open_game, reading_after, roll, set_aim,
 }
 import ./rules/ball { Aim }
-import ./rules/caller { callers, yourself }
-import ./rules/visits { second_visits, visits }
+import ./rules/visit { yourself }
+import ./rules/visits { first_visits, second_visits, visits }
 
 with test_tabs
 
@@ -218,7 +218,7 @@ test "the game is in sight in any window that's at least 360 by 640, either way 
 
   // These have the most symbols, and a roll has given some of them heat.
   (visit, aim) =
-    each((second_visits[6], Aim { place: 65, turn: 84, push: 56 }), (callers[5], at_the_heart))
+    each((second_visits[6], Aim { place: 65, turn: 84, push: 56 }), (first_visits[5], at_the_heart))
   player.load_sheet(tab, visit, [aim])
   for (width, height) in any_windows() {
     tab.resize(width, height)

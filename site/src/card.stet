@@ -37,7 +37,7 @@ pub view FortuneCard() {
 }
 
 fn save_picture() {
-  picture = draw_keepsake(game.reading, game.caller)
+  picture = draw_keepsake(game.reading, game.visit)
   image = await picture.blob("image/png") else panic("the browser couldn't make the picture")
   Files.download(File([image], "fortune.png", type: "image/png"))
 }

@@ -5,7 +5,7 @@ import ./player {
   roll_and_catch, tells, warmed,
 }
 import ./rules/ball { Aim }
-import ./rules/caller { callers }
+import ./rules/visits { first_visits }
 
 with test_tabs
 
@@ -88,7 +88,7 @@ test "stray presses on Catch leave the fortune where it is, whether or not they 
     (3s, "A perfect reading 3 of 3 seals"),
     (11s, "A mixed blessing 2 of 3 seals"),
   ] {
-    player.load_sheet(tab, callers[0], [past_the_crown])
+    player.load_sheet(tab, first_visits[0], [past_the_crown])
     player.set_aim(tab, on_to_the_crown)
     tab.click("Roll")
     place = tab.bounding_box("Catch")

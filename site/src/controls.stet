@@ -94,7 +94,7 @@ view Figure(number: Int) {
 }
 
 fn summary(forecast: Forecast) -> Text {
-  span = if forecast.is_whole { "the whole roll" } else { "{game.caller.foresight} seconds ahead" }
+  span = if forecast.is_whole { "the whole roll" } else { "{game.visit.foresight} seconds ahead" }
   "The crystal sees {span}, with {titles_of(forecast.singes)} singed."
 }
 

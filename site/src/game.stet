@@ -3,11 +3,11 @@ import browser
 import json
 import storage
 import ./rules/ball { Aim, ticks_per_second }
-import ./rules/caller { Caller, SealCount }
 import ./rules/forecast { Forecast, foresee }
 import ./rules/pile { Pile }
 import ./rules/record { Record }
 import ./rules/sitting { Sitting, replay }
+import ./rules/visit { Visit, SealCount }
 
 const opening_aim = Aim { place: 305, turn: 35, push: 45 }
 const pile_key = "burning-glass.sitting"
@@ -19,13 +19,13 @@ live kept = storage.slot<Pile?>(pile_key, none, area: :session)
 
 // A sheet's rolls include one that's under way.
 var pile = match @kept.value {
-  some(saved) if saved.has_known_callers() => saved
+  some(saved) if saved.has_known_visits() => saved
   else => Pile(Sitting(@record.value.first_without_a_seal(), []))
 }
 
-pub live caller = @pile.on_table.caller() else panic("the sheet's caller is unknown")
+pub live visit = @pile.on_table.visit() else panic("the sheet's visit is unknown")
 
-pub var reading = replay(@caller, @pile.on_table.rolls)
+pub var reading = replay(@visit, @pile.on_table.rolls)
 pub var aim = last_aim()
 
 // This changes with each new sheet, so that the picture knows to start over.
@@ -46,25 +46,25 @@ pub live is_over = @reading.is_over()
 pub live can_bring_back = @pile.held is not none
 
 pub live foreseen: Forecast? = if @can_roll {
-  foresee(@reading, @aim, @caller.foresight)
+  foresee(@reading, @aim, @visit.foresight)
 } else {
   none
 }
 
-pub live next_caller = @record.value.next_after(@caller)
+pub live next_visit = @record.value.next_after(@visit)
 
-pub fn best_seals(visit: Caller) -> SealCount { @record.value.best(visit) }
-pub fn is_open(visit: Caller) -> Bool { @record.value.is_open(visit) }
+pub fn best_seals(visit: Visit) -> SealCount { @record.value.best(visit) }
+pub fn is_open(visit: Visit) -> Bool { @record.value.is_open(visit) }
 
 fn last_aim() -> Aim { @pile.on_table.rolls.last()?.aim.value else opening_aim }
 
-pub fn receive(visitor: Caller) {
-  @pile.deal(visitor)
+pub fn receive(visit: Visit) {
+  @pile.deal(visit)
   save_pile()
   lay_table()
 }
 
-pub fn start_over() { receive(@caller) }
+pub fn start_over() { receive(@visit) }
 
 pub fn bring_back() {
   @pile.bring_back()
@@ -92,7 +92,7 @@ pub fn leave_page() {
 
 pub fn return_to_page() {
   if @open_while_away.take() is some(channel) { channel.close() }
-  if saved_since_leaving() is some(latest) and latest.has_known_callers() { @pile = latest }
+  if saved_since_leaving() is some(latest) and latest.has_known_visits() { @pile = latest }
   lay_table()
 }
 
@@ -103,7 +103,7 @@ fn saved_since_leaving() -> Pile? {
 }
 
 fn lay_table() {
-  @reading = replay(@caller, @pile.on_table.rolls)
+  @reading = replay(@visit, @pile.on_table.rolls)
   @aim = last_aim()
   @sheet_number += 1
   if @is_over { save_seals() }
@@ -145,6 +145,6 @@ task save_replayed_seals {
 }
 
 fn save_seals() {
-  (visit, seals) = (copy @caller, @caller.judge(@reading).seals())
-  @record.change(it => it.award(visit, seals))
+  (finished, seals) = (copy @visit, @visit.judge(@reading).seals())
+  @record.change(it => it.award(finished, seals))
 }

@@ -2,8 +2,8 @@ import random
 import test_tabs { BrowserTab, css, wait }
 import ./player { Move, at_the_heart, at_the_letter, make_move, offer, open_game, warmed }
 import ./rules/ball { Aim }
-import ./rules/caller { callers }
 import ./rules/vector { Vector }
+import ./rules/visits { first_visits }
 
 with test_tabs
 
@@ -126,7 +126,7 @@ test "two tabs that roll together each get their own sheet back, with no roll th
 const saved_sheet =
   `{"caller_name":"Yourself","wishes":["key"],"seed":7,"rolls":[{"place":9,"turn":0,"push":50}]}`
 
-test "a saved sheet is read, and one that's damaged or for an unknown caller is left" {
+test "a saved sheet is read, and one that's damaged or for an unknown visit is left" {
   tab = open_game()
   tab.store(:session, "burning-glass.sitting", saved_sheet)
   tab.reload()
@@ -154,7 +154,7 @@ test "a sheet and seals that were saved before there was a Pile open, and can be
   expect tab.is_visible("The Farmer, 2 of 3 seals")
 }
 
-test "a held sheet isn't offered if its caller is unknown, or if it would replace a rolled one" {
+test "a held sheet isn't offered if its visit is unknown, or if it would replace a rolled one" {
   tab = open_game()
   unrolled = `{"caller_name":"Yourself","wishes":["cup"],"seed":1,"rolls":[]}`
   for (on_table, held, is_offered) in [
@@ -171,7 +171,7 @@ test "a held sheet isn't offered if its caller is unknown, or if it would replac
 
 test "a sheet that can't be saved still comes back with every roll" {
   tab = open_game()
-  player.load_sheet(tab, callers[0], [at_the_letter])
+  player.load_sheet(tab, first_visits[0], [at_the_letter])
   tab.set_storage_full(true)
   player.set_aim(tab, at_the_heart)
   for button in ["Roll", "Fresh sheet", offer] { tab.press_in(button, "enter") }

@@ -1,7 +1,7 @@
 import random
 import test_tabs { BrowserTab, css, wait }
 import ./player { aim_shown, canvas, clock, open_game, pixel_of }
-import ./rules/caller { callers }
+import ./rules/visits { first_visits }
 
 with test_tabs
 
@@ -113,7 +113,7 @@ fn is_untouched(tab: BrowserTab) -> Bool {
 test "a pinch on the paper rolls nothing, and leaves the aim and the offer" {
   tab = open_game()
   tab.resize(390, 800)
-  player.load_sheet(tab, callers[0], [player.at_the_letter, player.at_the_heart])
+  player.load_sheet(tab, first_visits[0], [player.at_the_letter, player.at_the_heart])
   tab.tap("Next caller")
   wait(1s)
   tab.finger_down(canvas, 163.0, 183.0)

@@ -3,9 +3,9 @@ import ./player {
   aim_shown, at_the_heart, at_the_letter, clock, color_of, offer, open_game, roll, warmed,
 }
 import ./rules/ball { Aim }
-import ./rules/caller { callers }
 import ./rules/fortune { vision_of }
 import ./rules/vector { Vector }
+import ./rules/visits { first_visits }
 
 with test_tabs
 
@@ -115,7 +115,7 @@ const ways_to_replace: List<List<Text>> = [
 test "in any window, the offer is in sight, and clear of Roll and of the button just pressed" {
   set_time_limit(4m)
   tab = open_game()
-  player.load_sheet(tab, callers[0], [at_the_letter, at_the_heart])
+  player.load_sheet(tab, first_visits[0], [at_the_letter, at_the_heart])
   for (width, height) in player.windows {
     tab.resize(width, height)
     for buttons in ways_to_replace {
@@ -142,7 +142,7 @@ test "in any window, the offer is in sight, and clear of Roll and of the button 
 test "neither the page nor a dialog can scroll a button into the offer's place" {
   set_time_limit(4m)
   tab = open_game()
-  player.load_sheet(tab, callers[0], List.filled(7, player.straight_across))
+  player.load_sheet(tab, first_visits[0], List.filled(7, player.straight_across))
   for (width, height) in [(1000, 400), (320, 480), (800, 360)] {
     tab.resize(width, height)
     tab.click("Try again")

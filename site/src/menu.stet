@@ -4,8 +4,8 @@ import widgets/dialog { Dialog }
 import ./game
 import ./help { Help }
 import ./outcome { Seal }
-import ./rules/caller { Caller, callers }
-import ./rules/visits { second_visits }
+import ./rules/visit { Visit }
+import ./rules/visits { first_visits, second_visits }
 import ./sound
 import ./symbols { Glyph }
 import ./wishes { WishForm }
@@ -66,17 +66,17 @@ view Frame(title: Str, children: view()) {
 
 view CallerList() {
   <ul class="caller-list">
-    for i, visitor in callers key visitor.name {
+    for i, first in first_visits key first.caller {
       <li>
-        <h3>{visitor.name}</h3>
-        <Visit visit={visitor}/>
-        <Visit visit={second_visits[i]}/>
+        <h3>{first.caller}</h3>
+        <VisitButton visit={first}/>
+        <VisitButton visit={second_visits[i]}/>
       </li>
     }
   </ul>
 }
 
-view Visit(visit: Caller) {
+view VisitButton(visit: Visit) {
   live seals = game.best_seals(visit)
   live is_open = game.is_open(visit)
   how_to_open = "Opens with a seal from the first visit"
@@ -97,7 +97,7 @@ view Visit(visit: Caller) {
     }
   >
     <span>
-      if visit.is_back { "Second visit" } else { "First visit" }
+      if visit.is_second { "Second visit" } else { "First visit" }
     </span>
     if @is_open {
       <span class="seals">

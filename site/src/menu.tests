@@ -1,15 +1,14 @@
 import test_tabs { BrowserTab, css, wait }
 import ./player { clock, give_seals, offer, open_game, open_visits, roll_all }
 import ./rules/ball { Aim }
-import ./rules/caller { callers }
-import ./rules/visits { second_visits }
+import ./rules/visits { first_visits, second_visits }
 
 with test_tabs
 
 test "a first seal opens that caller's second visit alone, and the first visits go on" {
   set_time_limit(120s)
   tab = open_game()
-  expect open_visits(tab) == callers.map(caller => "{caller.name}, 0 of 3 seals")
+  expect open_visits(tab) == first_visits.map(visit => "{visit.caller}, 0 of 3 seals")
   tab.click("Callers")
   expect tab.texts(css(".caller-list :disabled small"))
     == List.filled(7, "Opens with a seal from the first visit")
@@ -26,13 +25,13 @@ test "a first seal opens that caller's second visit alone, and the first visits 
   visits = open_visits(tab)
   expect visits[0] == "The Postmistress, 3 of 3 seals"
   expect visits[7..] == ["The Postmistress, second visit, 0 of 3 seals"]
-  tab.click("Next caller")
+  tab.click("Next visit")
   expect tab.texts(css(".caller h2")) == ["The Deckhand par 3"]
 }
 
 test "seals that were saved before there were second visits open them, for Next caller too" {
   set_time_limit(120s)
-  give_seals(open_game(), [callers[2]])
+  give_seals(open_game(), [first_visits[2]])
   tab = open_game()
   expect tab.texts(css(".caller h2")) == ["The Postmistress par 2"]
   expect open_visits(tab)[7..] == ["The Farmer, second visit, 0 of 3 seals"]
@@ -43,18 +42,18 @@ test "seals that were saved before there were second visits open them, for Next 
     Aim { place: 185, turn: 52, push: 89 },
     Aim { place: 281, turn: -15, push: 37 },
   ])
-  tab.click("Next caller")
+  tab.click("Next visit")
   expect tab.texts(css(".caller h2")) == ["The Farmer second visit, par 5"]
 
-  give_seals(tab, callers)
+  give_seals(tab, first_visits)
   expect open_game().texts(css(".caller h2")) == ["The Postmistress second visit, par 4"]
 }
 
 test "two tabs that finish one caller's two visits together each keep their own seals" {
   set_time_limit(120s)
   (first, second) = (open_game(), open_game())
-  give_seals(first, callers[..1])
-  player.load_sheet(first, callers[0], [player.at_the_letter])
+  give_seals(first, first_visits[..1])
+  player.load_sheet(first, first_visits[0], [player.at_the_letter])
   player.load_sheet(second, second_visits[0], player.with_the_crown[..3])
   player.set_aim(first, player.at_the_heart)
   first.click("Roll")
@@ -69,8 +68,8 @@ test "two tabs that finish one caller's two visits together each keep their own 
 fn tap_her_second_visit() -> BrowserTab {
   tab = open_game()
   tab.resize(390, 800)
-  give_seals(tab, callers[6..])
-  player.load_sheet(tab, callers[0], [player.at_the_letter])
+  give_seals(tab, first_visits[6..])
+  player.load_sheet(tab, first_visits[0], [player.at_the_letter])
   tab.tap("Callers")
   tab.tap("The Fortune Teller, second visit, 0 of 3 seals")
   tab
@@ -126,7 +125,7 @@ test "a dialog's new sheet holds up just a tap or a click on Roll, and for just 
 test "Roll takes a click straight after Next caller, since no dialog laid that sheet" {
   tab = open_game()
   roll_all(tab, [player.at_the_letter, player.at_the_heart])
-  tab.click("Next caller")
+  tab.click("Next visit")
   expect tab.is_visible(offer)
   tab.click("Roll")
   expect tab.texts(css(".caller h2")) == ["The Deckhand par 3"]

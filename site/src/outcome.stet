@@ -2,11 +2,11 @@
 import icons { Icon }
 import ./game
 import ./menu
-import ./rules/caller { Verdict }
+import ./rules/visit { Verdict }
 import ./symbols { titles_of }
 
 pub view Outcome() {
-  live verdict = game.caller.judge(game.reading)
+  live verdict = game.visit.judge(game.reading)
   live slip = game.reading.sheet.slip()
 
   <section class="outcome" aria-label="The outcome">
@@ -22,12 +22,12 @@ pub view Outcome() {
     } else {
       <p>"The day ended with {titles_of(game.reading.sheet.missing())} still to singe."</p>
     }
-    if game.caller.reply(@verdict) is some(reply) {
-      <blockquote>"“{reply}” "<cite>{game.caller.name}</cite></blockquote>
+    if game.visit.reply(@verdict) is some(reply) {
+      <blockquote>"“{reply}” "<cite>{game.visit.caller}</cite></blockquote>
     }
     if not @verdict.is_fulfilled {
       <button class="primary" on.click={game.start_over()}>"Try again"</button>
-    } else if game.next_caller is some(next) {
+    } else if game.next_visit is some(next) {
       <button class="primary" on.click={game.receive(next)}>"Next caller"</button>
     } else {
       <button class="primary" on.click={menu.open(:wishes)}>"Make a wish of your own"</button>
@@ -46,7 +46,7 @@ view SealList(verdict: Verdict) {
     </li>
     <li>
       <Seal is_earned={verdict.is_swift}/>
-      "Took {game.reading.rolls_done.with_noun("roll", "rolls")}, and par is {game.caller.par}"
+      "Took {game.reading.rolls_done.with_noun("roll", "rolls")}, and par is {game.visit.par}"
     </li>
   </ul>
 }

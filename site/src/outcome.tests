@@ -1,10 +1,10 @@
 import test_tabs { BoundingBox, BrowserTab, becomes_true, css, wait }
 import ./player { at_the_heart, at_the_letter, click_at, clock, color_of, open_game, ring_of, roll }
 import ./rules/ball { Aim }
-import ./rules/caller { Caller, callers }
 import ./rules/fortune { vision_of }
 import ./rules/vector { Vector }
-import ./rules/visits { second_visits }
+import ./rules/visit { Visit }
+import ./rules/visits { first_visits, second_visits }
 
 with test_tabs
 
@@ -87,7 +87,7 @@ test "a clean reading that's over par earns two seals, and leads on from a later
     "Took 3 rolls, and par is 2",
   ]
   expect tab.texts(css(".outcome li:has(.earned)")) == outcome(tab)[1..3]
-  tab.click("Next caller")
+  tab.click("Next visit")
   expect tab.texts(css(".caller h2")) == ["The Inspector par 3"]
 }
 
@@ -186,13 +186,17 @@ test "stray presses after the day's last roll leave the fortune where it is" {
   expect tab.texts(css(".fortune b")) == [vision_of(:heart), vision_of(:coin)]
 }
 
-data Ending { caller: Caller, rolls: List<Aim>, button: Text }
+data Ending { visit: Visit, rolls: List<Aim>, button: Text }
 
 const endings = [
-  Ending { caller: callers[0], rolls: [at_the_letter, at_the_heart], button: "Next caller" },
-  Ending { caller: callers[0], rolls: List.filled(7, player.straight_across), button: "Try again" },
+  Ending { visit: first_visits[0], rolls: [at_the_letter, at_the_heart], button: "Next visit" },
   Ending {
-    caller: second_visits[6],
+    visit: first_visits[0],
+    rolls: List.filled(7, player.straight_across),
+    button: "Try again",
+  },
+  Ending {
+    visit: second_visits[6],
     rolls: [
       Aim { place: 65, turn: 84, push: 56 },
       Aim { place: 165, turn: -51, push: 46 },
@@ -202,12 +206,12 @@ const endings = [
     ],
     button: "Make a wish of your own",
   },
-  Ending { caller: second_visits[0], rolls: player.out_of_turn, button: "Try again" },
+  Ending { visit: second_visits[0], rolls: player.out_of_turn, button: "Try again" },
 ]
 
 fn aim_last_roll(tab: BrowserTab, ending: Ending) {
   last = ending.rolls.size - 1
-  player.load_sheet(tab, ending.caller, ending.rolls[..last])
+  player.load_sheet(tab, ending.visit, ending.rolls[..last])
   player.set_aim(tab, ending.rolls[last])
 }
 
@@ -255,7 +259,7 @@ test "no outcome's button lies where Roll or Catch was or will be, in any window
   for ending in endings {
     aim_last_roll(tab, ending)
     (rolls, catches) = (places_of(tab, "Roll"), places_of(tab, "Catch"))
-    player.load_sheet(tab, ending.caller, ending.rolls)
+    player.load_sheet(tab, ending.visit, ending.rolls)
     for i, button in places_of(tab, ending.button) {
       expect is_beside(button, rolls[i]) and is_beside(button, catches[i])
       expect not catches[i].overlaps(rolls[i])
@@ -290,7 +294,7 @@ fn places_of(tab: BrowserTab, button: Str) -> List<BoundingBox> {
 test "a double click on a caller who's listed over Roll doesn't spend the first roll" {
   tab = open_game()
   tab.resize(390, 800)
-  player.give_seals(tab, callers)
+  player.give_seals(tab, first_visits)
   tab.click("Callers")
   list = css(".caller-list")
   (over, under) = (tab.bounding_box(list), tab.bounding_box(css(".controls .primary")))

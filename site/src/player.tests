@@ -3,12 +3,13 @@ import json
 import random
 import test_tabs { BoundingBox, BrowserTab, TestColor, css, open_tab, wait }
 import ./rules/ball { Aim }
-import ./rules/caller { Caller, callers }
 import ./rules/fortune { vision_of }
 import ./rules/reading { Reading }
 import ./rules/sitting { Roll, Sitting }
 import ./rules/symbol { Symbol }
 import ./rules/vector { Vector }
+import ./rules/visit { Visit }
+import ./rules/visits { first_visits }
 
 pub const canvas = css("canvas")
 pub const offer = "Bring back the last sheet"
@@ -45,8 +46,8 @@ pub fn open_game() -> BrowserTab {
 }
 
 // This is quicker than making the rolls.
-pub fn load_sheet(tab: BrowserTab, visitor: Caller, aims: [Aim]) {
-  tab.store(:session, "burning-glass.sitting", json.encode(Sitting(visitor, aims.map(Roll.new))))
+pub fn load_sheet(tab: BrowserTab, visit: Visit, aims: [Aim]) {
+  tab.store(:session, "burning-glass.sitting", json.encode(Sitting(visit, aims.map(Roll.new))))
   tab.reload()
 }
 
@@ -92,9 +93,9 @@ pub fn warmed(tab: BrowserTab) -> List<Text> {
   tab.texts(css(".symbols li")).filter(row => not row.ends_with(" 0°"))
 }
 
-// The first caller's reading after these rolls, worked out without the page.
+// The first visit's reading after these rolls, worked out without the page.
 pub fn reading_after(aims: [Aim]) -> Reading {
-  var reading = callers[0].deal.lay_out()
+  var reading = first_visits[0].deal.lay_out()
   for aim in aims {
     reading.roll(aim)
     while reading.is_rolling() { reading.tick() }
@@ -133,8 +134,8 @@ pub fn roll_all(tab: BrowserTab, aims: [Aim]) {
 
 // Gives each of these callers' first visits two seals, saved as the release before second visits
 // did.
-pub fn give_seals(tab: BrowserTab, visitors: [Caller]) {
-  entries = visitors.map(visitor => "\"{visitor.name}\":2").join(",")
+pub fn give_seals(tab: BrowserTab, visits: [Visit]) {
+  entries = visits.map(visit => "\"{visit.caller}\":2").join(",")
   tab.store(:local, "burning-glass.record", `{"best_seals":{` + entries + `}}`)
 }
 
@@ -178,7 +179,7 @@ pub fn let_in(tab: BrowserTab, visit: Str) {
 
 pub fn open_second_visit() -> BrowserTab {
   tab = open_game()
-  give_seals(tab, callers[..1])
+  give_seals(tab, first_visits[..1])
   let_in(tab, "The Postmistress, second visit, 0 of 3 seals")
   tab
 }
@@ -200,7 +201,7 @@ pub fn make_move(tab: BrowserTab, move: Move, edit rng: random.Rng) {
     }
     :fresh_sheet => tab.click("Fresh sheet")
     :let_in_a_caller => {
-      row = 1 + rng.below(callers.size)
+      row = 1 + rng.below(first_visits.size)
       let_in(tab, css(".caller-list li:nth-child({row}) button:first-of-type"))
     }
     :wish => {

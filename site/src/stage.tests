@@ -4,8 +4,8 @@ import ./player {
   straight_across,
 }
 import ./rules/ball { Aim }
-import ./rules/caller { callers }
 import ./rules/vector { Vector }
+import ./rules/visits { first_visits }
 
 with test_tabs
 
@@ -120,7 +120,7 @@ test "the focus is out while it lies in a shadow" {
   tab = open_game()
   tab.click("Callers")
   tab.click("The Fortune Teller, 0 of 3 seals")
-  reading = callers[6].deal.lay_out()
+  reading = first_visits[6].deal.lay_out()
   sun = reading.sun()
   aims = List.filled_by(360, place => Aim { place, turn: 0, push: 1 })
   shaded = aims.filter(aim => sun.is_hidden_from(sun.focus_of(aim.start()), reading.ornaments))
@@ -133,7 +133,7 @@ test "the focus is out while a shadow lies on the ball's center alone" {
   tab = open_game()
   tab.click("Callers")
   tab.click("The Fortune Teller, 0 of 3 seals")
-  reading = callers[6].deal.lay_out()
+  reading = first_visits[6].deal.lay_out()
   sun = reading.sun()
   shaded = List.filled_by(360, place => Aim { place, turn: 0, push: 1 }).filter(aim => {
     sun.is_hidden_from(aim.start(), reading.ornaments)

@@ -1,9 +1,9 @@
 // The form on which players choose the symbols for a fortune of their own.
 import ./game
-import ./rules/caller { most_wishes, yourself }
 import ./rules/fortune { vision_of }
 import ./rules/order { turn_name }
 import ./rules/symbol { Symbol }
+import ./rules/visit { most_wishes, yourself }
 import ./symbols { Glyph }
 
 pub view WishForm(on.done) {

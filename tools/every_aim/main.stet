@@ -3,7 +3,7 @@
 import parallel
 import /site/src/rules/ball { Aim, Ball, Place, Push, Turn, ticks_per_second }
 
-// The first caller's foresight is this long, and is meant to show the whole of any roll.
+// The Postmistress's foresight is this long, and is meant to show the whole of any roll.
 const most_seconds = 11
 
 // These follow the types, so that widening one of them widens the run.

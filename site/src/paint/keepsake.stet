@@ -2,11 +2,11 @@
 // underneath.
 import browser
 import unicode/wrapping
-import ../rules/caller { Caller }
 import ../rules/fortune
 import ../rules/reading { Reading }
 import ../rules/sheet { Sheet }
 import ../rules/vector { Vector }
+import ../rules/visit { Visit }
 import ./gauge { draw_gauges }
 import ./paper { Paper }
 import ./shapes { Pen, glow, prepare, scene_width, usual_text_size, write }
@@ -18,14 +18,14 @@ const line_height = 42.0
 // This many fit across the picture in a wide font.
 const letters_in_a_row = 52.0
 
-pub fn draw_keepsake(reading: Reading, caller: Caller) -> HTMLCanvasElement {
+pub fn draw_keepsake(reading: Reading, visit: Visit) -> HTMLCanvasElement {
   // The paper goes into the picture only once it has this sheet's marks.
   claim before Paper.draw(_, _) {
     any Paper.catch_up(_, shown) returned _ { identical(shown, reading) }
   }
 
   sheet = reading.sheet
-  reply = reply_rows(reading, caller)
+  reply = reply_rows(reading, visit)
   reply_room = if reply.is_empty() { 0 } else { reply.size + 1 }
   canvas = document.create_element("canvas")
   pen = prepare(
@@ -40,13 +40,13 @@ pub fn draw_keepsake(reading: Reading, caller: Caller) -> HTMLCanvasElement {
   paper.draw(pen)
   draw_gauges(pen, sheet, 0.0)
   draw_turns(pen, reading, usual_text_size)
-  write_fortune(pen, sheet, caller.title(), reply_room)
+  write_fortune(pen, sheet, visit.title(), reply_room)
   if not reply.is_empty() { write_reply(pen, reply, F64(sheet.singed.size) + 3.0) }
   canvas
 }
 
-fn reply_rows(reading: Reading, caller: Caller) -> List<Text> {
-  reply = caller.reply(caller.judge(reading)) else return []
+fn reply_rows(reading: Reading, visit: Visit) -> List<Text> {
+  reply = visit.reply(visit.judge(reading)) else return []
   wrapping.at_spaces("“{reply}”", letters_in_a_row, word => F64(word.char_count()))
 }
 
@@ -57,8 +57,8 @@ fn write_reply(pen: Pen, rows: [Text], top: F64) {
   for i, text in rows { write(pen, text, row(top + F64(i) + 0.8), 24, "#cfe0ff") }
 }
 
-fn write_fortune(pen: Pen, sheet: Sheet, caller_name: Str, reply_room: Int) {
-  // Between the caller's name and the game's come the fortune's sentences and then its advice.
+fn write_fortune(pen: Pen, sheet: Sheet, visit_title: Str, reply_room: Int) {
+  // Between the visit's title and the game's come the fortune's sentences and then its advice.
   spec told = fortune.tell(sheet)
   claim write.calls.size == told.size + 3
   claim before write(_, text, _, _, _) {
@@ -70,7 +70,7 @@ fn write_fortune(pen: Pen, sheet: Sheet, caller_name: Str, reply_room: Int) {
   }
 
   lines = fortune.tell(sheet)
-  write(pen, caller_name, row(0.5), 36, "#ecc878")
+  write(pen, visit_title, row(0.5), 36, "#ecc878")
   for i, line in lines {
     write(pen, line.sentence(), row(F64(i) + 1.8), 26, "#f3e7d0")
   }

@@ -1,8 +1,8 @@
 import test_tabs { BrowserTab, becomes_true }
 import ../player { open_game, reading_after, ring_of, roll }
 import ../rules/ball { Aim }
-import ../rules/caller { yourself }
 import ../rules/sitting { Roll, replay }
+import ../rules/visit { yourself }
 import ../rules/visits { second_visits }
 import ./png { Picture }
 
@@ -65,7 +65,7 @@ test "the saved picture has every roll's marks, the singed rings, and the fortun
   badge = ring_of(:heart) + Vector.toward(45.0, length: 45.0)
   expect red_of(picture, badge + Vector { x: -9.0 }) == 255
 
-  // The caller's name comes first, and the advice, two rows of reply and the game's name last. The
+  // The visit's title comes first, and the advice, two rows of reply and the game's name last. The
   // three sentences have 35, 54 and 49 characters, so their widths give their order in any font.
   widths = writing_widths(picture)
   expect widths.size == 8 and widths[1] < widths[3] < widths[2]

@@ -1,7 +1,7 @@
 import test_tabs { wait }
 import ../player { color_of, open_game, set_aim, straight_across }
-import ../rules/caller { callers }
 import ../rules/reading { Reading }
+import ../rules/visits { first_visits }
 
 with test_tabs
 
@@ -39,14 +39,14 @@ fn is_shaded(reading: Reading, point: Vector) -> Bool {
 
 test "each shadow is drawn just where it puts the focus out" {
   set_time_limit(120s)
-  caller = callers[each(5, 6)]
+  visit = first_visits[each(5, 6)]
   tab = open_game()
   tab.click("Callers")
-  tab.click("{caller.name}, 0 of 3 seals")
+  tab.click("{visit.caller}, 0 of 3 seals")
   set_aim(tab, straight_across)
   wait(1s)
 
-  reading = caller.deal.lay_out()
+  reading = visit.deal.lay_out()
   var shadows_seen = 0
   for ornament in reading.ornaments {
     corner = reading.sun().shadow_of(ornament) - 70.0

@@ -2,8 +2,8 @@ import random
 import test_tabs { BrowserTab, wait }
 import ../player { color_of, open_game, reading_after, roll, set_aim, straight_across }
 import ../rules/ball { Aim }
-import ../rules/caller { callers }
 import ../rules/reading { Reading }
+import ../rules/visits { first_visits }
 
 with test_tabs
 
@@ -132,7 +132,7 @@ test "random rolls char the paper where they linger, and only where their hour's
   (one, other) = (open_game(), open_game())
   for tab in [one, other] { player.let_in(tab, "The Fortune Teller, 0 of 3 seals") }
 
-  var readings = List.filled(2, callers[6].deal.lay_out())
+  var readings = List.filled(2, first_visits[6].deal.lay_out())
   var rng = random.new(1), rolls = List<Roll>(), seen = List<Vector>(), darkened = 0, charred = 0
   for _ in 0..5 {
     for i, tab in [one, other] {

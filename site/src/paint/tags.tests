@@ -1,8 +1,8 @@
-import ../rules/caller { Caller, yourself }
+import ../rules/visit { Visit, yourself }
 import ../rules/visits { second_visits }
 
 // The most that any tag covers of a name, a ring or another tag, with each symbol due in its turn.
-fn most_covered(visit: Caller, text_size: Int) -> F64 {
+fn most_covered(visit: Visit, text_size: Int) -> F64 {
   sheet = visit.deal.lay_out().sheet
   var most = 0.0
   for due in sheet.order {

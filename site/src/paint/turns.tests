@@ -2,8 +2,7 @@ import test_tabs { BrowserTab, TestColor, wait }
 import ../player { color_of, in_turn, open_second_visit, ring_of, roll, set_aim, straight_across }
 import ../rules/aiming { arrow_tip, pointed_at }
 import ../rules/ball { Aim }
-import ../rules/caller { callers }
-import ../rules/visits { second_visits }
+import ../rules/visits { first_visits, second_visits }
 
 with test_tabs
 
@@ -31,7 +30,7 @@ test "the chosen symbols have tags, which outlast singeing, and only the one tha
   set_aim(tab, Aim { place: 60, turn: -61, push: 61 })
   expect tagged(tab, red_ground) == [:ship] and tagged(tab, cream_ground) == [:letter, :heart]
 
-  player.load_sheet(tab, callers[0], [])
+  player.load_sheet(tab, first_visits[0], [])
   expect tagged(tab, red_ground).is_empty() and tagged(tab, cream_ground).is_empty()
 }
 
@@ -53,7 +52,7 @@ test "the paper warns of just the symbol that the crystal sees out of turn" {
   set_aim(tab, player.out_of_turn[2])
   expect crossed_out(tab) == [:heart]
 
-  player.load_sheet(tab, callers[0], [])
+  player.load_sheet(tab, first_visits[0], [])
   set_aim(tab, player.at_the_heart)
   expect crossed_out(tab).is_empty()
 }

@@ -1,7 +1,7 @@
-import ./caller { callers }
+import ./visits { first_visits }
 
 test "what's foreseen is how the real roll begins" (aim: Aim) {
-  var reading = callers[6].deal.lay_out()
+  var reading = first_visits[6].deal.lay_out()
   forecast = foresee(reading, aim, 2)
   expect forecast.path.size == 60 and not forecast.is_whole
 
@@ -12,7 +12,7 @@ test "what's foreseen is how the real roll begins" (aim: Aim) {
 }
 
 test "a symbol that's singed already isn't foreseen again" {
-  var reading = callers[0].deal.lay_out()
+  var reading = first_visits[0].deal.lay_out()
   reading.roll(Aim { place: 331, turn: 32, push: 20 })
   while reading.is_rolling() { reading.tick() }
   forecast = foresee(reading, Aim { place: 289, turn: -16, push: 83 }, 11)
@@ -20,7 +20,7 @@ test "a symbol that's singed already isn't foreseen again" {
 }
 
 test "each glimpse is where the real focus will be, and has the heat that it will give" (aim: Aim) {
-  var reading = callers[6].deal.lay_out()
+  var reading = first_visits[6].deal.lay_out()
   path = foresee(reading, aim, 3).path
   reading.roll(aim)
   for glimpse in path {

@@ -1,8 +1,8 @@
 // A tab's sheets: the one on the table, and the last one that was replaced after a roll.
 import json { Json }
 import ./ball { Aim }
-import ./caller { Caller }
 import ./sitting { Roll, Sitting }
+import ./visit { Visit }
 
 pub type Pile { pub readonly on_table: Sitting, pub readonly held: Sitting? = none }
   // Only a sheet that has had a roll is held, and only while the one on the table has had none.
@@ -38,16 +38,16 @@ pub fn Pile.new(take on_table: Sitting) -> Pile {
   Pile { on_table }
 }
 
-// This is false if it was saved by a version of the game that had other callers.
-pub fn Pile.has_known_callers(self) -> Bool {
-  @on_table.caller() is not none and (@held is none or @held?.caller() is not none)
+// This is false if it was saved by a version of the game that had other visits.
+pub fn Pile.has_known_visits(self) -> Bool {
+  @on_table.visit() is not none and (@held is none or @held?.visit() is not none)
 }
 
-pub fn Pile.deal(edit self, visitor: Caller) {
-  claim identical(@on_table, Sitting(visitor, []))
+pub fn Pile.deal(edit self, visit: Visit) {
+  claim identical(@on_table, Sitting(visit, []))
   claim identical(@held, if old @on_table.rolls.size > 0 { some(old @on_table) } else { old @held })
 
-  replaced = replace(edit @on_table, Sitting(visitor, []))
+  replaced = replace(edit @on_table, Sitting(visit, []))
   if not replaced.rolls.is_empty() { @held = replaced }
 }
 

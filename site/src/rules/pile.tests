@@ -1,20 +1,20 @@
-import ./caller { callers }
+import ./visits { first_visits }
 
 type Step = deal(Door) | roll(Aim) | roll_and_catch(Aim, Size) | bring_back
 type Door = Int where 0 <= it < 3
 
 test "the latest sheet to be rolled on is always on the table or held, whole" (steps: List<Step>) {
-  var pile = Pile(Sitting(callers[0], []))
+  var pile = Pile(Sitting(first_visits[0], []))
 
   // The model keeps every sheet that was ever dealt.
-  var sheets: List<Sitting> = [Sitting(callers[0], [])]
+  var sheets: List<Sitting> = [Sitting(first_visits[0], [])]
   var shown = 0, last_rolled: Int? = none
   for step in steps {
     match step {
       :deal(door) => {
-        pile.deal(callers[door])
+        pile.deal(first_visits[door])
         shown = sheets.size
-        sheets.push(Sitting(callers[door], []))
+        sheets.push(Sitting(first_visits[door], []))
       }
       :roll(aim) => {
         pile.add_roll(aim)

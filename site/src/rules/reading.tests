@@ -1,9 +1,9 @@
-import ./caller { callers }
 import ./deal { Deal }
 import ./order { Slip }
 import ./sheet { Ring }
 import ./symbol { Symbol }
 import ./vector { Vector }
+import ./visits { first_visits }
 
 // At 9 o'clock this sends the focus up and down the line x = 68. It first turns at y = -287.
 const straight_up = Aim { place: 180, turn: 0, push: 1 }
@@ -85,7 +85,7 @@ test "no mark is ever made in a shadow or off the paper" (aim: Aim) {
 }
 
 test "a reading goes on until the last chosen symbol is singed, and then takes no more rolls" {
-  var reading = callers[0].deal.lay_out()
+  var reading = first_visits[0].deal.lay_out()
   play(edit reading, Aim { place: 331, turn: 32, push: 20 })
   expect reading.sheet.missing() == [:heart] and reading.can_roll()
   play(edit reading, Aim { place: 289, turn: -16, push: 83 })
@@ -94,7 +94,7 @@ test "a reading goes on until the last chosen symbol is singed, and then takes n
 }
 
 test "a mark is joined to the one before just if that was made a tick earlier" (aims: (Aim, Aim)) {
-  var reading = callers[6].deal.lay_out()
+  var reading = first_visits[6].deal.lay_out()
   for aim in [aims.0, aims.1] {
     var previous: Vector? = none
     reading.roll(aim)
@@ -108,11 +108,11 @@ test "a mark is joined to the one before just if that was made a tick earlier" (
   }
 }
 
-fn letter_then_heart() -> Reading { Deal { ..callers[0].deal, is_ordered: true }.lay_out() }
+fn letter_then_heart() -> Reading { Deal { ..first_visits[0].deal, is_ordered: true }.lay_out() }
 
 test "each symbol is due in its turn, however warm a later one is" {
   var reading = letter_then_heart()
-  expect reading.due() == :letter and callers[0].deal.lay_out().due() is none
+  expect reading.due() == :letter and first_visits[0].deal.lay_out().due() is none
   play(edit reading, Aim { place: 331, turn: 32, push: 20 })
   expect reading.due() == :heart and reading.sheet.heat(:heart) == 119 and reading.can_roll()
   play(edit reading, Aim { place: 289, turn: -16, push: 83 })

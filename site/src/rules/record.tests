@@ -1,5 +1,5 @@
-import ./caller { callers, yourself }
-import ./visits { second_visits }
+import ./visit { yourself }
+import ./visits { first_visits, second_visits }
 
 type Door = Int where 0 <= it < 14
 
@@ -30,7 +30,7 @@ test "a new tab goes on to the second visits, and back to the very first once al
     record.award(visit, 1)
   }
 
-  expect record.first_without_a_seal() == callers[0]
+  expect record.first_without_a_seal() == first_visits[0]
   expect record.next_after(second_visits[6]) is none
   expect record.next_after(yourself([:key], 1, false)) is none
 }

@@ -3,10 +3,10 @@
 import format { Flat }
 import json { Json }
 import ./ball { Aim }
-import ./caller { Caller, most_wishes, yourself }
 import ./order { has_no_repeats }
 import ./reading { Reading, after_catch, after_roll, after_ticks, stays_settled }
 import ./symbol { Symbol }
+import ./visit { Visit, most_wishes, yourself }
 import ./visits { visits }
 
 // `caught_after` counts ticks, and is none if the ball was left alone. The aim is flat, so a roll
@@ -49,21 +49,22 @@ fn Roll.play(self, edit reading: Reading) {
   reading.catch_ball()
 }
 
-// `wishes`, `seed` and `is_ordered` are needed for a sheet of your own, whose caller isn't listed.
+// `wishes`, `seed` and `is_ordered` are needed for a sheet of your own, whose visit isn't listed.
 pub data Sitting {
-  caller_name: Text,
+  visit_title: Text,
   wishes: List<Symbol>,
   seed: Int,
   rolls: List<Roll>,
   is_ordered: Bool = false,
 } where 1 <= wishes.size <= most_wishes and (not is_ordered or has_no_repeats(wishes))
 
-pub Sitting is Json
+// The title keeps the key that it was first saved under, so that those sheets still open.
+pub Sitting is Json { visit_title as "caller_name" }
 
-pub fn Sitting.new(visitor: Caller, rolls: [Roll]) -> Sitting {
-  deal = visitor.deal
+pub fn Sitting.new(visit: Visit, rolls: [Roll]) -> Sitting {
+  deal = visit.deal
   Sitting {
-    caller_name: visitor.title(),
+    visit_title: visit.title(),
     wishes: deal.chosen,
     seed: deal.seed,
     rolls,
@@ -71,16 +72,16 @@ pub fn Sitting.new(visitor: Caller, rolls: [Roll]) -> Sitting {
   }
 }
 
-// This is none if it was saved by a version of the game that had other callers.
-pub fn Sitting.caller(self) -> Caller? {
+// This is none if it was saved by a version of the game that had other visits.
+pub fn Sitting.visit(self) -> Visit? {
   (visits + [yourself(@wishes, @seed, @is_ordered)]).first_where(
-    each => each.title() == @caller_name
+    each => each.title() == @visit_title
   )
 }
 
-// The caller's reading once the last of these rolls has ended.
-pub fn replay(visitor: Caller, rolls: [Roll]) -> Reading {
-  var reading = visitor.deal.lay_out()
+// The visit's reading once the last of these rolls has ended.
+pub fn replay(visit: Visit, rolls: [Roll]) -> Reading {
+  var reading = visit.deal.lay_out()
   for roll in rolls { roll.play(edit reading) }
   reading
 }

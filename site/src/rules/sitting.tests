@@ -1,5 +1,5 @@
 import json
-import ./caller { callers }
+import ./visits { first_visits }
 
 // Some rolls have settled before the last of these.
 type Wait = Int where 0 <= it <= 1320
@@ -7,7 +7,7 @@ type Wait = Int where 0 <= it <= 1320
 test "a replay is the very reading that was played, whenever its balls were caught" (
   plays: [(Aim, Wait); 3],
 ) {
-  var reading = callers[6].deal.lay_out(), rolls = List<Roll>()
+  var reading = first_visits[6].deal.lay_out(), rolls = List<Roll>()
   for (aim, wait) in plays {
     reading.roll(aim)
     for _ in 0..wait { reading.tick() }
@@ -16,7 +16,7 @@ test "a replay is the very reading that was played, whenever its balls were caug
     reading.catch_ball()
   }
 
-  expect replay(callers[6], rolls) == reading
+  expect replay(first_visits[6], rolls) == reading
 }
 
 test "a roll that's left alone is saved as it was before there were catches" {

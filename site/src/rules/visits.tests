@@ -1,6 +1,6 @@
 import ./ball { Aim }
-import ./caller { Verdict }
 import ./sitting { Roll, Sitting, replay }
+import ./visit { Verdict }
 
 // For each second visit, some rolls that earn all three seals. A search found them.
 const solutions: List<List<(Int, Int, Int)>> = [
@@ -22,18 +22,18 @@ test "every second visit's three seals can be won, by just the symbols that it a
 }
 
 test "a second visit asks for three to five symbols in order, on its first visit's table" {
-  expect second_visits.map(visit => visit.name) == callers.map(visit => visit.name)
+  expect second_visits.map(visit => visit.caller) == first_visits.map(visit => visit.caller)
   for i, visit in second_visits {
-    (first, second) = (callers[i].deal.lay_out(), visit.deal.lay_out())
+    (first, second) = (first_visits[i].deal.lay_out(), visit.deal.lay_out())
     expect second.sheet.rings.map((symbol, ring) => (symbol, ring.center))
       == first.sheet.rings.map((symbol, ring) => (symbol, ring.center))
-    expect second.ornaments == first.ornaments and visit.foresight == callers[i].foresight
+    expect second.ornaments == first.ornaments and visit.foresight == first_visits[i].foresight
     expect 3 <= second.sheet.order.size <= 5 and first.sheet.order.is_empty()
   }
 }
 
 test "a saved sheet knows its visit" {
-  for visit in visits { expect Sitting(visit, []).caller() == visit }
+  for visit in visits { expect Sitting(visit, []).visit() == visit }
 }
 
 test "each of the fourteen visits has three replies of its own, whatever the par" {
