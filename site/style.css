@@ -291,7 +291,7 @@ button {
 }
 
 /* A symbol's place in the order is a square tag, here as on the paper. The one that's due is solid. */
-.turn {
+.tag {
   padding: 0 0.25em;
   border: 1px solid;
   color: var(--ember);
@@ -301,7 +301,7 @@ button {
   white-space: nowrap;
 }
 
-.due .turn {
+.due .tag {
   border-color: #f1e3c0;
   background: #a82318;
   color: #fff6df;
@@ -547,7 +547,7 @@ dialog h2 {
 }
 
 /* Neither a tag nor the line that lists the order moves the buttons when it appears. */
-.choices .turn {
+.choices .tag {
   position: absolute;
   inset: 0.2rem 0.2rem auto auto;
   font-size: 0.75rem;
@@ -827,7 +827,7 @@ dialog h2 {
     grid-area: 1 / 1 / 2 / 3;
   }
 
-  .chosen .turn {
+  .chosen .tag {
     display: block;
     width: fit-content;
   }

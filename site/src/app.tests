@@ -177,7 +177,7 @@ test "on a short phone or a tablet, a roll that's made by dragging can be seen a
   tab.resize(width, height)
   player.give_seals(tab, [second_visits[6]])
   player.let_in(tab, "The Fortune Teller, second visit, 0 of 3 seals")
-  expect tab.count(css(".chosen .turn")) == 5
+  expect tab.count(css(".chosen .tag")) == 5
   expect_game_in_sight(tab, width, height)
   player.drag_to_roll(tab)
   wait(500ms)

@@ -98,7 +98,7 @@ test "Catch keeps the focus and its place, so a second press on it spends no rol
 test "each slider shows its number, however the ball was aimed" {
   tab = open_game()
   expect tab.texts(css(".figure")) == ["305", "35", "45"]
-  player.roll(tab, player.in_turn[1])
+  player.roll(tab, player.in_order[1])
   expect tab.texts(css(".figure")) == ["55", "-38", "41"]
   tab.press("w")
   expect tab.texts(css(".figure")) == ["55", "-38", "42"]

@@ -152,7 +152,7 @@ pub fn open_visits(tab: BrowserTab) -> List<Text> {
 }
 
 // On the Postmistress's second visit, these earn three seals.
-pub const in_turn = [
+pub const in_order = [
   at_the_letter,
   Aim { place: 55, turn: -38, push: 41 },
   Aim { place: 300, turn: 76, push: 83 },
@@ -160,14 +160,14 @@ pub const in_turn = [
 ]
 
 // These singe the Letter, and then the Heart and the Ship in one roll.
-pub const out_of_turn = [in_turn[0], in_turn[1], Aim { place: 311, turn: 29, push: 16 }]
+pub const out_of_turn = [in_order[0], in_order[1], Aim { place: 311, turn: 29, push: 16 }]
 
 // These keep her order, but singe the Crown too.
 pub const with_the_crown = [
-  in_turn[0],
+  in_order[0],
   Aim { place: 322, turn: -72, push: 49 },
   out_of_turn[2],
-  in_turn[3],
+  in_order[3],
 ]
 
 // Chooses from "Callers" by its label, and waits until Roll will take a click.

@@ -1,7 +1,7 @@
 // The lists of symbols to singe and to spare, with their heat.
 import ./game
 import ./paint/glyph { path_of }
-import ./rules/order { turn_name }
+import ./rules/order { ordinal_of }
 import ./rules/sheet { threshold }
 import ./rules/symbol { Symbol }
 
@@ -31,9 +31,9 @@ view HeatRow(symbol: Symbol) {
   <li class.singed={@is_singed} class.due={@is_due}>
     <Glyph symbol={symbol}/>
     <span class="name">
-      if turn_name(game.reading.sheet.order, symbol) is some(turn) {
-        <span class="turn">
-          if @is_due { "{turn}, due" } else { {turn} }
+      if ordinal_of(game.reading.sheet.order, symbol) is some(ordinal) {
+        <span class="tag">
+          if @is_due { "{ordinal}, due" } else { {ordinal} }
         </span>" "
       }
       "{symbol.title} "

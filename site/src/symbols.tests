@@ -1,6 +1,6 @@
 // The Postmistress's second visit, played in and out of its order.
 import test_tabs { BrowserTab, becomes_true, css, wait }
-import ./player { in_turn, offer, open_second_visit, out_of_turn, roll, roll_all, tells, warmed }
+import ./player { in_order, offer, open_second_visit, out_of_turn, roll, roll_all, tells, warmed }
 import ./rules/ball { Aim }
 import ./rules/visits { second_visits }
 
@@ -22,19 +22,19 @@ fn warnings_before(tab: BrowserTab, aims: [Aim]) -> List<Text> {
   })
 }
 
-test "each symbol is due in its turn, and one that's warmed to exactly 451° breaks nothing" {
+test "the symbols fall due one by one, and one that's warmed to exactly 451° breaks nothing" {
   set_time_limit(120s)
   tab = open_second_visit()
   expect tab.texts(css(".symbols h2"))[0] == "Singe in order past 451°"
   expect chosen(tab) == ["1st, due Letter 0°", "2nd Ship 0°", "3rd Heart 0°"]
-  roll_all(tab, in_turn[..2])
+  roll_all(tab, in_order[..2])
   expect chosen(tab)[0] == "1st Letter singed" and chosen(tab)[2] == "3rd Heart 451°"
   expect tab.texts(css(".due .name")) == ["2nd, due Ship"]
   expect tab.texts(css(".figure")) == ["55", "-38", "41"]
-  roll(tab, in_turn[2])
+  roll(tab, in_order[2])
   expect tab.texts(css(".due .name")) == ["3rd, due Heart"]
 
-  roll(tab, in_turn[3])
+  roll(tab, in_order[3])
   expect outcome(tab)[0] == "A perfect reading 3 of 3 seals"
     and tells(tab, [:letter, :ship, :heart])
   expect warmed(tab)

@@ -1,7 +1,7 @@
 // The form on which players choose the symbols for a fortune of their own.
 import ./game
 import ./rules/fortune { vision_of }
-import ./rules/order { turn_name }
+import ./rules/order { ordinal_of }
 import ./rules/symbol { Symbol }
 import ./rules/visit { most_wishes, yourself }
 import ./symbols { Glyph }
@@ -39,8 +39,8 @@ pub view WishForm(on.done) {
         >
           <Glyph symbol={symbol}/>
           <span>{symbol.title}<small>{vision_of(symbol)}</small></span>
-          if @is_ordered and turn_name(@wishes, symbol) is some(turn) {
-            <span class="turn">{turn}</span>
+          if @is_ordered and ordinal_of(@wishes, symbol) is some(ordinal) {
+            <span class="tag">{ordinal}</span>
           }
         </button>
       }

@@ -32,11 +32,11 @@ test "a form that's left half filled changes nothing, and its keys don't roll th
 test "an ordered wish asks for the order of picking, and keeps it through a reload and a fresh sheet" {
   tab = open_game()
   for control in ["Your own", "In this order", "Key", "Cup", "Ship"] { tab.click(control) }
-  expect turns_picked(tab) == ["Key 1st", "Ship 3rd", "Cup 2nd"]
+  expect tags_picked(tab) == ["Key 1st", "Ship 3rd", "Cup 2nd"]
   tab.click("Key")
-  expect turns_picked(tab) == ["Ship 2nd", "Cup 1st"]
+  expect tags_picked(tab) == ["Ship 2nd", "Cup 1st"]
   tab.click("Key")
-  expect turns_picked(tab) == ["Key 3rd", "Ship 2nd", "Cup 1st"]
+  expect tags_picked(tab) == ["Key 3rd", "Ship 2nd", "Cup 1st"]
   expect tab.is_visible("Cup, then Ship, then Key")
 
   tab.click("Deal the sheet")
@@ -61,9 +61,9 @@ test "a single wish can be in order too, among nine symbols to spare" {
   expect tab.has_text(css(".foreseen"), "The crystal sees 5 seconds ahead")
 }
 
-fn turns_picked(tab: BrowserTab) -> List<Text> {
+fn tags_picked(tab: BrowserTab) -> List<Text> {
   Symbol.all.flat_map(symbol => {
-    tab.texts(css("[aria-label={symbol.title}] .turn")).map(turn => "{symbol.title} {turn}")
+    tab.texts(css("[aria-label={symbol.title}] .tag")).map(tag => "{symbol.title} {tag}")
   })
 }
 
@@ -79,13 +79,13 @@ test "picking in order moves no button from under the finger" {
 test "the same picks show no order, and have nothing due, while “In this order” is off" {
   tab = open_game()
   for control in ["Your own", "Key", "Cup", "Ship", "Key", "Key"] { tab.click(control) }
-  expect tab.count(css(".turn")) == 0
+  expect tab.count(css(".tag")) == 0
   tab.click("In this order")
-  expect turns_picked(tab) == ["Key 3rd", "Ship 2nd", "Cup 1st"]
+  expect tags_picked(tab) == ["Key 3rd", "Ship 2nd", "Cup 1st"]
   tab.click("In this order")
   tab.click("Deal the sheet")
   expect tab.texts(css(".chosen li")) == ["Cup 0°", "Ship 0°", "Key 0°"]
-  expect tab.count(css(".turn, .due")) == 0
+  expect tab.count(css(".tag, .due")) == 0
     and tab.texts(css(".symbols h2"))[0] == "Singe these past 451°"
 }
 

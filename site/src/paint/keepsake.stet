@@ -10,7 +10,7 @@ import ../rules/visit { Visit }
 import ./gauge { draw_gauges }
 import ./paper { Paper }
 import ./shapes { Pen, glow, prepare, scene_width, usual_text_size, write }
-import ./turns { draw_turns }
+import ./tags { draw_order }
 
 const pixels_per_unit = 1.5
 const line_height = 42.0
@@ -39,7 +39,7 @@ pub fn draw_keepsake(reading: Reading, visit: Visit) -> HTMLCanvasElement {
   paper.catch_up(reading)
   paper.draw(pen)
   draw_gauges(pen, sheet, 0.0)
-  draw_turns(pen, reading, usual_text_size)
+  draw_order(pen, reading, usual_text_size)
   write_fortune(pen, sheet, visit.title(), reply_room)
   if not reply.is_empty() { write_reply(pen, reply, F64(sheet.singed.size) + 3.0) }
   canvas

@@ -14,7 +14,7 @@ import ./light {
 import ./paper { Paper }
 import ./shapes { Pen, prepare, scene_width, text_size_for }
 import ./smoke { Smoke }
-import ./turns { draw_turns, draw_warning }
+import ./tags { draw_order, draw_warning }
 
 const last_hour = first_hour + rolls_in_a_day - 1
 
@@ -102,7 +102,7 @@ pub fn Scene.draw(self, reading: Reading, aim: Aim, foreseen: Forecast?) {
   }
 
   // The tags lie over the forecast's glow, but mustn't hide the arrow's tip.
-  draw_turns(@pen, reading, @text_size)
+  draw_order(@pen, reading, @text_size)
   if foreseen is not none { draw_arrow(@pen, aim) }
   is_lit = reading.hour() <= last_hour and sun.shines_through(@ball_at, reading.ornaments)
   draw_crystal(@pen, @ball_at, sun, is_lit, @paper.canvas)

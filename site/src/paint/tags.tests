@@ -1,35 +1,66 @@
-import ../rules/visit { Visit, yourself }
-import ../rules/visits { second_visits }
+import test_tabs { BrowserTab, TestColor, wait }
+import ../player { color_of, in_order, open_second_visit, ring_of, roll, set_aim, straight_across }
+import ../rules/aiming { arrow_tip, pointed_at }
+import ../rules/ball { Aim }
+import ../rules/visits { first_visits, second_visits }
 
-// The most that any tag covers of a name, a ring or another tag, with each symbol due in its turn.
-fn most_covered(visit: Visit, text_size: Int) -> F64 {
-  sheet = visit.deal.lay_out().sheet
-  var most = 0.0
-  for due in sheet.order {
-    var taken = printed_patches(sheet, text_size)
-    for symbol in sheet.order {
-      center = sheet.rings.get(symbol)?.center else panic("that isn't on the sheet")
-      tag = place_tag(if symbol == due { "2nd, due" } else { "2nd" }, center, text_size, taken)
-      for other in taken { most = max(most, tag.area_shared(other)) }
-      taken.push(tag)
-    }
-  }
+with test_tabs
 
-  most
+const on_the_sheet: List<Symbol> = [:letter, :ship, :heart, :coin, :crown, :acorn]
+
+// The colors along the top of where a ring's tag would be.
+fn tag_of(tab: BrowserTab, symbol: Symbol) -> List<TestColor> {
+  List.filled_by(24, i => color_of(tab, ring_of(symbol) + Vector { x: F64(i - 18), y: -60.0 }))
 }
 
-test "no second visit's tag covers a name, a ring or another tag, at any size of lettering" {
-  for visit in second_visits {
-    for text_size in 16..=34 { expect most_covered(visit, text_size) == 0.0 }
-  }
+fn tagged(tab: BrowserTab, ground: TestColor) -> List<Symbol> {
+  wait(1s)
+  on_the_sheet.filter(symbol => tag_of(tab, symbol).count(color => color == ground) > 8)
 }
 
-test "on a sheet of your own, a tag covers less than half a letter" (seed: u32) {
-  visit = yourself([:hourglass, :serpent, :dagger, :letter, :storm], seed, true)
-  expect most_covered(visit, 34) < 0.55 * 34.0 * 34.0 / 2.0
+const cream_ground = TestColor { r: 255, g: 246, b: 223, a: 255 }
+const red_ground = TestColor { r: 168, g: 35, b: 24, a: 255 }
+const warning_ground = TestColor { r: 176, g: 0, b: 90, a: 255 }
+
+test "the chosen symbols have tags, which outlast singeing, and only the one that's due is solid" {
+  set_time_limit(120s)
+  tab = open_second_visit()
+  expect tagged(tab, red_ground) == [:letter] and tagged(tab, cream_ground) == [:ship, :heart]
+  roll(tab, in_order[0])
+  set_aim(tab, Aim { place: 60, turn: -61, push: 61 })
+  expect tagged(tab, red_ground) == [:ship] and tagged(tab, cream_ground) == [:letter, :heart]
+
+  player.load_sheet(tab, first_visits[0], [])
+  expect tagged(tab, red_ground).is_empty() and tagged(tab, cream_ground).is_empty()
 }
 
-test "a tag finds room on a sheet where it's crowded on top and on both sides" {
-  visit = yourself([:hourglass, :serpent, :dagger, :letter, :storm], 6046, true)
-  expect most_covered(visit, 34) < 0.55 * 34.0 * 34.0 / 2.0
+fn crossed_out(tab: BrowserTab) -> List<Symbol> {
+  wait(1s)
+  on_the_sheet.filter(symbol => color_of(tab, ring_of(symbol) + 20.0) == warning_ground)
+}
+
+test "the paper warns of just the symbol that the crystal sees out of turn" {
+  set_time_limit(120s)
+  tab = open_second_visit()
+  set_aim(tab, player.at_the_letter)
+  expect crossed_out(tab).is_empty()
+  set_aim(tab, player.at_the_heart)
+  expect crossed_out(tab) == [:heart]
+
+  // This roll singes the Heart and then the Ship.
+  player.load_sheet(tab, second_visits[0], in_order[..2])
+  set_aim(tab, player.out_of_turn[2])
+  expect crossed_out(tab) == [:heart]
+
+  player.load_sheet(tab, first_visits[0], [])
+  set_aim(tab, player.at_the_heart)
+  expect crossed_out(tab).is_empty()
+}
+
+test "the arrow's tip shows over a tag" {
+  tab = open_second_visit()
+  aim = pointed_at(straight_across, ring_of(:ship) + Vector { y: -53.0 })
+  set_aim(tab, aim)
+  wait(1s)
+  expect color_of(tab, arrow_tip(aim)) == TestColor { r: 74, g: 52, b: 140, a: 255 }
 }

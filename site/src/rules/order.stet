@@ -1,8 +1,9 @@
 // Whether symbols were singed in the order that was asked for. Both lists name each symbol at most
-// once, and an empty order asks for nothing.
+// once, and an empty order asks for nothing. A rank is an index in the order, and a position is an
+// index in the singed symbols. The name "out of turn" is kept because the page says it.
 import ./symbol { Symbol }
 
-// `early` was singed when it was the turn of `due`.
+// `early` was singed while `due` was the one that was due.
 pub data Slip { early: Symbol, due: Symbol }
 
 pub fn has_no_repeats(symbols: [Symbol]) -> Bool {
@@ -19,9 +20,9 @@ pub fn has_no_repeats(symbols: [Symbol]) -> Bool {
 
 // The symbol at this position was singed while one that's asked for before it wasn't yet.
 pub spec fn is_out_of_turn(order: [Symbol], singed: [Symbol], position: Int) -> Bool {
-  any turn in 0..order.size {
-    order[turn] == singed[position]
-      and any earlier in 0..turn { not singed[..position].has(order[earlier]) }
+  any rank in 0..order.size {
+    order[rank] == singed[position]
+      and any earlier in 0..rank { not singed[..position].has(order[earlier]) }
   }
 }
 
@@ -32,8 +33,8 @@ pub spec fn has_slipped(order: [Symbol], singed: [Symbol]) -> Bool {
 pub fn first_unsinged(order: [Symbol], singed: [Symbol]) -> Symbol? {
   claim (result is none) == (every symbol in order { singed.has(symbol) })
   claim if result is some(due) {
-    not singed.has(due) and any turn in 0..order.size {
-      order[turn] == due and every earlier in 0..turn { singed.has(order[earlier]) }
+    not singed.has(due) and any rank in 0..order.size {
+      order[rank] == due and every earlier in 0..rank { singed.has(order[earlier]) }
     }
   }
 
@@ -76,12 +77,12 @@ pub proof fn no_slip_no_swap(order: [Symbol], singed: [Symbol]) {
   }
 }
 
-// A symbol's place in the order, as it's shown. The fortune's badges have bare figures.
-pub fn turn_name(order: [Symbol], symbol: Symbol) -> Text? {
+// A symbol's rank as its tag shows it. The fortune's badges have bare figures.
+pub fn ordinal_of(order: [Symbol], symbol: Symbol) -> Text? {
   match try order.find(symbol) {
     0 => "1st"
     1 => "2nd"
     2 => "3rd"
-    position => "{position + 1}th"
+    rank => "{rank + 1}th"
   }
 }

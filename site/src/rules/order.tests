@@ -16,8 +16,8 @@ test "a slip is the first place where the chosen symbols that were singed differ
 ) {
   (order, singed) = (without_repeats(picks), without_repeats(burns))
   var expected: Slip? = none
-  for turn, early in reverse singed.filter(symbol => order.has(symbol)) {
-    if early != order[turn] { expected = Slip { early, due: order[turn] } }
+  for rank, early in reverse singed.filter(symbol => order.has(symbol)) {
+    if early != order[rank] { expected = Slip { early, due: order[rank] } }
   }
 
   expect first_slip(order, singed) == expected
@@ -33,8 +33,9 @@ fn without_repeats(symbols: [Symbol]) -> List<Symbol> {
   kept
 }
 
-test "each symbol's turn has a name, and a symbol that isn't in the order has none" {
+test "each symbol of the order has an ordinal, and no other has one" {
   order: List<Symbol> = [:cup, :ship, :key, :eye, :heart]
-  expect order.filter_map(symbol => turn_name(order, symbol)) == ["1st", "2nd", "3rd", "4th", "5th"]
-  expect turn_name(order, :coin) is none
+  expect order.filter_map(symbol => ordinal_of(order, symbol))
+    == ["1st", "2nd", "3rd", "4th", "5th"]
+  expect ordinal_of(order, :coin) is none
 }

@@ -67,7 +67,7 @@ pub fn Reading.is_over(self) -> Bool {
     and (@rolls_done == rolls_in_a_day or @sheet.missing().is_empty() or @sheet.slip() is not none)
 }
 
-// The symbol whose turn it is. There's none without an order, after a slip, or at the end.
+// The symbol to singe next. There's none without an order, after a slip, or at the end.
 pub fn Reading.due(self) -> Symbol? {
   claim (result is none)
     == (@sheet.order.is_empty()
@@ -75,10 +75,10 @@ pub fn Reading.due(self) -> Symbol? {
       or @sheet.missing().is_empty()
       or @rolls_done == 7)
   claim if result is some(due) {
-    any turn, symbol in @sheet.order {
+    any rank, symbol in @sheet.order {
       symbol == due
         and @sheet.heat(due) <= 451
-        and every earlier in 0..turn { @sheet.heat(@sheet.order[earlier]) > 451 }
+        and every earlier in 0..rank { @sheet.heat(@sheet.order[earlier]) > 451 }
     }
   }
 

@@ -7,7 +7,7 @@ import ./visits { first_visits }
 
 // At 9 o'clock this sends the focus up and down the line x = 68. It first turns at y = -287.
 const straight_up = Aim { place: 180, turn: 0, push: 1 }
-const first_turn = Vector { x: 68.0, y: -287.0 }
+const top_of_swing = Vector { x: 68.0, y: -287.0 }
 const on_the_way = Vector { x: 68.0, y: -30.0 }
 const out_of_the_way = Vector { x: -300.0 }
 
@@ -28,7 +28,7 @@ fn play(edit reading: Reading, aim: Aim) {
 }
 
 test "a symbol where the focus turns is singed, and the reading ends once the ball settles" {
-  var reading = with_heart_at(first_turn)
+  var reading = with_heart_at(top_of_swing)
   reading.roll(straight_up)
   for _ in 0..240 { reading.tick() }
   expect reading.sheet.singed == [:heart] and not reading.is_over() and reading.hour() == 9
@@ -46,7 +46,7 @@ test "a symbol that the focus hurries across is only warmed" {
 }
 
 test "a shadow spares the symbol under it, and leaves a gap in the line" {
-  var reading = with_heart_at(first_turn, ornaments: [bell_shading(first_turn)])
+  var reading = with_heart_at(top_of_swing, ornaments: [bell_shading(top_of_swing)])
   play(edit reading, straight_up)
   expect reading.sheet.heat(:heart) == 0 and reading.sheet.marks.size > 500
   expect reading.sheet.marks.all(mark => mark.at.y > -241.0)
@@ -110,7 +110,7 @@ test "a mark is joined to the one before just if that was made a tick earlier" (
 
 fn letter_then_heart() -> Reading { Deal { ..first_visits[0].deal, is_ordered: true }.lay_out() }
 
-test "each symbol is due in its turn, however warm a later one is" {
+test "the symbols fall due one by one, however warm a later one is" {
   var reading = letter_then_heart()
   expect reading.due() == :letter and first_visits[0].deal.lay_out().due() is none
   play(edit reading, Aim { place: 331, turn: 32, push: 20 })
@@ -165,7 +165,7 @@ test "the line of the next roll isn't joined to where the ball was caught" {
 }
 
 test "a catch ends the reading after the last chosen symbol, a slip or the seventh roll" {
-  var won = with_heart_at(first_turn), slipped = letter_then_heart()
+  var won = with_heart_at(top_of_swing), slipped = letter_then_heart()
   play_and_catch(edit won, straight_up, 240)
   play_and_catch(edit slipped, Aim { place: 289, turn: -16, push: 83 }, 720)
   expect won.is_over() and slipped.is_over() and slipped.sheet.slip() is not none
