@@ -7,6 +7,7 @@ import ./keys
 import ./masthead { Masthead }
 import ./menu { Menu }
 import ./outcome { Outcome }
+import ./saved_sheets
 import ./stage { Stage }
 import ./symbols { SymbolLists }
 
@@ -36,10 +37,10 @@ view Page() {
 
 // The browser may keep a page that's left, and bring it up just as it was for Back or Forward.
 task follow_back_and_forward {
-  window.on_pagehide(_ => game.leave_page())
+  window.on_pagehide(_ => saved_sheets.leave_page())
   window.on_pageshow(event => {
     if not event.persisted { return }
     menu.close()
-    game.return_to_page()
+    game.resume(saved_sheets.return_to_page())
   })
 }
