@@ -101,6 +101,7 @@ test "the help gives the threshold, the order, catching and the keys, and closes
   expect ["comes back", "In this order", "out of turn", "catching costs no seal"].all(
     words => tab.has_text(css("dialog"), words)
   )
+  expect tab.has_text(css("dialog"), "for most callers it sees only the start of a roll")
   row = tab.texts(css("dialog dt")).find("Catch the ball") else panic("catching has no key")
   expect tab.texts(css("dialog dd"))[row] == "C"
   tab.click("Close")

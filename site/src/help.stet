@@ -11,7 +11,7 @@ pub view Help() {
     </p>
     <p>
       <b>"Slow is hot. "</b>
-      "The dots show where the ball's bright focus will go. Aim so that they crowd together on a symbol, at the end of a swing. A symbol glows if the crystal sees it singed, but for most first_visits it sees only the start of a roll."
+      "The dots show where the ball's bright focus will go. Aim so that they crowd together on a symbol, at the end of a swing. A symbol glows if the crystal sees it singed, but for most callers it sees only the start of a roll."
     </p>
     <p>
       <b>"Catch the ball "</b>

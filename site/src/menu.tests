@@ -25,7 +25,7 @@ test "a first seal opens that caller's second visit alone, and the first visits 
   visits = open_visits(tab)
   expect visits[0] == "The Postmistress, 3 of 3 seals"
   expect visits[7..] == ["The Postmistress, second visit, 0 of 3 seals"]
-  tab.click("Next visit")
+  tab.click("Next caller")
   expect tab.texts(css(".caller h2")) == ["The Deckhand par 3"]
 }
 
@@ -42,7 +42,7 @@ test "seals that were saved before there were second visits open them, for Next 
     Aim { place: 185, turn: 52, push: 89 },
     Aim { place: 281, turn: -15, push: 37 },
   ])
-  tab.click("Next visit")
+  tab.click("Next caller")
   expect tab.texts(css(".caller h2")) == ["The Farmer second visit, par 5"]
 
   give_seals(tab, first_visits)
@@ -125,7 +125,7 @@ test "a dialog's new sheet holds up just a tap or a click on Roll, and for just 
 test "Roll takes a click straight after Next caller, since no dialog laid that sheet" {
   tab = open_game()
   roll_all(tab, [player.at_the_letter, player.at_the_heart])
-  tab.click("Next visit")
+  tab.click("Next caller")
   expect tab.is_visible(offer)
   tab.click("Roll")
   expect tab.texts(css(".caller h2")) == ["The Deckhand par 3"]

@@ -87,7 +87,7 @@ test "a clean reading that's over par earns two seals, and leads on from a later
     "Took 3 rolls, and par is 2",
   ]
   expect tab.texts(css(".outcome li:has(.earned)")) == outcome(tab)[1..3]
-  tab.click("Next visit")
+  tab.click("Next caller")
   expect tab.texts(css(".caller h2")) == ["The Inspector par 3"]
 }
 
@@ -189,7 +189,7 @@ test "stray presses after the day's last roll leave the fortune where it is" {
 data Ending { visit: Visit, rolls: List<Aim>, button: Text }
 
 const endings = [
-  Ending { visit: first_visits[0], rolls: [at_the_letter, at_the_heart], button: "Next visit" },
+  Ending { visit: first_visits[0], rolls: [at_the_letter, at_the_heart], button: "Next caller" },
   Ending {
     visit: first_visits[0],
     rolls: List.filled(7, player.straight_across),
