@@ -1,19 +1,16 @@
 // The state of play.
-import storage
 import ./rules/ball { Aim, ticks_per_second }
 import ./rules/forecast { Forecast, foresee }
 import ./rules/pile { Pile }
-import ./rules/record { Record }
 import ./rules/sitting { Sitting, replay }
-import ./rules/visit { Visit, SealCount }
+import ./rules/visit { Visit }
+import ./saved_seals
 import ./saved_sheets
 
 const opening_aim = Aim { place: 305, turn: 35, push: 45 }
 
-live record = storage.slot("burning-glass.record", Record {})
-
 // A sheet's rolls include one that's under way.
-var pile = saved_sheets.load() else Pile(Sitting(@record.value.first_without_a_seal(), []))
+var pile = saved_sheets.load() else Pile(Sitting(saved_seals.record.first_without_a_seal(), []))
 
 pub live visit = @pile.on_table.visit() else panic("the sheet's visit is unknown")
 
@@ -36,10 +33,7 @@ pub live foreseen: Forecast? = if @can_roll {
   none
 }
 
-pub live next_visit = @record.value.next_after(@visit)
-
-pub fn best_seals(visit: Visit) -> SealCount { @record.value.best(visit) }
-pub fn is_open(visit: Visit) -> Bool { @record.value.is_open(visit) }
+pub live next_visit = saved_seals.record.next_after(@visit)
 
 fn last_aim() -> Aim { @pile.on_table.rolls.last()?.aim.value else opening_aim }
 
@@ -67,7 +61,6 @@ fn lay_table() {
   @reading = replay(@visit, @pile.on_table.rolls)
   @aim = last_aim()
   @sheet_number += 1
-  if @is_over { save_seals() }
 }
 
 pub fn set_aim(new_aim: Aim) {
@@ -86,7 +79,6 @@ pub fn catch_ball() {
   @pile.add_catch(@reading.ticks_rolled)
   @reading.catch_ball()
   saved_sheets.save(@pile)
-  if @is_over { save_seals() }
 }
 
 pub fn advance(seconds: F64) {
@@ -96,16 +88,12 @@ pub fn advance(seconds: F64) {
     @reading.tick()
     @ticks_owed -= 1.0
   }
-
-  if @reading.is_over() { save_seals() }
 }
 
-// The last roll may have been cut short by a reload, and ended in the replay.
-task save_replayed_seals {
-  if @is_over { save_seals() }
-}
+// A reading ends when its last roll settles or is caught, or is over already when it's replayed.
+task save_seals {
+  run while @is_over
+  restart on @sheet_number
 
-fn save_seals() {
-  (finished, seals) = (copy @visit, @visit.judge(@reading).seals())
-  @record.change(it => it.award(finished, seals))
+  saved_seals.award(@visit, @visit.judge(@reading).seals())
 }

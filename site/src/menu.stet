@@ -6,6 +6,7 @@ import ./help { Help }
 import ./outcome { Seal }
 import ./rules/visit { Visit }
 import ./rules/visits { first_visits, second_visits }
+import ./saved_seals
 import ./sound
 import ./symbols { Glyph }
 import ./wishes { WishForm }
@@ -77,8 +78,8 @@ view CallerList() {
 }
 
 view VisitButton(visit: Visit) {
-  live seals = game.best_seals(visit)
-  live is_open = game.is_open(visit)
+  live seals = saved_seals.record.best(visit)
+  live is_open = saved_seals.record.is_open(visit)
   how_to_open = "Opens with a seal from the first visit"
 
   <button

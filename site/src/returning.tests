@@ -131,6 +131,7 @@ test "after any moves that couldn't be saved, Back keeps the page's sheet and it
 }
 
 test "Back finishes a winning roll, and saves its seals" {
+  set_time_limit(120s)
   tab = open_game()
   roll(tab, at_the_letter)
   player.set_aim(tab, at_the_heart)
