@@ -1,10 +1,10 @@
 // The keyboard. These are letters so that the arrows and Space are left to the focused control.
 import widgets/shortcuts { Command, Listener }
 import ./game
-import ./hand
+import ./pointer
 import ./rules/aiming { nudged }
 
-pub type Action = carry(Int) | turn(Int) | push(Int) | roll | catch_ball | cancel
+pub type Action = carry(Int) | turn(Int) | push(Int) | roll | catch_ball | call_off_drag
 
 pub const commands: List<Command<Action>> = [
   Command { id: :carry(-1), label: "Carry the ball counterclockwise", keys: "q" },
@@ -15,7 +15,7 @@ pub const commands: List<Command<Action>> = [
   Command { id: :push(-1), label: "Push more gently", keys: "s" },
   Command { id: :roll, label: "Roll the ball", keys: "g" },
   Command { id: :catch_ball, label: "Catch the ball", keys: "c" },
-  Command { id: :cancel, label: "Call off a drag", keys: "escape" },
+  Command { id: :call_off_drag, label: "Call off a drag", keys: "escape" },
 ]
 
 var listener = Listener()
@@ -33,9 +33,9 @@ pub fn press(event: KeyEvent) {
       if not event.repeat { game.catch_ball() }
       return
     }
-    :cancel => hand.cancel()
+    :call_off_drag => pointer.end_drag_restoring_aim()
   }
 
   // A key takes over from the pointer, which would otherwise undo it with its next move.
-  hand.let_go()
+  pointer.end_drag_keeping_aim()
 }

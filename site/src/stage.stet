@@ -1,8 +1,8 @@
 // The canvas, and the loop that draws it.
 import browser
 import ./game
-import ./hand
 import ./paint/scene { Scene }
+import ./pointer
 
 pub view Stage() {
   <div class="stage">
@@ -10,10 +10,10 @@ pub view Stage() {
       role="img"
       aria-label="The table"
       on.mount={await animate(element)}
-      on.pointerdown={hand.press(event)}
-      on.pointermove={hand.move(event)}
-      on.pointerup={hand.lift(event)}
-      on.pointercancel={hand.lose(event)}
+      on.pointerdown={pointer.press(event)}
+      on.pointermove={pointer.move(event)}
+      on.pointerup={pointer.release(event)}
+      on.pointercancel={pointer.interrupt(event)}
     ></canvas>
     <p class.spent={game.is_over}>
       <b>"Drag on the paper to aim, and let go to roll. "</b>
