@@ -1,6 +1,5 @@
 // The hour, the sliders that aim the ball, and the buttons that roll it and catch it.
 import ./game
-import ./menu
 import ./rules/ball { Aim }
 import ./rules/forecast { Forecast }
 import ./rules/reading { rolls_in_a_day }
@@ -83,9 +82,17 @@ pub view Controls() {
   </section>
 }
 
+// A dialog can close over Roll, where the second half of a slow double tap would spend a roll. So
+// Roll takes no tap or click while this is running.
+pub action hold_up_roll_button() {
+  restart if running
+
+  await sleep(1s)
+}
+
 fn press_roll(event: PointerEvent) {
   is_by_key = event.click_count == 0
-  if is_by_key or not menu.has_just_dealt { game.roll() }
+  if is_by_key or not hold_up_roll_button.running { game.roll() }
 }
 
 // A screen reader gets this from the slider itself.

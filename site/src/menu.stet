@@ -1,6 +1,7 @@
 // The buttons that are always there, and the dialogs that they open.
 import icons { Icon }
 import widgets/dialog { Dialog }
+import ./controls
 import ./game
 import ./help { Help }
 import ./outcome { Seal }
@@ -18,14 +19,11 @@ var popup: Popup? = none
 pub fn open(wanted: Popup) { @popup = wanted }
 pub fn close() { @popup = none }
 
-// While this is true, a tap on Roll may be the second half of one that was meant for a dialog.
-pub live has_just_dealt = close_after_dealing.running
-
-action close_after_dealing() {
-  restart if running
-
+// Lays a sheet for a visit that was chosen in a dialog.
+fn choose(visit: Visit) {
+  game.receive(visit)
   close()
-  await sleep(1s)
+  controls.hold_up_roll_button()
 }
 
 pub view Menu() {
@@ -46,7 +44,7 @@ pub view Menu() {
   match @popup {
     some(:callers) => <Frame title="Who's at the door?"><CallerList/></Frame>
     some(:wishes) => <Frame title="Your own fortune">
-      <WishForm on.done={close_after_dealing()}/>
+      <WishForm on.deal={choose(value)}/>
     </Frame>
     some(:help) => <Frame title="How to play"><Help/></Frame>
     none => {}
@@ -92,10 +90,7 @@ view VisitButton(visit: Visit) {
       }
     }
     disabled={not @is_open}
-    on.click={
-      game.receive(visit)
-      close_after_dealing()
-    }
+    on.click={choose(visit)}
   >
     <span>
       if visit.is_second { "Second visit" } else { "First visit" }

@@ -1,12 +1,11 @@
 // The form on which players choose the symbols for a fortune of their own.
-import ./game
 import ./rules/fortune { vision_of }
 import ./rules/order { ordinal_of }
 import ./rules/symbol { Symbol }
-import ./rules/visit { most_wishes, yourself }
+import ./rules/visit { Visit, most_wishes, yourself }
 import ./symbols { Glyph }
 
-pub view WishForm(on.done) {
+pub view WishForm(on.deal: Visit) {
   var wishes = List<Symbol>()
   var is_ordered = false
 
@@ -19,8 +18,7 @@ pub view WishForm(on.done) {
   }
 
   fn deal() {
-    game.receive(yourself(@wishes, Random.below(1_000_000), @is_ordered))
-    on.done()
+    on.deal(yourself(@wishes, Random.below(1_000_000), @is_ordered))
   }
 
   <form class="wish-form" on.submit={deal()}>
