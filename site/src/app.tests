@@ -1,12 +1,15 @@
 import random
 import test_tabs { BrowserTab, css, wait }
 import ./paint/glyph { path_of }
-import ./player {
-  at_the_heart, at_the_letter, clock, is_in_sight, open_game, reading_after, roll, set_aim,
-}
 import ./rules/ball { Aim }
 import ./rules/visit { yourself }
 import ./rules/visits { first_visits, second_visits, visits }
+import ./testing/aims { at_the_heart, at_the_letter }
+import ./testing/model { reading_after }
+import ./testing/player { drag_to_roll, let_in, open_game, roll, set_aim }
+import ./testing/saves { give_seals, load_sheet }
+import ./testing/screen { clock }
+import ./testing/windows { is_in_sight, promised_windows }
 
 with test_tabs
 
@@ -133,7 +136,7 @@ test "a phone shows the table, the order, the heats, the threshold and both butt
   (width, height) = each((390, 800), (844, 390))
   tab.resize(width, height)
   for visit in visits + [long_names] {
-    player.load_sheet(tab, visit, [])
+    load_sheet(tab, visit, [])
 
     // On the Fortune Teller's second visit, this brings a warning, which has to be in sight too.
     set_aim(tab, Aim { place: 69, turn: 32, push: 18 })
@@ -176,11 +179,11 @@ test "on a short phone or a tablet, a roll that's made by dragging can be seen a
   tab = open_game()
   (width, height) = each((390, 664), (360, 640), (768, 1024), (640, 360))
   tab.resize(width, height)
-  player.give_seals(tab, [second_visits[6]])
-  player.let_in(tab, "The Fortune Teller, second visit, 0 of 3 seals")
+  give_seals(tab, [second_visits[6]])
+  let_in(tab, "The Fortune Teller, second visit, 0 of 3 seals")
   expect tab.count(css(".chosen .tag")) == 5
   expect_game_in_sight(tab, width, height)
-  player.drag_to_roll(tab)
+  drag_to_roll(tab)
   wait(500ms)
   expect_game_in_sight(tab, width, height)
   tab.tap("Catch")
@@ -190,12 +193,12 @@ test "on a short phone or a tablet, a roll that's made by dragging can be seen a
 test "every visit is in sight in each promised window, before a roll and during one" {
   set_time_limit(4m)
   tab = open_game()
-  (width, height) = each(player.promised_windows)
+  (width, height) = each(promised_windows)
   tab.resize(width, height)
   for visit in visits + [long_names] {
-    player.load_sheet(tab, visit, [])
+    load_sheet(tab, visit, [])
     expect_game_in_sight(tab, width, height)
-    player.drag_to_roll(tab)
+    drag_to_roll(tab)
     wait(1s)
     expect tab.is_enabled("Catch")
     expect_game_in_sight(tab, width, height)
@@ -220,7 +223,7 @@ test "the game is in sight in any window that's at least 360 by 640, either way 
   // These have the most symbols, and a roll has given some of them heat.
   (visit, aim) =
     each((second_visits[6], Aim { place: 65, turn: 84, push: 56 }), (first_visits[5], at_the_heart))
-  player.load_sheet(tab, visit, [aim])
+  load_sheet(tab, visit, [aim])
   for (width, height) in any_windows() {
     tab.resize(width, height)
     expect_game_in_sight(tab, width, height)
@@ -230,7 +233,7 @@ test "the game is in sight in any window that's at least 360 by 640, either way 
 test "a new sheet is in sight, however far a phone was scrolled to ask for it" {
   set_time_limit(120s)
   tab = open_game()
-  (width, height) = each(player.promised_windows)
+  (width, height) = each(promised_windows)
   tab.resize(width, height)
   ways: List<List<Text>> = [
     ["Callers", "The Fortune Teller, 0 of 3 seals"],

@@ -1,11 +1,14 @@
 // Catching the ball, and what becomes of the roll and the reading.
 import test_tabs { BrowserTab, css, wait }
-import ./player {
-  aim_shown, at_the_letter, clock, color_of, offer, open_game, open_second_visit, roll,
-  roll_and_catch, tells, warmed,
-}
 import ./rules/ball { Aim }
 import ./rules/visits { first_visits }
+import ./testing/aims { at_the_heart, at_the_letter, out_of_turn }
+import ./testing/model { reading_after }
+import ./testing/player {
+  click_at, open_game, open_second_visit, roll, roll_all, roll_and_catch, set_aim,
+}
+import ./testing/saves { load_sheet }
+import ./testing/screen { aim_shown, clock, color_of, offer, open_visits, reply, tells, warmed }
 
 with test_tabs
 
@@ -13,7 +16,7 @@ fn outcome(tab: BrowserTab) -> List<Text> { tab.texts(css(".outcome h2, .outcome
 
 test "a caught roll is spent at once, keeps what it has burned, and can be followed by another" {
   tab = open_game()
-  player.set_aim(tab, at_the_letter)
+  set_aim(tab, at_the_letter)
   tab.click("Roll")
   wait(3s)
   tab.click("Catch")
@@ -43,7 +46,7 @@ test "the line stops where the focus was, and the ball goes back to the rim" {
   roll_and_catch(caught, at_the_letter, 500ms)
   roll_and_catch(clean, at_the_letter, 0s)
   wait(3s)
-  later = player.reading_after([at_the_letter])
+  later = reading_after([at_the_letter])
   expect color_of(caught, later.sun().focus_of(at_the_letter.start())).b > 235
 
   // Both tabs have the same light and dots. The catch came after 60 ticks, all in sunlight.
@@ -68,7 +71,7 @@ test "a catch after the last chosen symbol spares the Crown, and its three seals
   expect outcome(tab) == ["A perfect reading 3 of 3 seals"] and tells(tab, [:heart, :letter])
   expect warmed(tab) == ["Letter singed", "Heart singed", "Ship 119°", "Crown 133°"]
   expect tab.is_focused(css(".outcome h2"))
-  expect player.open_visits(tab)[0] == "The Postmistress, 3 of 3 seals"
+  expect open_visits(tab)[0] == "The Postmistress, 3 of 3 seals"
 
   words = tab.screen()
   tab.reload()
@@ -88,13 +91,13 @@ test "stray presses on Catch leave the fortune where it is, whether or not they 
     (3s, "A perfect reading 3 of 3 seals"),
     (11s, "A mixed blessing 2 of 3 seals"),
   ] {
-    player.load_sheet(tab, first_visits[0], [past_the_crown])
-    player.set_aim(tab, on_to_the_crown)
+    load_sheet(tab, first_visits[0], [past_the_crown])
+    set_aim(tab, on_to_the_crown)
     tab.click("Roll")
     place = tab.bounding_box("Catch")
     wait(time)
     for _ in 0..2 {
-      player.click_at(tab, place)
+      click_at(tab, place)
       wait(1s)
     }
 
@@ -106,7 +109,7 @@ test "left alone, that roll singes the Crown, as the crystal says it will" {
   set_time_limit(120s)
   tab = open_game()
   roll(tab, past_the_crown)
-  player.set_aim(tab, on_to_the_crown)
+  set_aim(tab, on_to_the_crown)
   expect tab.has_text(css(".foreseen"), "with the Letter and the Crown singed.")
   roll(tab, on_to_the_crown)
   expect outcome(tab) == ["A mixed blessing 2 of 3 seals"] and tells(tab, [:heart, :letter, :crown])
@@ -114,10 +117,10 @@ test "left alone, that roll singes the Crown, as the crystal says it will" {
 
 test "a catch heads off a slip that the crystal warned of" {
   tab = open_second_visit()
-  player.set_aim(tab, player.at_the_heart)
+  set_aim(tab, at_the_heart)
   expect tab.texts(css(".foreseen strong"))
     == ["Out of turn: the Heart would come before the Letter."]
-  roll_and_catch(tab, player.at_the_heart, 3s)
+  roll_and_catch(tab, at_the_heart, 3s)
   expect warmed(tab).has("3rd Heart 173°") and tells(tab, [])
   expect tab.texts(css(".due .name")) == ["1st, due Letter"]
     and clock(tab) == "10 a.m. 6 rolls left"
@@ -126,8 +129,8 @@ test "a catch heads off a slip that the crystal warned of" {
 test "a catch after a slip ends the reading at once, and doesn't take the slip back" {
   set_time_limit(120s)
   tab = open_second_visit()
-  player.roll_all(tab, player.out_of_turn[..2])
-  roll_and_catch(tab, player.out_of_turn[2], 3s)
+  roll_all(tab, out_of_turn[..2])
+  roll_and_catch(tab, out_of_turn[2], 3s)
   expect outcome(tab) == ["Told out of turn 0 of 3 seals", "The Heart came before the Ship."]
   expect tells(tab, [:letter, :heart]) and tab.texts(css(".advice")) == ["Say it first."]
   expect tab.texts(css(".chosen li"))[1] == "2nd Ship 0°"
@@ -155,7 +158,7 @@ test "each roll has its hour, and a day of rolls that are caught at once tells n
     "The day ended with the Letter and the Heart still to singe.",
   ]
   expect tab.texts(css(".fortune li, .fortune p")) == ["The paper keeps its secrets today."]
-  expect player.reply(tab)
+  expect reply(tab)
     == "“Nothing for me, then. Never mind, dear. There's always the second post.” The Postmistress"
 }
 
@@ -178,7 +181,7 @@ test "C does nothing before a roll, after one has settled, or to a sheet that's 
 test "C does nothing while a dialog is open, wherever the focus has got to" {
   set_time_limit(120s)
   tab = open_game()
-  player.set_aim(tab, at_the_letter)
+  set_aim(tab, at_the_letter)
   tab.click("Roll")
   tab.click(each("How to play", "Callers", "Your own"))
   tab.press("c")
@@ -214,7 +217,7 @@ test "a reload keeps a catch to the tick, and plays out a later roll that was un
   expect warmed(tab) == heats
 
   tab.set_frame_rate(4)
-  player.set_aim(tab, player.at_the_heart)
+  set_aim(tab, at_the_heart)
   tab.click("Roll")
   tab.reload()
   expect clock(tab) == "11 a.m. 5 rolls left" and tells(tab, [:heart])

@@ -1,5 +1,7 @@
 import test_tabs { becomes_true, css, wait }
-import ./player { aim_shown, click_at, clock, open_game, warmed }
+import ./testing/aims { in_order }
+import ./testing/player { click_at, open_game, point, roll }
+import ./testing/screen { aim_shown, clock, warmed }
 
 with test_tabs
 
@@ -98,11 +100,11 @@ test "Catch keeps the focus and its place, so a second press on it spends no rol
 test "each slider shows its number, however the ball was aimed" {
   tab = open_game()
   expect tab.texts(css(".figure")) == ["305", "35", "45"]
-  player.roll(tab, player.in_order[1])
+  roll(tab, in_order[1])
   expect tab.texts(css(".figure")) == ["55", "-38", "41"]
   tab.press("w")
   expect tab.texts(css(".figure")) == ["55", "-38", "42"]
-  player.point(tab, 0.0, 440.0)
+  point(tab, 0.0, 440.0)
   tab.pointer_down()
   expect tab.texts(css(".figure")) == ["180", "-38", "42"]
 }

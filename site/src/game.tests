@@ -1,9 +1,12 @@
 import random
 import test_tabs { BrowserTab, css, wait }
-import ./player { Move, at_the_heart, at_the_letter, make_move, offer, open_game, warmed }
 import ./rules/ball { Aim }
 import ./rules/vector { Vector }
 import ./rules/visits { first_visits }
+import ./testing/aims { at_the_heart, at_the_letter, straight_across }
+import ./testing/player { Move, make_move, open_game }
+import ./testing/saves { load_sheet }
+import ./testing/screen { aim_shown, clock, color_of, offer, warmed }
 
 with test_tabs
 
@@ -42,7 +45,7 @@ test "a sheet keeps its heat and its fortune through a reload" {
   tab.reload()
   expect warmed(tab) == ["Letter singed", "Heart 119°", "Crown 93°"]
   expect tab.texts(css(".fortune li")) == ["I see a letter in a hand you know."]
-  expect player.clock(tab) == "10 a.m. 6 rolls left"
+  expect clock(tab) == "10 a.m. 6 rolls left"
 }
 
 test "a sheet comes back with its last roll's aim, and a fresh one has the opening aim" {
@@ -50,11 +53,11 @@ test "a sheet comes back with its last roll's aim, and a fresh one has the openi
   player.roll(tab, at_the_letter)
   player.set_aim(tab, Aim { place: 10, turn: 10, push: 10 })
   tab.reload()
-  expect player.aim_shown(tab) == "331 32 20"
+  expect aim_shown(tab) == "331 32 20"
   tab.click("Fresh sheet")
-  expect player.aim_shown(tab) == "305 35 45"
+  expect aim_shown(tab) == "305 35 45"
   tab.click(offer)
-  expect player.aim_shown(tab) == "331 32 20"
+  expect aim_shown(tab) == "331 32 20"
 }
 
 // Every roll ends near the middle, so that's where its darkest marks are.
@@ -62,7 +65,7 @@ fn charred_points(tab: BrowserTab) -> List<Vector> {
   // The smoke clears, and the sun stops gliding.
   wait(3s)
   grid = List.filled_by(81, i => Vector { x: F64(i % 9 - 3), y: F64(i / 9 - 2) } * 15.0)
-  grid.filter(point => player.color_of(tab, point).g < 60)
+  grid.filter(point => color_of(tab, point).g < 60)
 }
 
 test "after any moves, a reload changes nothing that the page shows" {
@@ -115,7 +118,7 @@ test "two tabs that roll together each get their own sheet back, with no roll th
   (first, second) = (open_game(), open_game())
   start_rolling(first)
   first.press("g")
-  player.roll(second, player.straight_across)
+  player.roll(second, straight_across)
   for tab in [first, second] {
     words = tab.screen()
     tab.reload()
@@ -145,7 +148,7 @@ test "a sheet and seals that were saved before there was a Pile open, and can be
   tab.store(:session, "burning-glass.sitting", saved_sheet)
   tab.store(:local, "burning-glass.record", `{"best_seals":{"The Farmer":2}}`)
   tab.reload()
-  expect player.aim_shown(tab) == "9 0 50"
+  expect aim_shown(tab) == "9 0 50"
   tab.click("Roll")
   tab.reload()
   expect tab.texts(css(".chosen li")) == ["Key singed"]
@@ -171,7 +174,7 @@ test "a held sheet isn't offered if its visit is unknown, or if it would replace
 
 test "a sheet that can't be saved still comes back with every roll" {
   tab = open_game()
-  player.load_sheet(tab, first_visits[0], [at_the_letter])
+  load_sheet(tab, first_visits[0], [at_the_letter])
   tab.set_storage_full(true)
   player.set_aim(tab, at_the_heart)
   for button in ["Roll", "Fresh sheet", offer] { tab.press_in(button, "enter") }

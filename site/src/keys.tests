@@ -1,6 +1,7 @@
 import test_tabs { wait }
-import ./player { aim_shown, clock, open_game }
 import ./rules/ball { Aim }
+import ./testing/player { open_game, set_aim }
+import ./testing/screen { aim_shown, clock }
 
 with test_tabs
 
@@ -29,10 +30,10 @@ test "the key that rolls works after the button has, and rolls once however long
 
 test "the keys take the ball on round the rim, and stop at the ends of the other two sliders" {
   tab = open_game()
-  player.set_aim(tab, Aim { place: 359, turn: 85, push: 100 })
+  set_aim(tab, Aim { place: 359, turn: 85, push: 100 })
   for letter in ["e", "d", "w"] { tab.press(letter) }
   expect aim_shown(tab) == "1 85 100"
-  player.set_aim(tab, Aim { place: 0, turn: -85, push: 1 })
+  set_aim(tab, Aim { place: 0, turn: -85, push: 1 })
   for letter in ["q", "a", "s"] { tab.press(letter) }
   expect aim_shown(tab) == "358 -85 1"
 }

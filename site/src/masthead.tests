@@ -1,11 +1,14 @@
 import test_tabs { BoundingBox, BrowserTab, TestColor, becomes_true, css, wait }
-import ./player {
-  aim_shown, at_the_heart, at_the_letter, clock, color_of, offer, open_game, roll, warmed,
-}
 import ./rules/ball { Aim }
 import ./rules/fortune { vision_of }
 import ./rules/vector { Vector }
 import ./rules/visits { first_visits }
+import ./testing/aims { at_the_heart, at_the_letter, straight_across }
+import ./testing/model { reading_after }
+import ./testing/player { click_at, open_game, roll, set_aim }
+import ./testing/saves { load_sheet }
+import ./testing/screen { aim_shown, clock, color_of, offer, warmed }
+import ./testing/windows { usual_windows }
 
 with test_tabs
 
@@ -29,7 +32,7 @@ test "a finished sheet comes back after two other callers and a reload, and can 
 }
 
 fn cut_short(tab: BrowserTab, aim: Aim) {
-  player.set_aim(tab, aim)
+  set_aim(tab, aim)
   tab.click("Roll")
   wait(1s)
   tab.click("Fresh sheet")
@@ -45,7 +48,7 @@ fn seals_listed(tab: BrowserTab) -> Int {
 test "a roll that was cut short comes back finished, and its seals are saved then" {
   set_time_limit(120s)
   tab = open_game()
-  marks = player.reading_after([at_the_letter]).sheet.marks
+  marks = reading_after([at_the_letter]).sheet.marks
   end_of_line = marks[marks.size - 1].at
   cut_short(tab, at_the_letter)
   wait(1s)
@@ -94,7 +97,7 @@ test "a sheet of your own comes back with the same deal" {
   tab.set_reduced_motion(true)
   for button in ["Your own", "Key", "Cup", "Deal the sheet"] { tab.click(button) }
   wait(1s)
-  roll(tab, player.straight_across)
+  roll(tab, straight_across)
   (words, colors) = (tab.screen(), picture(tab))
 
   for button in ["Your own", "Ship", "Deal the sheet"] { tab.click(button) }
@@ -115,8 +118,8 @@ const ways_to_replace: List<List<Text>> = [
 test "in any window, the offer is in sight, and clear of Roll and of the button just pressed" {
   set_time_limit(4m)
   tab = open_game()
-  player.load_sheet(tab, first_visits[0], [at_the_letter, at_the_heart])
-  for (width, height) in player.windows {
+  load_sheet(tab, first_visits[0], [at_the_letter, at_the_heart])
+  for (width, height) in usual_windows {
     tab.resize(width, height)
     for buttons in ways_to_replace {
       places = buttons.map(button => {
@@ -133,7 +136,7 @@ test "in any window, the offer is in sight, and clear of Roll and of the button 
       // Roll has no place while it's scrolled out of sight, under the title.
       (roll_at, title) = (tab.bounding_box("Roll"), tab.bounding_box(css(".masthead")))
       expect not roll_at.overlaps(box) or roll_at.y + roll_at.height <= title.y + title.height
-      player.click_at(tab, box)
+      click_at(tab, box)
       expect tab.is_visible("Next caller")
     }
   }
@@ -142,7 +145,7 @@ test "in any window, the offer is in sight, and clear of Roll and of the button 
 test "neither the page nor a dialog can scroll a button into the offer's place" {
   set_time_limit(4m)
   tab = open_game()
-  player.load_sheet(tab, first_visits[0], List.filled(7, player.straight_across))
+  load_sheet(tab, first_visits[0], List.filled(7, straight_across))
   for (width, height) in [(1000, 400), (320, 480), (800, 360)] {
     tab.resize(width, height)
     tab.click("Try again")
@@ -154,7 +157,7 @@ test "neither the page nor a dialog can scroll a button into the offer's place" 
       place = tab.bounding_box(button)
       tab.hover(button)
       tab.scroll_by(button, 0.0, tab.bounding_box(button).y - box.y)
-      player.click_at(tab, BoundingBox { ..box, width: min(box.width, place.width) })
+      click_at(tab, BoundingBox { ..box, width: min(box.width, place.width) })
       expect tab.texts(css(".outcome h2")) == ["The sun has gone 0 of 3 seals"]
     }
 

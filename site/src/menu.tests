@@ -1,7 +1,10 @@
 import test_tabs { BrowserTab, css, wait }
-import ./player { clock, give_seals, offer, open_game, open_visits, roll_all }
 import ./rules/ball { Aim }
 import ./rules/visits { first_visits, second_visits }
+import ./testing/aims { at_the_heart, at_the_letter, with_the_crown }
+import ./testing/player { drag_to_roll, let_in, open_game, roll, roll_all, set_aim }
+import ./testing/saves { give_seals, load_sheet }
+import ./testing/screen { clock, offer, open_visits, reply }
 
 with test_tabs
 
@@ -20,7 +23,7 @@ test "a first seal opens that caller's second visit alone, and the first visits 
     "I see a love that asks for nothing.",
     "That love walks with you toward a letter in a hand you know.",
   ]
-  expect player.reply(tab)
+  expect reply(tab)
     == "“For me? With my own name on the front? Oh, I shall have to sit down.” The Postmistress"
   visits = open_visits(tab)
   expect visits[0] == "The Postmistress, 3 of 3 seals"
@@ -36,7 +39,7 @@ test "seals that were saved before there were second visits open them, for Next 
   expect tab.texts(css(".caller h2")) == ["The Postmistress par 2"]
   expect open_visits(tab)[7..] == ["The Farmer, second visit, 0 of 3 seals"]
 
-  player.let_in(tab, "The Fortune Teller, 0 of 3 seals")
+  let_in(tab, "The Fortune Teller, 0 of 3 seals")
   roll_all(tab, [
     Aim { place: 208, turn: -26, push: 54 },
     Aim { place: 185, turn: 52, push: 89 },
@@ -53,11 +56,11 @@ test "two tabs that finish one caller's two visits together each keep their own 
   set_time_limit(120s)
   (first, second) = (open_game(), open_game())
   give_seals(first, first_visits[..1])
-  player.load_sheet(first, first_visits[0], [player.at_the_letter])
-  player.load_sheet(second, second_visits[0], player.with_the_crown[..3])
-  player.set_aim(first, player.at_the_heart)
+  load_sheet(first, first_visits[0], [at_the_letter])
+  load_sheet(second, second_visits[0], with_the_crown[..3])
+  set_aim(first, at_the_heart)
   first.click("Roll")
-  player.roll(second, player.with_the_crown[3])
+  roll(second, with_the_crown[3])
   visits = open_visits(first)
   expect visits[0] == "The Postmistress, 3 of 3 seals"
   expect visits[7..] == ["The Postmistress, second visit, 2 of 3 seals"]
@@ -69,7 +72,7 @@ fn tap_her_second_visit() -> BrowserTab {
   tab = open_game()
   tab.resize(390, 800)
   give_seals(tab, first_visits[6..])
-  player.load_sheet(tab, first_visits[0], [player.at_the_letter])
+  load_sheet(tab, first_visits[0], [at_the_letter])
   tab.tap("Callers")
   tab.tap("The Fortune Teller, second visit, 0 of 3 seals")
   tab
@@ -102,7 +105,7 @@ fn try_to_roll(tab: BrowserTab, press: Press) {
     :click => tab.click("Roll")
     :enter | :space => tab.press_in("Roll", press.name)
     :g => tab.press("g")
-    :drag => player.drag_to_roll(tab)
+    :drag => drag_to_roll(tab)
   }
 }
 
@@ -124,7 +127,7 @@ test "a dialog's new sheet holds up just a tap or a click on Roll, and for just 
 
 test "Roll takes a click straight after Next caller, since no dialog laid that sheet" {
   tab = open_game()
-  roll_all(tab, [player.at_the_letter, player.at_the_heart])
+  roll_all(tab, [at_the_letter, at_the_heart])
   tab.click("Next caller")
   expect tab.is_visible(offer)
   tab.click("Roll")

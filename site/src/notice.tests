@@ -1,7 +1,11 @@
 // Stet's own notice that a save has failed, which floats over the page.
 import test_tabs { BrowserTab, css, wait }
-import ./player { at_the_letter, clock, open_game, warmed }
 import ./rules/visits { visits }
+import ./testing/aims { at_the_letter }
+import ./testing/player { open_game, set_aim }
+import ./testing/saves { load_sheet }
+import ./testing/screen { clock, warmed }
+import ./testing/windows { is_in_sight, promised_windows }
 
 with test_tabs
 
@@ -12,7 +16,7 @@ test "the notice leaves Catch free, and Back keeps the catch that couldn't be sa
   tab = open_game()
   tab.resize(390, 800)
   tab.set_storage_full(true)
-  player.set_aim(tab, at_the_letter)
+  set_aim(tab, at_the_letter)
   tab.tap("Roll")
   wait(750ms)
   expect tab.is_visible(warning)
@@ -36,13 +40,13 @@ test "the notice is in sight, and covers none of the game, on any visit in any p
   tab = open_game()
   for visit in visits {
     tab.set_storage_full(false)
-    player.load_sheet(tab, visit, [])
+    load_sheet(tab, visit, [])
     tab.set_storage_full(true)
     tab.press("g")
-    for (width, height) in player.promised_windows {
+    for (width, height) in promised_windows {
       tab.resize(width, height)
       expect tab.is_visible(warning) and not tab.overflows_horizontally(notice)
-      expect player.is_in_sight(tab.bounding_box(notice), width, height)
+      expect is_in_sight(tab.bounding_box(notice), width, height)
       expect not covers(tab, ".controls button, canvas, .masthead, .chosen, .symbols h2 small")
     }
   }
@@ -51,7 +55,7 @@ test "the notice is in sight, and covers none of the game, on any visit in any p
 test "no scrolling brings Roll or Catch under the notice, which can be dismissed" {
   set_time_limit(120s)
   tab = open_game()
-  (width, height) = each(player.promised_windows)
+  (width, height) = each(promised_windows)
   tab.resize(width, height)
   tab.set_storage_full(true)
   tab.press("g")

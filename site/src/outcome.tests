@@ -1,10 +1,15 @@
 import test_tabs { BoundingBox, BrowserTab, becomes_true, css, wait }
-import ./player { at_the_heart, at_the_letter, click_at, clock, color_of, open_game, ring_of, roll }
 import ./rules/ball { Aim }
 import ./rules/fortune { vision_of }
 import ./rules/vector { Vector }
 import ./rules/visit { Visit }
 import ./rules/visits { first_visits, second_visits }
+import ./testing/aims { at_the_heart, at_the_letter, out_of_turn, straight_across }
+import ./testing/model { ring_of }
+import ./testing/player { click_at, let_in, open_game, roll, set_aim }
+import ./testing/saves { give_seals, load_sheet }
+import ./testing/screen { clock, color_of }
+import ./testing/windows { promised_windows, usual_windows }
 
 with test_tabs
 
@@ -76,7 +81,7 @@ test "a symbol that's singed after the last chosen one still costs its seal, sav
 test "a clean reading that's over par earns two seals, and leads on from a later caller too" {
   set_time_limit(120s)
   tab = open_game()
-  player.let_in(tab, "The Farmer, 0 of 3 seals")
+  let_in(tab, "The Farmer, 0 of 3 seals")
   roll(tab, Aim { place: 191, turn: -70, push: 81 })
   roll(tab, Aim { place: 16, turn: -75, push: 47 })
   roll(tab, Aim { place: 178, turn: 19, push: 35 })
@@ -139,12 +144,12 @@ test "a finished reading can be saved as a picture, with room for each line" {
 test "two tabs that finish together each keep their seals" {
   set_time_limit(120s)
   (first, second) = (open_game(), open_game())
-  player.let_in(second, "The Farmer, 0 of 3 seals")
+  let_in(second, "The Farmer, 0 of 3 seals")
   for (one, other) in [
     (at_the_letter, Aim { place: 191, turn: -70, push: 81 }),
     (at_the_heart, Aim { place: 334, turn: 41, push: 92 }),
   ] {
-    player.set_aim(first, one)
+    set_aim(first, one)
     first.click("Roll")
     roll(second, other)
   }
@@ -159,7 +164,7 @@ fn overshoot(tab: BrowserTab, aims: [Aim]) {
   tab.focus("Roll")
   roll_was_at = tab.bounding_box("Roll")
   for aim in aims {
-    player.set_aim(tab, aim)
+    set_aim(tab, aim)
     tab.press_in("Roll", "enter")
     wait(11s)
   }
@@ -181,7 +186,7 @@ test "stray presses after the day's last roll leave the fortune where it is" {
   set_time_limit(4m)
   tab = open_game()
   tab.resize(each(1280, 390), 800)
-  overshoot(tab, List.filled(7, player.straight_across))
+  overshoot(tab, List.filled(7, straight_across))
   expect outcome(tab).first() == "The sun has gone 0 of 3 seals"
   expect tab.texts(css(".fortune b")) == [vision_of(:heart), vision_of(:coin)]
 }
@@ -190,11 +195,7 @@ data Ending { visit: Visit, rolls: List<Aim>, button: Text }
 
 const endings = [
   Ending { visit: first_visits[0], rolls: [at_the_letter, at_the_heart], button: "Next caller" },
-  Ending {
-    visit: first_visits[0],
-    rolls: List.filled(7, player.straight_across),
-    button: "Try again",
-  },
+  Ending { visit: first_visits[0], rolls: List.filled(7, straight_across), button: "Try again" },
   Ending {
     visit: second_visits[6],
     rolls: [
@@ -206,13 +207,13 @@ const endings = [
     ],
     button: "Make a wish of your own",
   },
-  Ending { visit: second_visits[0], rolls: player.out_of_turn, button: "Try again" },
+  Ending { visit: second_visits[0], rolls: out_of_turn, button: "Try again" },
 ]
 
 fn aim_last_roll(tab: BrowserTab, ending: Ending) {
   last = ending.rolls.size - 1
-  player.load_sheet(tab, ending.visit, ending.rolls[..last])
-  player.set_aim(tab, ending.rolls[last])
+  load_sheet(tab, ending.visit, ending.rolls[..last])
+  set_aim(tab, ending.rolls[last])
 }
 
 test "however a reading ends, its heading takes the focus, where no key but Tab does anything" {
@@ -259,7 +260,7 @@ test "no outcome's button lies where Roll or Catch was or will be, in any window
   for ending in endings {
     aim_last_roll(tab, ending)
     (rolls, catches) = (places_of(tab, "Roll"), places_of(tab, "Catch"))
-    player.load_sheet(tab, ending.visit, ending.rolls)
+    load_sheet(tab, ending.visit, ending.rolls)
     for i, button in places_of(tab, ending.button) {
       expect is_beside(button, rolls[i]) and is_beside(button, catches[i])
       expect not catches[i].overlaps(rolls[i])
@@ -270,7 +271,7 @@ test "no outcome's button lies where Roll or Catch was or will be, in any window
 test "however a reading ends, a late press on Catch meets no button in any promised window" {
   set_time_limit(4m)
   tab = open_game()
-  (width, height) = each(player.promised_windows)
+  (width, height) = each(promised_windows)
   tab.resize(width, height)
   for ending in endings {
     aim_last_roll(tab, ending)
@@ -284,7 +285,7 @@ test "however a reading ends, a late press on Catch meets no button in any promi
 }
 
 fn places_of(tab: BrowserTab, button: Str) -> List<BoundingBox> {
-  player.windows.map(((width, height)) => {
+  usual_windows.map(((width, height)) => {
     tab.resize(width, height)
     expect not tab.overflows_horizontally(button) and not tab.overflows_horizontally(css("html"))
     tab.bounding_box(button)
@@ -294,7 +295,7 @@ fn places_of(tab: BrowserTab, button: Str) -> List<BoundingBox> {
 test "a double click on a caller who's listed over Roll doesn't spend the first roll" {
   tab = open_game()
   tab.resize(390, 800)
-  player.give_seals(tab, first_visits)
+  give_seals(tab, first_visits)
   tab.click("Callers")
   list = css(".caller-list")
   (over, under) = (tab.bounding_box(list), tab.bounding_box(css(".controls .primary")))

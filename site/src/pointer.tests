@@ -1,7 +1,11 @@
 import random
 import test_tabs { BrowserTab, css, wait }
-import ./player { aim_shown, canvas, clock, open_game, pixel_of }
+import ./rules/vector { Vector }
 import ./rules/visits { first_visits }
+import ./testing/aims { at_the_heart, at_the_letter, straight_across }
+import ./testing/player { open_game, point, set_aim }
+import ./testing/saves { load_sheet }
+import ./testing/screen { aim_shown, canvas, clock, offer, pixel_of }
 
 with test_tabs
 
@@ -9,9 +13,9 @@ const opening_aim = "305 35 45"
 
 // Takes the ball to the bottom of the rim, and draws an arrow of 38 + 4.5 * 50 straight up.
 fn draw_arrow(tab: BrowserTab) {
-  player.point(tab, 0.0, 440.0)
+  point(tab, 0.0, 440.0)
   tab.pointer_down()
-  player.point(tab, 0.0, 107.0)
+  point(tab, 0.0, 107.0)
   expect aim_shown(tab) == "180 0 50" and tab.is_enabled("Roll")
 }
 
@@ -25,13 +29,13 @@ test "a drag from the rim places the ball, aims it and rolls it" {
 
 test "neither carrying the ball nor tapping the paper rolls it" {
   tab = open_game()
-  player.point(tab, -303.0, -212.0)
+  point(tab, -303.0, -212.0)
   tab.pointer_down()
-  player.point(tab, -370.0, 0.0)
+  point(tab, -370.0, 0.0)
   tab.pointer_up()
   expect aim_shown(tab) == "270 35 45" and tab.is_enabled("Roll")
 
-  player.point(tab, 28.0, 0.0)
+  point(tab, 28.0, 0.0)
   tab.pointer_down()
   tab.pointer_up()
   expect aim_shown(tab) == "270 0 80" and tab.is_enabled("Roll")
@@ -40,7 +44,7 @@ test "neither carrying the ball nor tapping the paper rolls it" {
 test "Escape calls off a drag, and so does letting go on the ball" {
   tab = open_game()
   draw_arrow(tab)
-  if each(true, false) { tab.press("escape") } else { player.point(tab, 0.0, 360.0) }
+  if each(true, false) { tab.press("escape") } else { point(tab, 0.0, 360.0) }
   tab.pointer_up()
   expect aim_shown(tab) == opening_aim and tab.is_enabled("Roll")
 }
@@ -48,10 +52,10 @@ test "Escape calls off a drag, and so does letting go on the ball" {
 test "a drag that's begun during a roll does nothing, even if it ends afterward" {
   tab = open_game()
   tab.click("Roll")
-  player.point(tab, 0.0, 0.0)
+  point(tab, 0.0, 0.0)
   tab.pointer_down()
   wait(11s)
-  player.point(tab, 100.0, 100.0)
+  point(tab, 100.0, 100.0)
   tab.pointer_up()
   expect aim_shown(tab) == opening_aim and tab.is_enabled("Roll")
 }
@@ -70,7 +74,7 @@ test "a key that aims takes over from a drag, which then neither aims nor rolls"
   tab = open_game()
   draw_arrow(tab)
   tab.press("w")
-  player.point(tab, 100.0, -100.0)
+  point(tab, 100.0, -100.0)
   tab.pointer_up()
   expect tab.is_enabled("Roll") and clock(tab) == "9 a.m. 7 rolls left"
   expect aim_shown(tab) == "180 0 51"
@@ -98,7 +102,7 @@ test "an interrupted touch doesn't roll" {
 test "a tap on the ball that slips toward the middle doesn't roll it, on a phone" {
   tab = open_game()
   tab.resize(360, 740)
-  player.set_aim(tab, player.straight_across)
+  set_aim(tab, straight_across)
   edge = pixel_of(tab, Vector { x: -333.0 })
   tab.finger_down(canvas, edge.x, edge.y)
   tab.finger_move(canvas, edge.x + 8.0, edge.y)
@@ -113,7 +117,7 @@ fn is_untouched(tab: BrowserTab) -> Bool {
 test "a pinch on the paper rolls nothing, and leaves the aim and the offer" {
   tab = open_game()
   tab.resize(390, 800)
-  player.load_sheet(tab, first_visits[0], [player.at_the_letter, player.at_the_heart])
+  load_sheet(tab, first_visits[0], [at_the_letter, at_the_heart])
   tab.tap("Next caller")
   wait(1s)
   tab.finger_down(canvas, 163.0, 183.0)
@@ -122,7 +126,7 @@ test "a pinch on the paper rolls nothing, and leaves the aim and the offer" {
   tab.finger_move(canvas, 258.0, 183.0, finger: 2)
   for finger in each([1, 2], [2, 1]) { tab.finger_up(finger: finger) }
   expect is_untouched(tab)
-  tab.tap(player.offer)
+  tab.tap(offer)
   expect tab.texts(css(".outcome h2")) == ["A perfect reading 3 of 3 seals"]
 }
 

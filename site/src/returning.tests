@@ -1,9 +1,9 @@
 // Back and Forward, which bring up a page that the browser has kept just as it was left.
 import random
 import test_tabs { BrowserTab, css, wait }
-import ./player {
-  Move, at_the_heart, at_the_letter, clock, make_move, offer, open_game, roll, warmed,
-}
+import ./testing/aims { at_the_heart, at_the_letter, straight_across }
+import ./testing/player { Move, make_move, open_game, roll, roll_all, roll_and_catch, set_aim }
+import ./testing/screen { clock, offer, open_visits, warmed }
 
 with test_tabs
 
@@ -62,7 +62,7 @@ test "Back shows the offer that a later page made, and Forward shows that it was
 
 test "Back finishes a roll that was under way, and leaves nothing to catch" {
   tab = open_game()
-  player.set_aim(tab, at_the_letter)
+  set_aim(tab, at_the_letter)
   tab.click("Roll")
   wait(500ms)
   open_again(tab)
@@ -118,9 +118,9 @@ test "after any moves that couldn't be saved, Back keeps the page's sheet and it
   set_time_limit(4m)
   tab = open_game()
   var rng = random.new(each(1, 2))
-  roll(tab, player.straight_across)
+  roll(tab, straight_across)
   tab.set_storage_full(true)
-  player.roll_and_catch(tab, at_the_letter, 500ms)
+  roll_and_catch(tab, at_the_letter, 500ms)
   for move in Move.all {
     make_move(tab, move, edit rng)
     words = tab.screen()
@@ -134,7 +134,7 @@ test "Back finishes a winning roll, and saves its seals" {
   set_time_limit(120s)
   tab = open_game()
   roll(tab, at_the_letter)
-  player.set_aim(tab, at_the_heart)
+  set_aim(tab, at_the_heart)
 
   // The page in between can't find this roll in storage, so it won't save the seals itself.
   tab.set_storage_full(true)
@@ -143,17 +143,17 @@ test "Back finishes a winning roll, and saves its seals" {
   tab.visit("/elsewhere")
   tab.back()
   expect shows_the_win(tab)
-  expect player.open_visits(open_game())[0] == "The Postmistress, 3 of 3 seals"
+  expect open_visits(open_game())[0] == "The Postmistress, 3 of 3 seals"
 }
 
 test "a sheet that couldn't be saved gives way to one that a later page did save" {
   set_time_limit(120s)
   tab = open_game()
   tab.set_storage_full(true)
-  roll(tab, player.straight_across)
+  roll(tab, straight_across)
   tab.set_storage_full(false)
   open_again(tab)
-  player.roll_all(tab, [at_the_letter, at_the_heart])
+  roll_all(tab, [at_the_letter, at_the_heart])
   back_twice(tab)
   expect shows_the_win(tab)
   tab.click("Next caller")

@@ -1,5 +1,7 @@
 import test_tabs
-import ./player { at_the_letter, clock, open_game, roll }
+import ./testing/aims { at_the_letter }
+import ./testing/player { open_game, roll }
+import ./testing/screen { clock }
 
 with test_tabs
 

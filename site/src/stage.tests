@@ -1,11 +1,11 @@
 import test_tabs { BrowserTab, css, wait }
-import ./player {
-  at_the_heart, at_the_letter, clock, color_of, open_game, reading_after, ring_of, roll, set_aim,
-  straight_across,
-}
 import ./rules/ball { Aim }
 import ./rules/vector { Vector }
 import ./rules/visits { first_visits }
+import ./testing/aims { at_the_heart, at_the_letter, straight_across }
+import ./testing/model { reading_after, ring_of }
+import ./testing/player { open_game, roll, set_aim }
+import ./testing/screen { canvas, clock, color_of, pixel_of, warmed }
 
 with test_tabs
 
@@ -54,7 +54,7 @@ test "resizing the window during a roll doesn't change what it burns" {
 
   wait(9s)
   expect tab.texts(css(".outcome h2")) == ["A perfect reading 3 of 3 seals"]
-  expect player.warmed(tab) == ["Letter singed", "Heart singed", "Crown 93°"]
+  expect warmed(tab) == ["Letter singed", "Heart singed", "Crown 93°"]
   expect tab.texts(css(".fortune li, .advice")) == [
     "I see a letter in a hand you know.",
     "The letter tells of a love that asks for nothing.",
@@ -214,10 +214,10 @@ test "a name on the paper is as large on a phone as on a desktop" {
 
 // How many pixels of the screen the blue name under this ring spans.
 fn name_width(tab: BrowserTab, center: Vector) -> Int {
-  size = 12_000.0 / tab.bounding_box(player.canvas).width
-  middle = player.pixel_of(tab, center + Vector { y: 52.0 + size / 2.0 })
+  size = 12_000.0 / tab.bounding_box(canvas).width
+  middle = pixel_of(tab, center + Vector { y: 52.0 + size / 2.0 })
   inked = List.filled_by(50, x => x).filter(x => {
-    [0.0, 3.0].any(y => tab.color_at(player.canvas, middle.x + F64(x - 25), middle.y + y).r < 150)
+    [0.0, 3.0].any(y => tab.color_at(canvas, middle.x + F64(x - 25), middle.y + y).r < 150)
   })
 
   (inked.last() else 0) - (inked.first() else 0)

@@ -1,8 +1,11 @@
 // The Postmistress's second visit, played in and out of its order.
 import test_tabs { BrowserTab, becomes_true, css, wait }
-import ./player { in_order, offer, open_second_visit, out_of_turn, roll, roll_all, tells, warmed }
 import ./rules/ball { Aim }
 import ./rules/visits { second_visits }
+import ./testing/aims { at_the_heart, in_order, out_of_turn, with_the_crown }
+import ./testing/player { open_game, open_second_visit, point, roll, roll_all, set_aim }
+import ./testing/saves { load_sheet }
+import ./testing/screen { offer, open_visits, reply, tells, warmed }
 
 with test_tabs
 
@@ -15,7 +18,7 @@ fn outcome(tab: BrowserTab) -> List<Text> {
 // Makes the rolls, and returns the crystal's warning before each, or "" where it had none.
 fn warnings_before(tab: BrowserTab, aims: [Aim]) -> List<Text> {
   aims.map(aim => {
-    player.set_aim(tab, aim)
+    set_aim(tab, aim)
     warning = tab.texts(css(".foreseen strong")).join("")
     roll(tab, aim)
     warning
@@ -39,7 +42,7 @@ test "the symbols fall due one by one, and one that's warmed to exactly 451° br
     and tells(tab, [:letter, :ship, :heart])
   expect warmed(tab)
     == ["1st Letter singed", "2nd Ship singed", "3rd Heart singed", "Coin 90°", "Crown 93°"]
-  expect player.reply(tab).starts_with("“The letter, the ship, and then him.")
+  expect reply(tab).starts_with("“The letter, the ship, and then him.")
 }
 
 test "a slip within one roll earns no seal, though every symbol is singed, and stays so" {
@@ -50,7 +53,7 @@ test "a slip within one roll earns no seal, though every symbol is singed, and s
   expect outcome(tab)
     == ["Told out of turn 0 of 3 seals", "The Heart came before the Ship.", "Try again"]
   expect tells(tab, [:letter, :heart, :ship]) and tab.texts(css(".advice")) == ["Pack light."]
-  expect player.reply(tab).starts_with("“Oh dear, that's been badly sorted.")
+  expect reply(tab).starts_with("“Oh dear, that's been badly sorted.")
 
   words = tab.screen()
   tab.reload()
@@ -60,7 +63,7 @@ test "a slip within one roll earns no seal, though every symbol is singed, and s
   tab.click(offer)
   expect tab.screen() == words
 
-  visits = player.open_visits(tab)
+  visits = open_visits(tab)
   expect visits[0] == "The Postmistress, 2 of 3 seals"
   expect visits[7..] == ["The Postmistress, second visit, 0 of 3 seals"]
 }
@@ -68,10 +71,10 @@ test "a slip within one roll earns no seal, though every symbol is singed, and s
 test "another symbol in the midst of the order costs only the second seal" {
   set_time_limit(120s)
   tab = open_second_visit()
-  expect warnings_before(tab, player.with_the_crown) == ["", "", "", ""]
+  expect warnings_before(tab, with_the_crown) == ["", "", "", ""]
   expect outcome(tab)[0] == "A mixed blessing 2 of 3 seals"
   expect tells(tab, [:letter, :crown, :ship, :heart])
-  expect player.reply(tab).starts_with("“A few more stops than I'd have liked,")
+  expect reply(tab).starts_with("“A few more stops than I'd have liked,")
 }
 
 test "the crystal warns just before the roll that slips, and then nothing rolls the ball" {
@@ -84,9 +87,9 @@ test "the crystal warns just before the roll that slips, and then nothing rolls 
 
   (words, saved) = (tab.screen(), tab.stored(:session, "burning-glass.sitting"))
   tab.press("g")
-  player.point(tab, 0.0, 440.0)
+  point(tab, 0.0, 440.0)
   tab.pointer_down()
-  player.point(tab, 0.0, 107.0)
+  point(tab, 0.0, 107.0)
   tab.pointer_up()
   wait(11s)
   expect tab.screen() == words and tab.stored(:session, "burning-glass.sitting") == saved
@@ -94,7 +97,7 @@ test "the crystal warns just before the roll that slips, and then nothing rolls 
 
 test "a slip can end the reading on the first roll, once that has played out" {
   tab = open_second_visit()
-  player.set_aim(tab, player.at_the_heart)
+  set_aim(tab, at_the_heart)
   tab.click("Roll")
   expect becomes_true(10s, () => chosen(tab)[2] == "3rd Heart singed")
   expect tab.is_disabled("Roll") and tab.count(css(".due, .outcome")) == 0
@@ -105,20 +108,20 @@ test "a slip can end the reading on the first roll, once that has played out" {
 
 test "a slip on the seventh roll is told out of turn, and seven rolls without one aren't" {
   tab = open_second_visit()
-  player.load_sheet(tab, second_visits[0], List.filled(7, Aim { place: 346, turn: 14, push: 92 }))
+  load_sheet(tab, second_visits[0], List.filled(7, Aim { place: 346, turn: 14, push: 92 }))
   expect outcome(tab)[..2] == ["Told out of turn 0 of 3 seals", "The Ship came before the Letter."]
-  player.load_sheet(tab, second_visits[0], List.filled(7, Aim { place: 25, turn: -20, push: 87 }))
+  load_sheet(tab, second_visits[0], List.filled(7, Aim { place: 25, turn: -20, push: 87 }))
   expect outcome(tab)[..2] == [
     "The sun has gone 0 of 3 seals",
     "The day ended with the Ship and the Heart still to singe.",
   ]
-  expect player.reply(tab).starts_with("“Oh dear, that's been badly sorted.")
+  expect reply(tab).starts_with("“Oh dear, that's been badly sorted.")
 }
 
 test "the crystal warns of a slip in the last tick that it sees, and not of one in the next" {
-  tab = player.open_game()
-  player.load_sheet(tab, second_visits[6], [])
-  player.set_aim(tab, Aim { place: 69, turn: 32, push: 18 })
+  tab = open_game()
+  load_sheet(tab, second_visits[6], [])
+  set_aim(tab, Aim { place: 69, turn: 32, push: 18 })
   expect tab.texts(css(".foreseen strong"))
     == ["Out of turn: the Ship would come before the Hourglass."]
   expect warnings_before(tab, [Aim { place: 65, turn: 19, push: 18 }]) == [""]

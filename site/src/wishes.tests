@@ -1,6 +1,8 @@
 import test_tabs { BrowserTab, css }
-import ./player { open_game }
 import ./rules/ball { Aim }
+import ./rules/symbol { Symbol }
+import ./testing/player { open_game, roll }
+import ./testing/screen { reply }
 
 with test_tabs
 
@@ -96,10 +98,10 @@ test "a slip ends a wish of your own too, and nobody replies" {
   tab = open_game()
   tab.store(:session, "burning-glass.sitting", saved_wish)
   tab.reload()
-  player.roll(tab, Aim { place: 51, turn: 40, push: 40 })
+  roll(tab, Aim { place: 51, turn: 40, push: 40 })
   expect tab.texts(css(".outcome h2, .outcome p, .outcome button"))
     == ["Told out of turn 0 of 3 seals", "The Key came before the Cup.", "Try again"]
-  expect player.reply(tab) == ""
+  expect reply(tab) == ""
 }
 
 test "a saved order that names a symbol twice is left" {

@@ -1,9 +1,12 @@
 import test_tabs { BrowserTab, becomes_true }
-import ../player { open_game, reading_after, ring_of, roll }
 import ../rules/ball { Aim }
 import ../rules/sitting { Roll, replay }
 import ../rules/visit { yourself }
 import ../rules/visits { second_visits }
+import ../testing/aims { with_the_crown }
+import ../testing/model { reading_after, ring_of }
+import ../testing/player { open_game, roll }
+import ../testing/saves { load_sheet }
 import ./png { Picture }
 
 with test_tabs
@@ -80,7 +83,7 @@ fn has_a_panel_at(picture: Picture, row: F64) -> Bool {
 test "the saved picture has the reply that was earned, on a panel below the advice" {
   set_time_limit(120s)
   tab = open_game()
-  player.load_sheet(tab, second_visits[0], player.with_the_crown)
+  load_sheet(tab, second_visits[0], with_the_crown)
   picture = save(tab)
   expect [6.1, 7.8, 8.8, 11.0].map(row => has_a_panel_at(picture, row))
     == [false, true, true, false]
@@ -88,7 +91,7 @@ test "the saved picture has the reply that was earned, on a panel below the advi
   // The name, four sentences and the advice come first. Widths can't tell her replies apart.
   widths = writing_widths(picture)
   expect widths.size == 9 and widths[6] > widths[7] > widths[5]
-  reading = replay(second_visits[0], player.with_the_crown.map(Roll.new))
+  reading = replay(second_visits[0], with_the_crown.map(Roll.new))
   expect reply_rows(reading, second_visits[0]).join(" ")
     == "“A few more stops than I'd have liked, but I'm delivered to the right address.”"
 
@@ -99,7 +102,7 @@ test "the saved picture has the reply that was earned, on a panel below the advi
 test "a picture of your own sheet has no reply, and no room for one" {
   set_time_limit(120s)
   tab = open_game()
-  player.load_sheet(tab, yourself([:cup, :key], 7, true), [Aim { place: 51, turn: 40, push: 40 }])
+  load_sheet(tab, yourself([:cup, :key], 7, true), [Aim { place: 51, turn: 40, push: 40 }])
   picture = save(tab)
   expect writing_widths(picture).size == 4 and picture.height == 1500 + 6 * 63
 }

@@ -1,7 +1,9 @@
 import test_tabs { wait }
-import ../player { color_of, open_game, set_aim, straight_across }
 import ../rules/reading { Reading }
 import ../rules/visits { first_visits }
+import ../testing/aims { straight_across }
+import ../testing/player { open_game, set_aim }
+import ../testing/screen { color_of }
 
 with test_tabs
 

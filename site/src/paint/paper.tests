@@ -1,9 +1,12 @@
 import random
 import test_tabs { BrowserTab, wait }
-import ../player { color_of, open_game, reading_after, roll, set_aim, straight_across }
 import ../rules/ball { Aim }
 import ../rules/reading { Reading }
 import ../rules/visits { first_visits }
+import ../testing/aims { any_aim, straight_across }
+import ../testing/model { reading_after }
+import ../testing/player { let_in, open_game, roll, set_aim }
+import ../testing/screen { color_of }
 
 with test_tabs
 
@@ -130,14 +133,12 @@ fn play(tab: BrowserTab, edit reading: Reading, aim: Aim) -> Roll {
 test "random rolls char the paper where they linger, and only where their hour's sun fell" {
   set_time_limit(4m)
   (one, other) = (open_game(), open_game())
-  for tab in [one, other] { player.let_in(tab, "The Fortune Teller, 0 of 3 seals") }
+  for tab in [one, other] { let_in(tab, "The Fortune Teller, 0 of 3 seals") }
 
   var readings = List.filled(2, first_visits[6].deal.lay_out())
   var rng = random.new(1), rolls = List<Roll>(), seen = List<Vector>(), darkened = 0, charred = 0
   for _ in 0..5 {
-    for i, tab in [one, other] {
-      rolls.push(play(tab, edit readings[i], player.any_aim(edit rng)))
-    }
+    for i, tab in [one, other] { rolls.push(play(tab, edit readings[i], any_aim(edit rng))) }
 
     // This lets the smoke clear.
     wait(3s)

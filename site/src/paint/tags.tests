@@ -1,8 +1,12 @@
 import test_tabs { BrowserTab, TestColor, wait }
-import ../player { color_of, in_order, open_second_visit, ring_of, roll, set_aim, straight_across }
 import ../rules/aiming { arrow_tip, pointed_at }
 import ../rules/ball { Aim }
 import ../rules/visits { first_visits, second_visits }
+import ../testing/aims { at_the_heart, at_the_letter, in_order, out_of_turn, straight_across }
+import ../testing/model { ring_of }
+import ../testing/player { open_second_visit, roll, set_aim }
+import ../testing/saves { load_sheet }
+import ../testing/screen { color_of }
 
 with test_tabs
 
@@ -30,7 +34,7 @@ test "the chosen symbols have tags, which outlast singeing, and only the one tha
   set_aim(tab, Aim { place: 60, turn: -61, push: 61 })
   expect tagged(tab, red_ground) == [:ship] and tagged(tab, cream_ground) == [:letter, :heart]
 
-  player.load_sheet(tab, first_visits[0], [])
+  load_sheet(tab, first_visits[0], [])
   expect tagged(tab, red_ground).is_empty() and tagged(tab, cream_ground).is_empty()
 }
 
@@ -42,18 +46,18 @@ fn crossed_out(tab: BrowserTab) -> List<Symbol> {
 test "the paper warns of just the symbol that the crystal sees out of turn" {
   set_time_limit(120s)
   tab = open_second_visit()
-  set_aim(tab, player.at_the_letter)
+  set_aim(tab, at_the_letter)
   expect crossed_out(tab).is_empty()
-  set_aim(tab, player.at_the_heart)
+  set_aim(tab, at_the_heart)
   expect crossed_out(tab) == [:heart]
 
   // This roll singes the Heart and then the Ship.
-  player.load_sheet(tab, second_visits[0], in_order[..2])
-  set_aim(tab, player.out_of_turn[2])
+  load_sheet(tab, second_visits[0], in_order[..2])
+  set_aim(tab, out_of_turn[2])
   expect crossed_out(tab) == [:heart]
 
-  player.load_sheet(tab, first_visits[0], [])
-  set_aim(tab, player.at_the_heart)
+  load_sheet(tab, first_visits[0], [])
+  set_aim(tab, at_the_heart)
   expect crossed_out(tab).is_empty()
 }
 
