@@ -4,7 +4,7 @@ import ../rules/ball { Aim }
 import ../rules/reading { Reading }
 import ../rules/visits { first_visits }
 import ../testing/aims { any_aim, straight_across }
-import ../testing/model { reading_after }
+import ../testing/model { play, reading_after }
 import ../testing/player { let_in, open_game, roll, set_aim }
 import ../testing/screen { color_of }
 
@@ -81,21 +81,21 @@ test "a slow blot doesn't spread into a shadow, and a fast line doesn't cross it
 }
 
 // One roll's marks, and the reading as it was before them, which has their sun.
-data Roll { before: Reading, marks: List<Mark> }
+data Trail { before: Reading, marks: List<Mark> }
 
 // A pixel at the very edge of the light is partly in it, so this looks all round the point.
-fn Roll.lights(self, point: Vector) -> Bool {
+fn Trail.lights(self, point: Vector) -> Bool {
   around(point, 2.5).any(near => {
     near.length() <= 410.0 and not @before.sun().is_hidden_from(near, @before.ornaments)
   })
 }
 
-fn Roll.could_darken(self, point: Vector) -> Bool {
+fn Trail.could_darken(self, point: Vector) -> Bool {
   @lights(point) and @marks.any(mark => mark.at.distance_to(point) < 16.0)
 }
 
 // Some of the places where the focus lingered, clear of any shadow's edge and of the gauges.
-fn Roll.slow_spots(self) -> List<Vector> {
+fn Trail.slow_spots(self) -> List<Vector> {
   spots = @marks.filter(mark => mark.heat >= 16).map(mark => mark.at)
   spots.chunks(8).map(run => run[0]).filter(spot => {
     around(spot, 2.5).all(near => not @before.sun().is_hidden_from(near, @before.ornaments))
@@ -109,25 +109,24 @@ fn around(point: Vector, radius: F64) -> List<Vector> {
 
 // Points just beside a mark that no roll's light reached. The tabs' gauges differ, so none is near
 // a ring.
-fn unlit_points(rolls: [Roll]) -> List<Vector> {
-  beside = rolls.flat_map(its => {
-    its.marks.flat_map(mark => around(mark.at, 4.5)).filter(point => not its.lights(point))
+fn unlit_points(trails: [Trail]) -> List<Vector> {
+  beside = trails.flat_map(trail => {
+    trail.marks.flat_map(mark => around(mark.at, 4.5)).filter(point => not trail.lights(point))
   })
 
   beside.filter(point => {
-    rolls[0].before.sheet.rings.all((_, ring) => ring.center.distance_to(point) > 70.0)
-      and not rolls.any(its => its.could_darken(point))
+    trails[0].before.sheet.rings.all((_, ring) => ring.center.distance_to(point) > 70.0)
+      and not trails.any(trail => trail.could_darken(point))
   })
 }
 
 // Makes a roll both on the page and in `reading`.
-fn play(tab: BrowserTab, edit reading: Reading, aim: Aim) -> Roll {
+fn leave_trail(tab: BrowserTab, edit reading: Reading, aim: Aim) -> Trail {
   roll(tab, aim)
   set_aim(tab, straight_across)
   before = copy reading
-  reading.roll(aim)
-  while reading.is_rolling() { reading.tick() }
-  Roll { marks: reading.sheet.marks[before.sheet.marks.size..], before }
+  play(edit reading, aim)
+  Trail { marks: reading.sheet.marks[before.sheet.marks.size..], before }
 }
 
 test "random rolls char the paper where they linger, and only where their hour's sun fell" {
@@ -136,17 +135,19 @@ test "random rolls char the paper where they linger, and only where their hour's
   for tab in [one, other] { let_in(tab, "The Fortune Teller, 0 of 3 seals") }
 
   var readings = List.filled(2, first_visits[6].deal.lay_out())
-  var rng = random.new(1), rolls = List<Roll>(), seen = List<Vector>(), darkened = 0, charred = 0
+  var rng = random.new(1), trails = List<Trail>(), seen = List<Vector>(), darkened = 0, charred = 0
   for _ in 0..5 {
-    for i, tab in [one, other] { rolls.push(play(tab, edit readings[i], any_aim(edit rng))) }
+    for i, tab in [one, other] {
+      trails.push(leave_trail(tab, edit readings[i], any_aim(edit rng)))
+    }
 
     // This lets the smoke clear.
     wait(3s)
-    points = unlit_points(rolls)
+    points = unlit_points(trails)
     darkened += points.count(point => darkening(one, other, point).abs() > 2)
     seen.extend(points)
     for i, tab in [one, other] {
-      spots = rolls[rolls.size - 2 + i].slow_spots()
+      spots = trails[trails.size - 2 + i].slow_spots()
       expect spots.all(spot => color_of(tab, spot).r < 120)
       charred += spots.size
     }

@@ -1,3 +1,5 @@
+import ../testing/aims { at_the_heart, at_the_letter }
+import ../testing/model { reading_after }
 import ./visits { first_visits }
 
 test "what's foreseen is how the real roll begins" (aim: Aim) {
@@ -12,10 +14,7 @@ test "what's foreseen is how the real roll begins" (aim: Aim) {
 }
 
 test "a symbol that's singed already isn't foreseen again" {
-  var reading = first_visits[0].deal.lay_out()
-  reading.roll(Aim { place: 331, turn: 32, push: 20 })
-  while reading.is_rolling() { reading.tick() }
-  forecast = foresee(reading, Aim { place: 289, turn: -16, push: 83 }, 11)
+  forecast = foresee(reading_after([at_the_letter]), at_the_heart, 11)
   expect forecast.singes == [:heart] and forecast.is_whole
 }
 

@@ -1,3 +1,5 @@
+import ../testing/aims { at_the_heart, at_the_letter }
+import ../testing/model { let_settle, play, play_and_catch }
 import ./deal { Deal }
 import ./order { Slip }
 import ./sheet { Ring }
@@ -22,17 +24,12 @@ fn bell_shading(point: Vector) -> Ornament {
   Ornament { shape: :bell, at_noon: point - drift }
 }
 
-fn play(edit reading: Reading, aim: Aim) {
-  reading.roll(aim)
-  while reading.is_rolling() { reading.tick() }
-}
-
 test "a symbol where the focus turns is singed, and the reading ends once the ball settles" {
   var reading = with_heart_at(top_of_swing)
   reading.roll(straight_up)
   for _ in 0..240 { reading.tick() }
   expect reading.sheet.singed == [:heart] and not reading.is_over() and reading.hour() == 9
-  while reading.is_rolling() { reading.tick() }
+  let_settle(edit reading)
   expect reading.is_over() and not reading.can_roll() and reading.hour() == 10
 }
 
@@ -86,9 +83,9 @@ test "no mark is ever made in a shadow or off the paper" (aim: Aim) {
 
 test "a reading goes on until the last chosen symbol is singed, and then takes no more rolls" {
   var reading = first_visits[0].deal.lay_out()
-  play(edit reading, Aim { place: 331, turn: 32, push: 20 })
+  play(edit reading, at_the_letter)
   expect reading.sheet.missing() == [:heart] and reading.can_roll()
-  play(edit reading, Aim { place: 289, turn: -16, push: 83 })
+  play(edit reading, at_the_heart)
   reading.roll(straight_up)
   expect reading.is_over() and not reading.is_rolling() and reading.rolls_done == 2
 }
@@ -113,28 +110,22 @@ fn letter_then_heart() -> Reading { Deal { ..first_visits[0].deal, is_ordered: t
 test "the symbols fall due one by one, however warm a later one is" {
   var reading = letter_then_heart()
   expect reading.due() == :letter and first_visits[0].deal.lay_out().due() is none
-  play(edit reading, Aim { place: 331, turn: 32, push: 20 })
+  play(edit reading, at_the_letter)
   expect reading.due() == :heart and reading.sheet.heat(:heart) == 119 and reading.can_roll()
-  play(edit reading, Aim { place: 289, turn: -16, push: 83 })
+  play(edit reading, at_the_heart)
   expect reading.due() is none and reading.is_over() and reading.sheet.slip() is none
 }
 
 test "a roll that slips plays out, and is the last" {
   var reading = letter_then_heart()
-  reading.roll(Aim { place: 289, turn: -16, push: 83 })
+  reading.roll(at_the_heart)
   while reading.is_rolling() and reading.sheet.singed.is_empty() { reading.tick() }
   expect reading.sheet.slip() == Slip { early: :heart, due: :letter } and reading.due() is none
   expect reading.is_rolling() and not reading.is_over()
 
-  while reading.is_rolling() { reading.tick() }
+  let_settle(edit reading)
   reading.roll(straight_up)
   expect reading.is_over() and not reading.is_rolling() and reading.rolls_done == 1
-}
-
-fn play_and_catch(edit reading: Reading, aim: Aim, ticks: Int) {
-  reading.roll(aim)
-  for _ in 0..ticks { reading.tick() }
-  reading.catch_ball()
 }
 
 test "a roll that's caught at any tick keeps its line so far, and is spent once" (aim: Aim) {
@@ -167,7 +158,7 @@ test "the line of the next roll isn't joined to where the ball was caught" {
 test "a catch ends the reading after the last chosen symbol, a slip or the seventh roll" {
   var won = with_heart_at(top_of_swing), slipped = letter_then_heart()
   play_and_catch(edit won, straight_up, 240)
-  play_and_catch(edit slipped, Aim { place: 289, turn: -16, push: 83 }, 720)
+  play_and_catch(edit slipped, at_the_heart, 720)
   expect won.is_over() and slipped.is_over() and slipped.sheet.slip() is not none
 
   var spent = with_heart_at(out_of_the_way)

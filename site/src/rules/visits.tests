@@ -1,9 +1,21 @@
+import ../testing/model { reading_after }
 import ./ball { Aim }
 import ./sitting { Roll, Sitting, replay }
 import ./visit { Verdict }
 
+// For each first visit, some rolls that earn all three seals. A search found them.
+const first_solutions: List<List<(Int, Int, Int)>> = [
+  [(331, 32, 20), (289, -16, 83)],
+  [(123, -16, 71), (306, 38, 67)],
+  [(191, -70, 81), (334, 41, 92)],
+  [(26, -20, 88), (326, 84, 87), (114, 33, 73)],
+  [(179, 47, 97), (243, 10, 62), (283, -38, 93)],
+  [(194, -25, 61), (40, 20, 100), (28, -27, 4)],
+  [(208, -26, 54), (185, 52, 89), (281, -15, 37)],
+]
+
 // For each second visit, some rolls that earn all three seals. A search found them.
-const solutions: List<List<(Int, Int, Int)>> = [
+const second_solutions: List<List<(Int, Int, Int)>> = [
   [(331, 32, 20), (55, -38, 41), (300, 76, 83), (87, -12, 44)],
   [(41, 25, 58), (134, -39, 62), (48, 17, 28)],
   [(16, -75, 47), (107, -16, 59), (180, 51, 24)],
@@ -13,10 +25,19 @@ const solutions: List<List<(Int, Int, Int)>> = [
   [(65, 84, 56), (165, -51, 46), (110, -42, 78), (70, 75, 38), (80, 49, 17)],
 ]
 
+fn as_aims(solution: [(Int, Int, Int)]) -> List<Aim> {
+  solution.map(((place, turn, push)) => Aim { place, turn, push })
+}
+
+test "every first visit's three seals can be won" {
+  for i, visit in first_visits {
+    expect visit.judge(reading_after(as_aims(first_solutions[i]), visit: visit)).seals() == 3
+  }
+}
+
 test "every second visit's three seals can be won, by just the symbols that it asks for" {
   for i, visit in second_visits {
-    reading =
-      replay(visit, solutions[i].map(((place, turn, push)) => Roll(Aim { place, turn, push })))
+    reading = replay(visit, as_aims(second_solutions[i]).map(Roll.new))
     expect visit.judge(reading).seals() == 3 and reading.sheet.singed == visit.deal.chosen
   }
 }
