@@ -1,5 +1,5 @@
 // Catching the ball, and what becomes of the roll and the reading.
-import test_tabs { BrowserTab, css, wait }
+import test_tabs { css, wait }
 import ./rules/ball { Aim }
 import ./rules/visits { first_visits }
 import ./testing/aims { at_the_heart, at_the_letter, out_of_turn }
@@ -7,12 +7,12 @@ import ./testing/model { reading_after }
 import ./testing/player {
   click_at, open_game, open_second_visit, roll, roll_all, roll_and_catch, set_aim,
 }
-import ./testing/saves { load_sheet }
-import ./testing/screen { aim_shown, clock, color_of, offer, open_visits, reply, tells, warmed }
+import ./testing/saves { load_sheet, stored_sheets }
+import ./testing/screen {
+  aim_shown, clock, color_of, offer, open_visits, outcome, reply, tells, warmed,
+}
 
 with test_tabs
-
-fn outcome(tab: BrowserTab) -> List<Text> { tab.texts(css(".outcome h2, .outcome p")) }
 
 test "a caught roll is spent at once, keeps what it has burned, and can be followed by another" {
   tab = open_game()
@@ -63,12 +63,29 @@ test "the line stops where the focus was, and the ball goes back to the rim" {
 const past_the_crown = Aim { place: 68, turn: 60, push: 98 }
 const on_to_the_crown = Aim { place: 211, turn: -42, push: 63 }
 
+// How those two rolls end if the second is caught in time, and if it isn't.
+const crown_spared: List<Text> = [
+  "A perfect reading 3 of 3 seals",
+  "Singed every chosen symbol",
+  "Spared all the rest",
+  "Took 2 rolls, and par is 2",
+  "Next caller",
+]
+
+const crown_singed: List<Text> = [
+  "A mixed blessing 2 of 3 seals",
+  "Singed every chosen symbol",
+  "Didn't spare the Crown",
+  "Took 2 rolls, and par is 2",
+  "Next caller",
+]
+
 test "a catch after the last chosen symbol spares the Crown, and its three seals are saved" {
   set_time_limit(120s)
   tab = open_game()
   roll(tab, past_the_crown)
   roll_and_catch(tab, on_to_the_crown, 3s)
-  expect outcome(tab) == ["A perfect reading 3 of 3 seals"] and tells(tab, [:heart, :letter])
+  expect outcome(tab) == crown_spared and tells(tab, [:heart, :letter])
   expect warmed(tab) == ["Letter singed", "Heart singed", "Ship 119°", "Crown 133°"]
   expect tab.is_focused(css(".outcome h2"))
   expect open_visits(tab)[0] == "The Postmistress, 3 of 3 seals"
@@ -87,10 +104,7 @@ test "stray presses on Catch leave the fortune where it is, whether or not they 
   tab = open_game()
   (width, height) = each((1280, 800), (390, 800), (844, 390))
   tab.resize(width, height)
-  for (time, heading) in [
-    (3s, "A perfect reading 3 of 3 seals"),
-    (11s, "A mixed blessing 2 of 3 seals"),
-  ] {
+  for (time, ending) in [(3s, crown_spared), (11s, crown_singed)] {
     load_sheet(tab, first_visits[0], [past_the_crown])
     set_aim(tab, on_to_the_crown)
     tab.click("Roll")
@@ -101,7 +115,7 @@ test "stray presses on Catch leave the fortune where it is, whether or not they 
       wait(1s)
     }
 
-    expect outcome(tab) == [heading] and tab.downloads().is_empty()
+    expect outcome(tab) == ending and tab.downloads().is_empty()
   }
 }
 
@@ -112,7 +126,7 @@ test "left alone, that roll singes the Crown, as the crystal says it will" {
   set_aim(tab, on_to_the_crown)
   expect tab.has_text(css(".foreseen"), "with the Letter and the Crown singed.")
   roll(tab, on_to_the_crown)
-  expect outcome(tab) == ["A mixed blessing 2 of 3 seals"] and tells(tab, [:heart, :letter, :crown])
+  expect outcome(tab) == crown_singed and tells(tab, [:heart, :letter, :crown])
 }
 
 test "a catch heads off a slip that the crystal warned of" {
@@ -131,7 +145,8 @@ test "a catch after a slip ends the reading at once, and doesn't take the slip b
   tab = open_second_visit()
   roll_all(tab, out_of_turn[..2])
   roll_and_catch(tab, out_of_turn[2], 3s)
-  expect outcome(tab) == ["Told out of turn 0 of 3 seals", "The Heart came before the Ship."]
+  expect outcome(tab)
+    == ["Told out of turn 0 of 3 seals", "The Heart came before the Ship.", "Try again"]
   expect tells(tab, [:letter, :heart]) and tab.texts(css(".advice")) == ["Say it first."]
   expect tab.texts(css(".chosen li"))[1] == "2nd Ship 0°"
 }
@@ -156,6 +171,7 @@ test "each roll has its hour, and a day of rolls that are caught at once tells n
   expect outcome(tab) == [
     "The sun has gone 0 of 3 seals",
     "The day ended with the Letter and the Heart still to singe.",
+    "Try again",
   ]
   expect tab.texts(css(".fortune li, .fortune p")) == ["The paper keeps its secrets today."]
   expect reply(tab)
@@ -167,10 +183,10 @@ test "C does nothing before a roll, after one has settled, or to a sheet that's 
   tab.press("c")
   expect clock(tab) == "9 a.m. 7 rolls left"
   roll(tab, at_the_letter)
-  saved = tab.stored(:session, "burning-glass.sitting")
+  saved = stored_sheets(tab)
   tab.press("c")
   expect clock(tab) == "10 a.m. 6 rolls left"
-  expect tab.stored(:session, "burning-glass.sitting") == saved
+  expect stored_sheets(tab) == saved
 
   tab.click("Roll")
   tab.click("Fresh sheet")

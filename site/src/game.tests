@@ -5,7 +5,7 @@ import ./rules/vector { Vector }
 import ./rules/visits { first_visits }
 import ./testing/aims { at_the_heart, at_the_letter, straight_across }
 import ./testing/player { Move, make_move, open_game }
-import ./testing/saves { load_sheet }
+import ./testing/saves { load_sheet, reload_with, seals_key, sheets_key }
 import ./testing/screen { aim_shown, clock, color_of, offer, warmed }
 
 with test_tabs
@@ -131,13 +131,11 @@ const saved_sheet =
 
 test "a saved sheet is read, and one that's damaged or for an unknown visit is left" {
   tab = open_game()
-  tab.store(:session, "burning-glass.sitting", saved_sheet)
-  tab.reload()
+  reload_with(tab, saved_sheet)
   expect tab.texts(css(".caller h2, .controls h2")) == ["Yourself par 2", "10 a.m. 6 rolls left"]
 
   for (good, bad) in [("Yourself", "The Bishop"), (`"key"`, ""), ("50", "500"), ("]}", "")] {
-    tab.store(:session, "burning-glass.sitting", saved_sheet.replace(good, bad))
-    tab.reload()
+    reload_with(tab, saved_sheet.replace(good, bad))
     expect tab.texts(css(".caller h2, .controls h2"))
       == ["The Postmistress par 2", "9 a.m. 7 rolls left"]
   }
@@ -145,8 +143,8 @@ test "a saved sheet is read, and one that's damaged or for an unknown visit is l
 
 test "a sheet and seals that were saved before there was a Pile open, and can be played on" {
   tab = open_game()
-  tab.store(:session, "burning-glass.sitting", saved_sheet)
-  tab.store(:local, "burning-glass.record", `{"best_seals":{"The Farmer":2}}`)
+  tab.store(:session, sheets_key, saved_sheet)
+  tab.store(:local, seals_key, `{"best_seals":{"The Farmer":2}}`)
   tab.reload()
   expect aim_shown(tab) == "9 0 50"
   tab.click("Roll")
@@ -166,8 +164,7 @@ test "a held sheet isn't offered if its visit is unknown, or if it would replace
     (saved_sheet, saved_sheet, false),
   ] {
     saved = `{"stet_version":2,"on_table":` + on_table + `,"held":` + held + `}`
-    tab.store(:session, "burning-glass.sitting", saved)
-    tab.reload()
+    reload_with(tab, saved)
     expect tab.is_visible(offer) == is_offered and tab.is_enabled("Roll")
   }
 }

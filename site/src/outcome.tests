@@ -8,7 +8,7 @@ import ./testing/aims { at_the_heart, at_the_letter, out_of_turn, straight_acros
 import ./testing/model { ring_of }
 import ./testing/player { click_at, let_in, open_game, roll, set_aim }
 import ./testing/saves { give_seals, load_sheet }
-import ./testing/screen { clock, color_of }
+import ./testing/screen { clock, color_of, outcome }
 import ./testing/windows { promised_windows, usual_windows }
 
 with test_tabs
@@ -18,8 +18,6 @@ fn win(tab: BrowserTab) {
   roll(tab, at_the_heart)
 }
 
-fn outcome(tab: BrowserTab) -> List<Text> { tab.texts(css(".outcome h2, .outcome li, .outcome p")) }
-
 test "a perfect reading earns three seals, and leads to the next caller" {
   tab = open_game()
   win(tab)
@@ -28,6 +26,7 @@ test "a perfect reading earns three seals, and leads to the next caller" {
     "Singed every chosen symbol",
     "Spared all the rest",
     "Took 2 rolls, and par is 2",
+    "Next caller",
   ]
   tab.press("tab")
   tab.press("enter")
@@ -50,6 +49,7 @@ test "a stray symbol enters the fortune, and a worse reading doesn't take away s
     "Singed every chosen symbol",
     "Didn't spare the Crown",
     "Took 3 rolls, and par is 2",
+    "Next caller",
   ]
   expect tab.count(css(".outcome .earned")) == 1
   expect tab.texts(css(".stray b")) == ["an honor long overdue"]
@@ -90,6 +90,7 @@ test "a clean reading that's over par earns two seals, and leads on from a later
     "Singed every chosen symbol",
     "Spared all the rest",
     "Took 3 rolls, and par is 2",
+    "Next caller",
   ]
   expect tab.texts(css(".outcome li:has(.earned)")) == outcome(tab)[1..3]
   tab.click("Next caller")
@@ -103,6 +104,7 @@ test "the sun goes after seven rolls, and the sheet can be tried again" {
   expect outcome(tab) == [
     "The sun has gone 0 of 3 seals",
     "The day ended with the Letter and the Heart still to singe.",
+    "Try again",
   ]
   tab.click("Try again")
   expect clock(tab) == "9 a.m. 7 rolls left"

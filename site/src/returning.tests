@@ -3,6 +3,7 @@ import random
 import test_tabs { BrowserTab, css, wait }
 import ./testing/aims { at_the_heart, at_the_letter, straight_across }
 import ./testing/player { Move, make_move, open_game, roll, roll_all, roll_and_catch, set_aim }
+import ./testing/saves { reload_with, sheets_key, stored_sheets }
 import ./testing/screen { clock, offer, open_visits, warmed }
 
 with test_tabs
@@ -74,8 +75,6 @@ test "Back finishes a roll that was under way, and leaves nothing to catch" {
   expect tab.screen() == words
 }
 
-const sheets_key = "burning-glass.sitting"
-
 // All that the page shows, without the line for its address.
 fn words_of(tab: BrowserTab) -> List<Text> { tab.screen().lines()[1..].map(line => "{line}") }
 
@@ -100,8 +99,7 @@ test "after any moves on any of a tab's pages, Back and Forward show what a relo
   for move in moves {
     if tab.is_visible("Roll") { make_move(tab, move, edit rng) } else { tab.click("Fresh sheet") }
     leave_a_loose_end(tab, edit rng)
-    witness.store(:session, sheets_key, tab.stored(:session, sheets_key))
-    witness.reload()
+    reload_with(witness, stored_sheets(tab))
     if page == 2 or (page == 1 and rng.below(2) == 0) {
       tab.back()
       page -= 1
@@ -169,7 +167,7 @@ test "a sheet that couldn't be saved outlasts another tab's saves" {
   tab.visit("/elsewhere")
   other.set_storage_full(false)
   other.click("Roll")
-  expect other.stored(:session, sheets_key) is not none
+  expect stored_sheets(other) is not none
   tab.back()
   expect warmed(tab) == ["Letter singed", "Heart 119°", "Crown 93°"]
 }
@@ -177,7 +175,7 @@ test "a sheet that couldn't be saved outlasts another tab's saves" {
 test "Back keeps the page's sheet if the saved one has gone, or can't be used" {
   tab = open_game()
   roll(tab, at_the_letter)
-  saved = tab.stored(:session, sheets_key) else panic("the sheet wasn't saved")
+  saved = stored_sheets(tab) else panic("the sheet wasn't saved")
   tab.visit("/elsewhere")
   tab.store(:session, sheets_key, each(none, some(saved[1..]), some(saved.replace("The", "A"))))
   tab.back()

@@ -4,16 +4,12 @@ import ./rules/ball { Aim }
 import ./rules/visits { second_visits }
 import ./testing/aims { at_the_heart, in_order, out_of_turn, with_the_crown }
 import ./testing/player { open_game, open_second_visit, point, roll, roll_all, set_aim }
-import ./testing/saves { load_sheet }
-import ./testing/screen { offer, open_visits, reply, tells, warmed }
+import ./testing/saves { load_sheet, stored_sheets }
+import ./testing/screen { offer, open_visits, outcome, reply, tells, warmed }
 
 with test_tabs
 
 fn chosen(tab: BrowserTab) -> List<Text> { tab.texts(css(".chosen li")) }
-
-fn outcome(tab: BrowserTab) -> List<Text> {
-  tab.texts(css(".outcome h2, .outcome p, .outcome button"))
-}
 
 // Makes the rolls, and returns the crystal's warning before each, or "" where it had none.
 fn warnings_before(tab: BrowserTab, aims: [Aim]) -> List<Text> {
@@ -85,14 +81,14 @@ test "the crystal warns just before the roll that slips, and then nothing rolls 
   expect outcome(tab)[1] == "The Ship came before the Letter."
   expect chosen(tab) == ["1st Letter 392°", "2nd Ship singed", "3rd Heart 72°"]
 
-  (words, saved) = (tab.screen(), tab.stored(:session, "burning-glass.sitting"))
+  (words, saved) = (tab.screen(), stored_sheets(tab))
   tab.press("g")
   point(tab, 0.0, 440.0)
   tab.pointer_down()
   point(tab, 0.0, 107.0)
   tab.pointer_up()
   wait(11s)
-  expect tab.screen() == words and tab.stored(:session, "burning-glass.sitting") == saved
+  expect tab.screen() == words and stored_sheets(tab) == saved
 }
 
 test "a slip can end the reading on the first roll, once that has played out" {

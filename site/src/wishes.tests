@@ -2,7 +2,8 @@ import test_tabs { BrowserTab, css }
 import ./rules/ball { Aim }
 import ./rules/symbol { Symbol }
 import ./testing/player { open_game, roll }
-import ./testing/screen { reply }
+import ./testing/saves { reload_with }
+import ./testing/screen { outcome, reply }
 
 with test_tabs
 
@@ -96,17 +97,15 @@ const saved_wish =
 
 test "a slip ends a wish of your own too, and nobody replies" {
   tab = open_game()
-  tab.store(:session, "burning-glass.sitting", saved_wish)
-  tab.reload()
+  reload_with(tab, saved_wish)
   roll(tab, Aim { place: 51, turn: 40, push: 40 })
-  expect tab.texts(css(".outcome h2, .outcome p, .outcome button"))
+  expect outcome(tab)
     == ["Told out of turn 0 of 3 seals", "The Key came before the Cup.", "Try again"]
   expect reply(tab) == ""
 }
 
 test "a saved order that names a symbol twice is left" {
   tab = open_game()
-  tab.store(:session, "burning-glass.sitting", saved_wish.replace("cup", "key"))
-  tab.reload()
+  reload_with(tab, saved_wish.replace("cup", "key"))
   expect tab.texts(css(".caller h2")) == ["The Postmistress par 2"]
 }

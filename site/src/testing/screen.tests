@@ -21,6 +21,11 @@ pub fn tells(tab: BrowserTab, symbols: [Symbol]) -> Bool {
   tab.texts(css(".fortune b")) == symbols.map(symbol => "{vision_of(symbol)}")
 }
 
+// The outcome's heading, its list of seals or the reason that it has none, and its button.
+pub fn outcome(tab: BrowserTab) -> List<Text> {
+  tab.texts(css(".outcome h2, .outcome li, .outcome p, .outcome button"))
+}
+
 pub fn reply(tab: BrowserTab) -> Text { tab.texts(css(".outcome blockquote")).join("") }
 
 // The labels of the visits that "Callers" lets you choose.
