@@ -5,7 +5,7 @@ import ./rules/visits { first_visits }
 import ./testing/aims { at_the_heart, at_the_letter, out_of_turn }
 import ./testing/model { reading_after }
 import ./testing/player {
-  click_at, open_game, open_second_visit, roll, roll_all, roll_and_catch, set_aim,
+  click_at, open_game, open_second_visit, roll, roll_all, roll_and_catch, set_aim, start_rolling,
 }
 import ./testing/saves { load_sheet, stored_sheets }
 import ./testing/screen {
@@ -16,8 +16,7 @@ with test_tabs
 
 test "a caught roll is spent at once, keeps what it has burned, and can be followed by another" {
   tab = open_game()
-  set_aim(tab, at_the_letter)
-  tab.click("Roll")
+  start_rolling(tab, at_the_letter)
   wait(3s)
   tab.click("Catch")
   expect clock(tab) == "10 a.m. 6 rolls left" and aim_shown(tab) == "331 32 20"
@@ -106,8 +105,7 @@ test "stray presses on Catch leave the fortune where it is, whether or not they 
   tab.resize(width, height)
   for (time, ending) in [(3s, crown_spared), (11s, crown_singed)] {
     load_sheet(tab, first_visits[0], [past_the_crown])
-    set_aim(tab, on_to_the_crown)
-    tab.click("Roll")
+    start_rolling(tab, on_to_the_crown)
     place = tab.bounding_box("Catch")
     wait(time)
     for _ in 0..2 {
@@ -197,8 +195,7 @@ test "C does nothing before a roll, after one has settled, or to a sheet that's 
 test "C does nothing while a dialog is open, wherever the focus has got to" {
   set_time_limit(120s)
   tab = open_game()
-  set_aim(tab, at_the_letter)
-  tab.click("Roll")
+  start_rolling(tab, at_the_letter)
   tab.click(each("How to play", "Callers", "Your own"))
   tab.press("c")
   for key in ["shift+tab", "c", "tab", "c", "tab", "c"] { tab.press(key) }
@@ -233,8 +230,7 @@ test "a reload keeps a catch to the tick, and plays out a later roll that was un
   expect warmed(tab) == heats
 
   tab.set_frame_rate(4)
-  set_aim(tab, at_the_heart)
-  tab.click("Roll")
+  start_rolling(tab, at_the_heart)
   tab.reload()
   expect clock(tab) == "11 a.m. 5 rolls left" and tells(tab, [:heart])
 }

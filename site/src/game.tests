@@ -1,26 +1,18 @@
-import random
-import test_tabs { BrowserTab, css, wait }
-import ./rules/ball { Aim }
+import test_tabs { css, wait }
 import ./rules/vector { Vector }
-import ./rules/visits { first_visits }
-import ./testing/aims { at_the_heart, at_the_letter, straight_across }
-import ./testing/player { Move, make_move, open_game }
-import ./testing/saves { load_sheet, reload_with, seals_key, sheets_key }
-import ./testing/screen { aim_shown, clock, color_of, offer, warmed }
+import ./testing/aims { at_the_heart, at_the_letter }
+import ./testing/model { ring_of }
+import ./testing/player { open_game, start_rolling }
+import ./testing/screen { clock, color_of, warmed }
 
 with test_tabs
 
 // This roll crosses the Crown in its first half second, and singes the Letter in its third.
-fn start_rolling(tab: BrowserTab) {
-  player.set_aim(tab, at_the_letter)
-  tab.click("Roll")
-}
-
 test "a roll burns the same, and as soon, at 4 frames a second and at 144" {
   set_time_limit(120s)
   tab = open_game()
   tab.set_frame_rate(each(4, 144))
-  start_rolling(tab)
+  start_rolling(tab, at_the_letter)
   wait(750ms)
   expect warmed(tab) == ["Crown 93°"]
   wait(1s)
@@ -29,7 +21,7 @@ test "a roll burns the same, and as soon, at 4 frames a second and at 144" {
 
 test "a roll waits while its tab is hidden, and then goes on from where it was" {
   tab = open_game()
-  start_rolling(tab)
+  start_rolling(tab, at_the_letter)
   wait(500ms)
   tab.hide()
   wait(1m)
@@ -39,152 +31,35 @@ test "a roll waits while its tab is hidden, and then goes on from where it was" 
   expect warmed(tab) == ["Letter singed", "Crown 93°"]
 }
 
-test "a sheet keeps its heat and its fortune through a reload" {
-  tab = open_game()
-  player.roll(tab, at_the_letter)
-  tab.reload()
-  expect warmed(tab) == ["Letter singed", "Heart 119°", "Crown 93°"]
-  expect tab.texts(css(".fortune li")) == ["I see a letter in a hand you know."]
-  expect clock(tab) == "10 a.m. 6 rolls left"
-}
-
-test "a sheet comes back with its last roll's aim, and a fresh one has the opening aim" {
-  tab = open_game()
-  player.roll(tab, at_the_letter)
-  player.set_aim(tab, Aim { place: 10, turn: 10, push: 10 })
-  tab.reload()
-  expect aim_shown(tab) == "331 32 20"
-  tab.click("Fresh sheet")
-  expect aim_shown(tab) == "305 35 45"
-  tab.click(offer)
-  expect aim_shown(tab) == "331 32 20"
-}
-
-// Every roll ends near the middle, so that's where its darkest marks are.
-fn charred_points(tab: BrowserTab) -> List<Vector> {
-  // The smoke clears, and the sun stops gliding.
-  wait(3s)
-  grid = List.filled_by(81, i => Vector { x: F64(i % 9 - 3), y: F64(i / 9 - 2) } * 15.0)
-  grid.filter(point => color_of(tab, point).g < 60)
-}
-
-test "after any moves, a reload changes nothing that the page shows" {
-  set_time_limit(4m)
-  tab = open_game()
-  var rng = random.new(each(1, 2))
-  var moves = Move.all + List.filled(5, Move.roll)
-  rng.shuffle(edit moves)
-  for move in moves {
-    make_move(tab, move, edit rng)
-    (words, marks) = (tab.screen(), charred_points(tab))
-    tab.reload()
-    expect tab.screen() == words and charred_points(tab) == marks
-  }
-}
-
-test "however a rolled sheet is replaced, and however often, it comes back as it was" {
-  set_time_limit(4m)
-  tab = open_game()
-  var rng = random.new(each(1, 2))
-  ways: List<Move> = [:fresh_sheet, :let_in_a_caller, :wish]
-  make_move(tab, :let_in_a_caller, edit rng)
-  for way in ways {
-    make_move(tab, :roll, edit rng)
-    (words, marks) = (tab.screen(), charred_points(tab))
-    make_move(tab, way, edit rng)
-    count = rng.below(3)
-    for again in rng.sample(ways, count) { make_move(tab, again, edit rng) }
-    if rng.below(2) == 0 { tab.reload() }
-    tab.click(offer)
-    expect tab.screen() == words and charred_points(tab) == marks
-    tab.reload()
-    expect tab.screen() == words
-  }
-}
-
-test "a reload during the last roll neither takes it back nor loses its seals" {
-  tab = open_game()
-  player.roll(tab, at_the_letter)
-  player.set_aim(tab, at_the_heart)
-  tab.click("Roll")
-  tab.reload()
-  expect tab.texts(css(".outcome h2")) == ["A perfect reading 3 of 3 seals"]
-  tab.click("Callers")
-  expect tab.is_visible("The Postmistress, 3 of 3 seals")
-}
-
-test "two tabs that roll together each get their own sheet back, with no roll that was refused" {
+test "resizing the window during a roll doesn't change what it burns" {
   set_time_limit(120s)
-  (first, second) = (open_game(), open_game())
-  start_rolling(first)
-  first.press("g")
-  player.roll(second, straight_across)
-  for tab in [first, second] {
-    words = tab.screen()
-    tab.reload()
-    expect tab.screen() == words
-  }
-}
-
-const saved_sheet =
-  `{"caller_name":"Yourself","wishes":["key"],"seed":7,"rolls":[{"place":9,"turn":0,"push":50}]}`
-
-test "a saved sheet is read, and one that's damaged or for an unknown visit is left" {
   tab = open_game()
-  reload_with(tab, saved_sheet)
-  expect tab.texts(css(".caller h2, .controls h2")) == ["Yourself par 2", "10 a.m. 6 rolls left"]
-
-  for (good, bad) in [("Yourself", "The Bishop"), (`"key"`, ""), ("50", "500"), ("]}", "")] {
-    reload_with(tab, saved_sheet.replace(good, bad))
-    expect tab.texts(css(".caller h2, .controls h2"))
-      == ["The Postmistress par 2", "9 a.m. 7 rolls left"]
-  }
-}
-
-test "a sheet and seals that were saved before there was a Pile open, and can be played on" {
-  tab = open_game()
-  tab.store(:session, sheets_key, saved_sheet)
-  tab.store(:local, seals_key, `{"best_seals":{"The Farmer":2}}`)
-  tab.reload()
-  expect aim_shown(tab) == "9 0 50"
-  tab.click("Roll")
-  tab.reload()
-  expect tab.texts(css(".chosen li")) == ["Key singed"]
-  expect tab.is_visible("Took 2 rolls, and par is 2")
-  tab.click("Callers")
-  expect tab.is_visible("The Farmer, 2 of 3 seals")
-}
-
-test "a held sheet isn't offered if its visit is unknown, or if it would replace a rolled one" {
-  tab = open_game()
-  unrolled = `{"caller_name":"Yourself","wishes":["cup"],"seed":1,"rolls":[]}`
-  for (on_table, held, is_offered) in [
-    (unrolled, saved_sheet, true),
-    (unrolled, saved_sheet.replace("Yourself", "The Bishop"), false),
-    (saved_sheet, saved_sheet, false),
-  ] {
-    saved = `{"stet_version":2,"on_table":` + on_table + `,"held":` + held + `}`
-    reload_with(tab, saved)
-    expect tab.is_visible(offer) == is_offered and tab.is_enabled("Roll")
-  }
-}
-
-test "a sheet that can't be saved still comes back with every roll" {
-  tab = open_game()
-  load_sheet(tab, first_visits[0], [at_the_letter])
-  tab.set_storage_full(true)
-  player.set_aim(tab, at_the_heart)
-  for button in ["Roll", "Fresh sheet", offer] { tab.press_in(button, "enter") }
-  expect warmed(tab) == ["Letter singed", "Heart singed", "Crown 93°"]
-}
-
-test "a roll that can't be saved still plays, and is saved with the next" {
-  tab = open_game()
-  tab.set_storage_full(true)
   player.roll(tab, at_the_letter)
-  expect tab.is_visible("Your changes couldn't be saved on this device.")
-  tab.set_storage_full(false)
-  player.roll(tab, at_the_heart)
-  tab.reload()
+  start_rolling(tab, at_the_heart)
+  for (width, height) in [(640, 360), (360, 640)] {
+    wait(1s)
+    tab.resize(width, height)
+  }
+
+  wait(9s)
+  expect tab.texts(css(".outcome h2")) == ["A perfect reading 3 of 3 seals"]
   expect warmed(tab) == ["Letter singed", "Heart singed", "Crown 93°"]
+  expect tab.texts(css(".fortune li, .advice")) == [
+    "I see a letter in a hand you know.",
+    "The letter tells of a love that asks for nothing.",
+    "Say it first.",
+  ]
+}
+
+test "a fresh sheet in the middle of a roll stops the ball, and has no marks" {
+  tab = open_game()
+  inside_ring = ring_of(:letter) + Vector { x: 8.0, y: 32.0 }
+  clean = color_of(tab, inside_ring)
+  player.roll(tab, at_the_letter)
+  tab.click("Roll")
+  wait(1s)
+  tab.click("Fresh sheet")
+  wait(11s)
+  expect clock(tab) == "9 a.m. 7 rolls left" and color_of(tab, inside_ring) == clean
+  expect tab.texts(css(".degrees")).all(text => text == "0°")
 }

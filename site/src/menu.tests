@@ -2,7 +2,7 @@ import test_tabs { BrowserTab, css, wait }
 import ./rules/ball { Aim }
 import ./rules/visits { first_visits, second_visits }
 import ./testing/aims { at_the_heart, at_the_letter, with_the_crown }
-import ./testing/player { drag_to_roll, let_in, open_game, roll, roll_all, set_aim }
+import ./testing/player { drag_to_roll, let_in, open_game, roll, roll_all, start_rolling }
 import ./testing/saves { give_seals, load_sheet }
 import ./testing/screen { clock, offer, open_visits, reply }
 
@@ -58,8 +58,7 @@ test "two tabs that finish one caller's two visits together each keep their own 
   give_seals(first, first_visits[..1])
   load_sheet(first, first_visits[0], [at_the_letter])
   load_sheet(second, second_visits[0], with_the_crown[..3])
-  set_aim(first, at_the_heart)
-  first.click("Roll")
+  start_rolling(first, at_the_heart)
   roll(second, with_the_crown[3])
   visits = open_visits(first)
   expect visits[0] == "The Postmistress, 3 of 3 seals"

@@ -1,14 +1,12 @@
 import test_tabs { BoundingBox, BrowserTab, becomes_true, css, wait }
 import ./rules/ball { Aim }
 import ./rules/fortune { vision_of }
-import ./rules/vector { Vector }
 import ./rules/visit { Visit }
 import ./rules/visits { first_visits, second_visits }
 import ./testing/aims { at_the_heart, at_the_letter, out_of_turn, straight_across }
-import ./testing/model { ring_of }
-import ./testing/player { click_at, let_in, open_game, roll, set_aim }
+import ./testing/player { click_at, let_in, open_game, roll, set_aim, start_rolling }
 import ./testing/saves { give_seals, load_sheet }
-import ./testing/screen { clock, color_of, outcome }
+import ./testing/screen { clock, outcome }
 import ./testing/windows { promised_windows, usual_windows }
 
 with test_tabs
@@ -110,19 +108,6 @@ test "the sun goes after seven rolls, and the sheet can be tried again" {
   expect clock(tab) == "9 a.m. 7 rolls left"
 }
 
-test "a fresh sheet in the middle of a roll stops the ball, and has no marks" {
-  tab = open_game()
-  inside_ring = ring_of(:letter) + Vector { x: 8.0, y: 32.0 }
-  clean = color_of(tab, inside_ring)
-  roll(tab, at_the_letter)
-  tab.click("Roll")
-  wait(1s)
-  tab.click("Fresh sheet")
-  wait(11s)
-  expect clock(tab) == "9 a.m. 7 rolls left" and color_of(tab, inside_ring) == clean
-  expect tab.texts(css(".degrees")).all(text => text == "0°")
-}
-
 test "any caller can be let in from the list" {
   tab = open_game()
   tab.click("Callers")
@@ -151,8 +136,7 @@ test "two tabs that finish together each keep their seals" {
     (at_the_letter, Aim { place: 191, turn: -70, push: 81 }),
     (at_the_heart, Aim { place: 334, turn: 41, push: 92 }),
   ] {
-    set_aim(first, one)
-    first.click("Roll")
+    start_rolling(first, one)
     roll(second, other)
   }
 

@@ -2,7 +2,9 @@
 import random
 import test_tabs { BrowserTab, css, wait }
 import ./testing/aims { at_the_heart, at_the_letter, straight_across }
-import ./testing/player { Move, make_move, open_game, roll, roll_all, roll_and_catch, set_aim }
+import ./testing/player {
+  Move, make_move, open_game, roll, roll_all, roll_and_catch, set_aim, start_rolling,
+}
 import ./testing/saves { reload_with, sheets_key, stored_sheets }
 import ./testing/screen { clock, offer, open_visits, warmed }
 
@@ -63,8 +65,7 @@ test "Back shows the offer that a later page made, and Forward shows that it was
 
 test "Back finishes a roll that was under way, and leaves nothing to catch" {
   tab = open_game()
-  set_aim(tab, at_the_letter)
-  tab.click("Roll")
+  start_rolling(tab, at_the_letter)
   wait(500ms)
   open_again(tab)
   back_twice(tab)

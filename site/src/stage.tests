@@ -4,8 +4,8 @@ import ./rules/vector { Vector }
 import ./rules/visits { first_visits }
 import ./testing/aims { at_the_heart, at_the_letter, straight_across }
 import ./testing/model { reading_after, ring_of }
-import ./testing/player { open_game, roll, set_aim }
-import ./testing/screen { canvas, clock, color_of, pixel_of, warmed }
+import ./testing/player { open_game, roll, set_aim, start_rolling }
+import ./testing/screen { canvas, clock, color_of, pixel_of }
 
 with test_tabs
 
@@ -41,33 +41,11 @@ test "the paper is charred where the ball was slow, and stays so through a wait 
   expect color_of(tab, slowest).r < 40
 }
 
-test "resizing the window during a roll doesn't change what it burns" {
-  set_time_limit(120s)
-  tab = open_game()
-  roll(tab, at_the_letter)
-  set_aim(tab, at_the_heart)
-  tab.click("Roll")
-  for (width, height) in [(640, 360), (360, 640)] {
-    wait(1s)
-    tab.resize(width, height)
-  }
-
-  wait(9s)
-  expect tab.texts(css(".outcome h2")) == ["A perfect reading 3 of 3 seals"]
-  expect warmed(tab) == ["Letter singed", "Heart singed", "Crown 93°"]
-  expect tab.texts(css(".fortune li, .advice")) == [
-    "I see a letter in a hand you know.",
-    "The letter tells of a love that asks for nothing.",
-    "Say it first.",
-  ]
-}
-
 test "the sun and the shadow move on after a roll, and not during it" {
   tab = open_game()
   sun_at_nine = Vector.toward(-75.0, length: 446.0)
   sun_at_ten = Vector.toward(-50.0, length: 446.0)
-  set_aim(tab, at_the_letter)
-  tab.click("Roll")
+  start_rolling(tab, at_the_letter)
   wait(3s)
   expect tab.is_disabled("Roll") and clock(tab) == "9 a.m. 7 rolls left"
   expect color_of(tab, sun_at_nine).b > 220 and color_of(tab, sun_at_ten).b < 120

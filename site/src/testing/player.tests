@@ -36,9 +36,13 @@ pub fn set_aim(tab: BrowserTab, aim: Aim) {
   tab.type("Push", "{aim.push}")
 }
 
-pub fn roll(tab: BrowserTab, aim: Aim) {
+pub fn start_rolling(tab: BrowserTab, aim: Aim) {
   set_aim(tab, aim)
   tab.click("Roll")
+}
+
+pub fn roll(tab: BrowserTab, aim: Aim) {
+  start_rolling(tab, aim)
   wait(11s)
 }
 
@@ -47,8 +51,7 @@ pub fn roll_all(tab: BrowserTab, aims: [Aim]) {
 }
 
 pub fn roll_and_catch(tab: BrowserTab, aim: Aim, time: Duration) {
-  set_aim(tab, aim)
-  tab.click("Roll")
+  start_rolling(tab, aim)
   wait(time)
   tab.press("c")
 }

@@ -1,5 +1,5 @@
 // What a player sees on the page.
-import test_tabs { BrowserTab, TestColor, css }
+import test_tabs { BrowserTab, TestColor, css, wait }
 import ../rules/fortune { vision_of }
 import ../rules/symbol { Symbol }
 import ../rules/vector { Vector }
@@ -47,4 +47,12 @@ pub fn pixel_of(tab: BrowserTab, point: Vector) -> Vector {
 pub fn color_of(tab: BrowserTab, point: Vector) -> TestColor {
   pixel = pixel_of(tab, point)
   tab.color_at(canvas, pixel.x, pixel.y)
+}
+
+// Every roll ends near the middle, so that's where its darkest marks are.
+pub fn charred_points(tab: BrowserTab) -> List<Vector> {
+  // The smoke clears, and the sun stops gliding.
+  wait(3s)
+  grid = List.filled_by(81, i => Vector { x: F64(i % 9 - 3), y: F64(i / 9 - 2) } * 15.0)
+  grid.filter(point => color_of(tab, point).g < 60)
 }

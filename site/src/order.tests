@@ -3,7 +3,9 @@ import test_tabs { BrowserTab, becomes_true, css, wait }
 import ./rules/ball { Aim }
 import ./rules/visits { second_visits }
 import ./testing/aims { at_the_heart, in_order, out_of_turn, with_the_crown }
-import ./testing/player { open_game, open_second_visit, point, roll, roll_all, set_aim }
+import ./testing/player {
+  open_game, open_second_visit, point, roll, roll_all, set_aim, start_rolling,
+}
 import ./testing/saves { load_sheet, stored_sheets }
 import ./testing/screen { offer, open_visits, outcome, reply, tells, warmed }
 
@@ -93,8 +95,7 @@ test "the crystal warns just before the roll that slips, and then nothing rolls 
 
 test "a slip can end the reading on the first roll, once that has played out" {
   tab = open_second_visit()
-  set_aim(tab, at_the_heart)
-  tab.click("Roll")
+  start_rolling(tab, at_the_heart)
   expect becomes_true(10s, () => chosen(tab)[2] == "3rd Heart singed")
   expect tab.is_disabled("Roll") and tab.count(css(".due, .outcome")) == 0
   wait(11s)
