@@ -1,6 +1,7 @@
 import test_tabs { becomes_true, css, wait }
-import ./testing/aims { in_order }
-import ./testing/player { click_at, open_game, point, roll }
+import ./rules/ball { Aim }
+import ./testing/aims { at_the_letter, in_order }
+import ./testing/player { click_at, open_game, point, roll, set_aim }
 import ./testing/screen { aim_shown, clock, warmed }
 
 with test_tabs
@@ -107,4 +108,53 @@ test "each slider shows its number, however the ball was aimed" {
   point(tab, 0.0, 440.0)
   tab.pointer_down()
   expect tab.texts(css(".figure")) == ["180", "-38", "42"]
+}
+
+test "the page says what a roll will singe, without burning anything" {
+  tab = open_game()
+  expect tab.texts(css(".foreseen")) == ["The crystal sees the whole roll, with nothing singed."]
+  set_aim(tab, at_the_letter)
+  wait(20s)
+  expect tab.texts(css(".foreseen")) == ["The crystal sees the whole roll, with the Letter singed."]
+  expect tab.texts(css(".degrees")).all(text => text == "0°")
+}
+
+// `in_time` singes a symbol in the last tick that the crystal sees, and `too_late` in the next.
+data Horizon { caller: Text, seconds: Int, symbol: Text, in_time: Aim, too_late: Aim }
+
+const horizons = [
+  Horizon {
+    caller: "The Farmer",
+    seconds: 5,
+    symbol: "Acorn",
+    in_time: Aim { place: 206, turn: 13, push: 66 },
+    too_late: Aim { place: 313, turn: 47, push: 72 },
+  },
+  Horizon {
+    caller: "The Inspector",
+    seconds: 4,
+    symbol: "Eye",
+    in_time: Aim { place: 347, turn: 36, push: 30 },
+    too_late: Aim { place: 330, turn: -31, push: 19 },
+  },
+  Horizon {
+    caller: "The Fortune Teller",
+    seconds: 3,
+    symbol: "Dagger",
+    in_time: Aim { place: 100, turn: -14, push: 66 },
+    too_late: Aim { place: 206, turn: 64, push: 44 },
+  },
+]
+
+test "the crystal sees as far ahead as the page says, to the tick" {
+  tab = open_game()
+  for horizon in horizons {
+    tab.click("Callers")
+    tab.click("{horizon.caller}, 0 of 3 seals")
+    opening = "The crystal sees {horizon.seconds} seconds ahead"
+    set_aim(tab, horizon.in_time)
+    expect tab.texts(css(".foreseen")) == ["{opening}, with the {horizon.symbol} singed."]
+    set_aim(tab, horizon.too_late)
+    expect tab.texts(css(".foreseen")) == ["{opening}, with nothing singed."]
+  }
 }

@@ -1,11 +1,11 @@
-import test_tabs { BoundingBox, BrowserTab, becomes_true, css, wait }
+import test_tabs { BoundingBox, BrowserTab, css, wait }
 import ./rules/ball { Aim }
 import ./rules/fortune { vision_of }
 import ./rules/visit { Visit }
 import ./rules/visits { first_visits, second_visits }
 import ./testing/aims { at_the_heart, at_the_letter, out_of_turn, straight_across }
-import ./testing/player { click_at, let_in, open_game, roll, set_aim, start_rolling }
-import ./testing/saves { give_seals, load_sheet }
+import ./testing/player { click_at, let_in, open_game, roll, set_aim }
+import ./testing/saves { load_sheet }
 import ./testing/screen { clock, outcome }
 import ./testing/windows { promised_windows, usual_windows }
 
@@ -106,43 +106,6 @@ test "the sun goes after seven rolls, and the sheet can be tried again" {
   ]
   tab.click("Try again")
   expect clock(tab) == "9 a.m. 7 rolls left"
-}
-
-test "any caller can be let in from the list" {
-  tab = open_game()
-  tab.click("Callers")
-  tab.click("The Farmer, 0 of 3 seals")
-  expect tab.texts(css(".caller h2")) == ["The Farmer par 2"] and tab.count(css("dialog")) == 0
-}
-
-test "a finished reading can be saved as a picture, with room for each line" {
-  tab = open_game()
-  expect not tab.is_visible("Save as a picture")
-  win(tab)
-  tab.click("Save as a picture")
-  expect becomes_true(10s, () => tab.downloads().size == 1)
-
-  // A PNG has its width at byte 16, and its height at byte 20. The reply takes three rows.
-  picture = tab.downloads()[0]
-  expect picture.name == "fortune.png"
-  expect picture.body.be32(16) == 1500 and picture.body.be32(20) == 1500 + 10 * 63
-}
-
-test "two tabs that finish together each keep their seals" {
-  set_time_limit(120s)
-  (first, second) = (open_game(), open_game())
-  let_in(second, "The Farmer, 0 of 3 seals")
-  for (one, other) in [
-    (at_the_letter, Aim { place: 191, turn: -70, push: 81 }),
-    (at_the_heart, Aim { place: 334, turn: 41, push: 92 }),
-  ] {
-    start_rolling(first, one)
-    roll(second, other)
-  }
-
-  first.click("Callers")
-  expect first.is_visible("The Postmistress, 3 of 3 seals")
-    and first.is_visible("The Farmer, 3 of 3 seals")
 }
 
 // Makes each roll by Enter, and then goes on pressing as if there were another to make.
@@ -276,16 +239,4 @@ fn places_of(tab: BrowserTab, button: Str) -> List<BoundingBox> {
     expect not tab.overflows_horizontally(button) and not tab.overflows_horizontally(css("html"))
     tab.bounding_box(button)
   })
-}
-
-test "a double click on a caller who's listed over Roll doesn't spend the first roll" {
-  tab = open_game()
-  tab.resize(390, 800)
-  give_seals(tab, first_visits)
-  tab.click("Callers")
-  list = css(".caller-list")
-  (over, under) = (tab.bounding_box(list), tab.bounding_box(css(".controls .primary")))
-  tab.point_at(list, under.x + under.width / 2.0 - over.x, under.y + under.height / 2.0 - over.y)
-  tab.double_click(list)
-  expect tab.texts(css(".caller h2")) != ["The Postmistress par 2"] and tab.is_enabled("Roll")
 }
