@@ -5,12 +5,33 @@ import ./rules/ball { Aim }
 import ./rules/visit { yourself }
 import ./rules/visits { first_visits, second_visits, visits }
 import ./testing/aims { at_the_heart }
-import ./testing/player { drag_to_roll, let_in, open_game, set_aim }
+import ./testing/player { drag_to_roll, open_game, set_aim }
 import ./testing/saves { give_seals, load_sheet }
 import ./testing/screen { clock }
 import ./testing/windows { is_in_sight, promised_windows }
 
 with test_tabs
+
+const long_names = yourself([:hourglass, :serpent, :dagger, :letter, :storm], 5, true)
+
+// The title, the table, the chosen symbols, the threshold, Roll and Catch.
+const game_parts = "h1, canvas, .chosen li, .symbols h2 small, .controls button"
+
+// There are `count` of these parts, each is whole, and none covers another.
+fn expect_in_sight(tab: BrowserTab, parts: Str, count: Int, width: Int, height: Int) {
+  boxes = tab.bounding_boxes(css(parts))
+  expect boxes.size == count
+  for i, box in boxes {
+    expect is_in_sight(box, width, height) and not boxes[..i].any(other => other.overlaps(box))
+  }
+}
+
+fn expect_game_in_sight(tab: BrowserTab, width: Int, height: Int) {
+  expect tab.bounding_box(css("main")).y == 0.0 and not tab.overflows_horizontally(css("html"))
+  expect_in_sight(tab, game_parts, tab.count(css(".chosen li")) + 5, width, height)
+  expect tab.bounding_box(css("canvas")).width >= 280.0
+  expect not tab.overflows_horizontally(css(".chosen li, .symbols h2, .controls button"))
+}
 
 test "the page and its dialogs fit a phone" {
   tab = open_game()
@@ -24,9 +45,28 @@ test "the page and its dialogs fit a phone" {
   }
 }
 
-const long_names = yourself([:hourglass, :serpent, :dagger, :letter, :storm], 5, true)
+test "in each promised window, every visit is in sight, and a dragged roll can be seen and caught" {
+  set_time_limit(4m)
+  tab = open_game()
+  (width, height) = each(promised_windows)
+  tab.resize(width, height)
+  for visit in visits + [long_names] {
+    load_sheet(tab, visit, [])
+    expect tab.count(css(".chosen .tag")) == visit.deal.lay_out().sheet.order.size
+    expect_game_in_sight(tab, width, height)
+    drag_to_roll(tab)
+    for _ in 0..2 {
+      wait(500ms)
+      expect tab.is_enabled("Catch")
+      expect_game_in_sight(tab, width, height)
+    }
 
-test "a phone shows the table, the order, the heats, the threshold and both buttons, either way up" {
+    tab.tap("Catch")
+    expect clock(tab) == "10 a.m. 6 rolls left"
+  }
+}
+
+test "a full-sized phone also shows the crystal's words and a 360-pixel table, either way up" {
   set_time_limit(4m)
   tab = open_game()
   (width, height) = each((390, 800), (844, 390))
@@ -43,61 +83,10 @@ test "a phone shows the table, the order, the heats, the threshold and both butt
       }
 
       expect tab.is_enabled("Catch") == is_rolling
-      expect tab.bounding_box(css("main")).y == 0.0 and not tab.overflows_horizontally(css("html"))
-      boxes = tab.bounding_boxes(
-        css("h1, canvas, .chosen li, .symbols h2 small, .controls button, .foreseen")
-      )
-      expect boxes.size == visit.deal.chosen.size + 6
-      for i, box in boxes {
-        expect is_in_sight(box, width, height) and not boxes[..i].any(other => other.overlaps(box))
-      }
-
+      expect_game_in_sight(tab, width, height)
+      expect_in_sight(tab, "{game_parts}, .foreseen", visit.deal.chosen.size + 6, width, height)
       expect tab.bounding_box(css("canvas")).width >= 360.0
     }
-  }
-}
-
-// The table, the chosen symbols, the threshold, Roll and Catch are whole, and none covers another.
-fn expect_game_in_sight(tab: BrowserTab, width: Int, height: Int) {
-  expect tab.bounding_box(css("main")).y == 0.0 and not tab.overflows_horizontally(css("html"))
-  boxes = tab.bounding_boxes(css("h1, canvas, .chosen li, .symbols h2 small, .controls button"))
-  expect boxes.size == tab.count(css(".chosen li")) + 5
-  for i, box in boxes {
-    expect is_in_sight(box, width, height) and not boxes[..i].any(other => other.overlaps(box))
-  }
-
-  expect tab.bounding_box(css("canvas")).width >= 280.0
-  expect not tab.overflows_horizontally(css(".chosen li, .symbols h2, .controls button"))
-}
-
-test "on a short phone or a tablet, a roll that's made by dragging can be seen and caught" {
-  set_time_limit(120s)
-  tab = open_game()
-  (width, height) = each((390, 664), (360, 640), (768, 1024), (640, 360))
-  tab.resize(width, height)
-  give_seals(tab, [second_visits[6]])
-  let_in(tab, "The Fortune Teller, second visit, 0 of 3 seals")
-  expect tab.count(css(".chosen .tag")) == 5
-  expect_game_in_sight(tab, width, height)
-  drag_to_roll(tab)
-  wait(500ms)
-  expect_game_in_sight(tab, width, height)
-  tab.tap("Catch")
-  expect clock(tab) == "10 a.m. 6 rolls left"
-}
-
-test "every visit is in sight in each promised window, before a roll and during one" {
-  set_time_limit(4m)
-  tab = open_game()
-  (width, height) = each(promised_windows)
-  tab.resize(width, height)
-  for visit in visits + [long_names] {
-    load_sheet(tab, visit, [])
-    expect_game_in_sight(tab, width, height)
-    drag_to_roll(tab)
-    wait(1s)
-    expect tab.is_enabled("Catch")
-    expect_game_in_sight(tab, width, height)
   }
 }
 
@@ -131,8 +120,10 @@ test "a new sheet is in sight, however far a phone was scrolled to ask for it" {
   tab = open_game()
   (width, height) = each(promised_windows)
   tab.resize(width, height)
+  give_seals(tab, first_visits[6..])
   ways: List<List<Text>> = [
-    ["Callers", "The Fortune Teller, 0 of 3 seals"],
+    ["Callers", "The Fortune Teller, second visit, 0 of 3 seals"],
+    ["Callers", "The Fortune Teller, 2 of 3 seals"],
     ["Fresh sheet"],
     ["Your own", "Ship", "Deal the sheet"],
   ]
@@ -142,7 +133,7 @@ test "a new sheet is in sight, however far a phone was scrolled to ask for it" {
     place = tab.bounding_box("Fresh sheet")
     for button in buttons { tab.click(button) }
     wait(1s)
-    expect tab.bounding_box(css("main")).y == 0.0
+    expect_game_in_sight(tab, width, height)
 
     // A second press on Fresh sheet mustn't land on Roll, which would end the offer.
     expect place.x + place.width <= tab.bounding_box("Roll").x + 1.0
