@@ -8,11 +8,19 @@
   --font-size: 16px;
   --radius: 6px;
   --gold: #ecc878;
-  --cream: #f3e7d0;
+  --text: #f3e7d0;
   --dim: #bfaab4;
   --ember: #ff9447;
   --cool: #a3bbe6;
   --rule: rgb(236 200 120 / 0.2);
+
+  /* The fortune's card and the offer are lettered in rust on the table's paper. */
+  --paper: #f1e3c0;
+  --rust: #7a2a16;
+
+  /* These are the `red` and `cream` of src/paint/tags.stet. */
+  --red: #a82318;
+  --cream: #fff6df;
 }
 
 .parlor {
@@ -23,7 +31,7 @@
   min-height: 100dvh;
   padding: 0 1.25rem 1rem;
   background: radial-gradient(ellipse at 50% 0, #52283c, #28132a 55%, #150b1a);
-  color: var(--cream);
+  color: var(--text);
 }
 
 .panel {
@@ -74,9 +82,9 @@ h1 small {
   height: auto;
   padding-block: 0;
   border: 0;
-  background: #f1e3c0;
+  background: var(--paper);
   box-shadow: 0 0 1rem rgb(236 200 120 / 0.6);
-  color: #7a2a16;
+  color: var(--rust);
   font-size: 1.2rem;
   font-weight: 700;
   line-height: 1.1;
@@ -85,7 +93,7 @@ h1 small {
 }
 
 .offer:hover {
-  background: #fff6df;
+  background: var(--cream);
 }
 
 .stage {
@@ -181,8 +189,8 @@ button {
 
 .catch {
   margin-top: 0.4rem;
-  background: #a82318;
-  color: #fff6df;
+  background: var(--red);
+  color: var(--cream);
 }
 
 .catch[aria-disabled="false"]:hover {
@@ -302,9 +310,9 @@ button {
 }
 
 .due .tag {
-  border-color: #f1e3c0;
-  background: #a82318;
-  color: #fff6df;
+  border-color: var(--paper);
+  background: var(--red);
+  color: var(--cream);
 }
 
 /* The fortune's card. */
@@ -314,7 +322,7 @@ button {
   border-radius: 3px;
   outline: 1px solid rgb(120 70 30 / 0.35);
   outline-offset: -6px;
-  background: #f1e3c0;
+  background: var(--paper);
   box-shadow: inset 0 0 1.5rem rgb(160 100 30 / 0.35), 0 0.5rem 1.5rem rgb(0 0 0 / 0.5);
   color: #33200f;
   line-height: 1.25;
@@ -323,7 +331,7 @@ button {
 .fortune h2 {
   justify-content: center;
   border-color: rgb(120 70 30 / 0.3);
-  color: #7a2a16;
+  color: var(--rust);
   font-variant: small-caps;
 }
 
@@ -359,7 +367,7 @@ button {
 .fortune button {
   width: 100%;
   margin-top: 0.5rem;
-  color: #7a2a16;
+  color: var(--rust);
 }
 
 .fortune button:hover {
@@ -390,7 +398,7 @@ button {
   margin: 0 0 0.7rem;
   padding: 0 0 0 0.7rem;
   border-inline-start: 2px solid var(--gold);
-  color: var(--cream);
+  color: var(--text);
   font-style: italic;
   line-height: 1.25;
 }
@@ -437,7 +445,7 @@ button {
 .menu button {
   justify-content: start;
   padding-inline: 0.4rem;
-  color: var(--cream);
+  color: var(--text);
 }
 
 .menu button:hover,
@@ -449,7 +457,7 @@ dialog {
   width: 36rem;
   border: 1px solid var(--rule);
   background: #28152c;
-  color: var(--cream);
+  color: var(--text);
 }
 
 dialog h2 {
