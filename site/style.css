@@ -23,9 +23,15 @@
   --cream: #fff6df;
 }
 
+/* A large window has the table between two panels. The small layouts are at this file's end. */
 .parlor {
+  /* Two panels of 14rem, two gaps and two margins of 1.25rem, and 1rem to spare for a scroll bar. */
+  --beside-table: 34rem;
+  /* The hint on how to aim, and the margin under it. */
+  --below-table: 4rem;
+  --table: min(100dvh - var(--below-table), 100vw - var(--beside-table));
   display: grid;
-  grid-template-columns: minmax(14rem, 19rem) min(100dvh - 4rem, 100vw - 34rem) minmax(14rem, 19rem);
+  grid-template-columns: minmax(14rem, 19rem) var(--table) minmax(14rem, 19rem);
   gap: 0.9rem 1.25rem;
   justify-content: center;
   min-height: 100dvh;
@@ -270,6 +276,22 @@ button {
 .symbols .sign {
   grid-row: span 2;
   color: var(--tint);
+}
+
+/* Twelve symbols have to fit on a laptop's screen. So in any layout, a low window has closer rows,
+   and a low or narrow one has smaller signs. */
+@media (height <= 48rem) {
+  .symbols ul {
+    row-gap: 0.2rem;
+    line-height: 1.3;
+  }
+}
+
+@media (height <= 48rem), (width <= 62rem) {
+  .symbols .sign {
+    width: 1.5rem;
+    height: 1.5rem;
+  }
 }
 
 .degrees {
@@ -593,22 +615,19 @@ dialog h2 {
   }
 }
 
-/* Twelve symbols have to fit on a laptop's screen. */
-@media (max-height: 48rem) {
-  .symbols ul {
-    row-gap: 0.2rem;
-    line-height: 1.3;
-  }
+/* The small layouts, which fit the table, the chosen symbols and the buttons on one screen.
 
-  .symbols .sign {
-    width: 1.5rem;
-    height: 1.5rem;
-  }
-}
+   A window is small if it's at most 62rem (992px) wide or 30rem (480px) high. It then gets the
+   three blocks in just one of these rows, and no two of them set the same property of a selector.
 
-/* A window that's narrow or low has to fit the table, the chosen symbols and the buttons on
-   one screen. */
-@media (max-width: 62rem), (max-height: 30rem) {
+   Shape                        Size                       Blocks                   Such as
+   Landscape, and at least      Over 52rem (832px) wide    SMALL SIDEWAYS ROOMY     844 by 390
+   40rem (640px) wide           Up to 52rem wide           SMALL SIDEWAYS CRAMPED   640 by 360
+   Any other                    From 50rem (800px) high    SMALL UPRIGHT TALL       390 by 800
+                                Under 50rem high           SMALL UPRIGHT SHORT      360 by 640 */
+
+/* SMALL has smaller print, and a low masthead. */
+@media (width <= 62rem), (height <= 30rem) {
   :root {
     --masthead: 2.75rem;
     --least-table: 17.5rem;
@@ -639,17 +658,11 @@ dialog h2 {
   h2 {
     margin-bottom: 0.25rem;
     padding-bottom: 0.1rem;
-    font-size: 1.05rem;
   }
 
   .caller p {
     font-size: 0.95rem;
     line-height: 1.2;
-  }
-
-  .symbols .sign {
-    width: 1.5rem;
-    height: 1.5rem;
   }
 
   .outcome .seal {
@@ -658,7 +671,6 @@ dialog h2 {
   }
 
   .foreseen {
-    margin-top: 0.25rem;
     font-size: 0.9rem;
     line-height: 1.15;
   }
@@ -678,22 +690,25 @@ dialog h2 {
   }
 }
 
-/* One that's on its side keeps the three columns, and gives the table all the height that it can. */
-@media (min-width: 40rem) and (max-height: 30rem),
-  (min-width: 40rem) and (max-width: 62rem) and (orientation: landscape) {
+/* SIDEWAYS keeps the three columns, and gives the table all the height that it can. */
+@media (width >= 40rem) and (height <= 30rem),
+  (40rem <= width <= 62rem) and (orientation: landscape) {
+  /* The notice is outside the parlor, and needs these too. */
   :root {
-    --table: min(100svh, max(var(--least-table), 100vw - 26rem));
+    /* Two panels of 12rem, two gaps of 0.25rem and two margins of 0.75rem. */
+    --beside-small-table: 26rem;
+    --small-table: min(100svh, max(var(--least-table), 100vw - var(--beside-small-table)));
   }
 
   .parlor {
-    grid-template-columns: minmax(0, 19rem) var(--table) minmax(0, 19rem);
+    grid-template-columns: minmax(0, 19rem) var(--small-table) minmax(0, 19rem);
     column-gap: 0.25rem;
     padding-inline: 0.75rem;
   }
 
   #notices {
     inset: auto 0.5rem 0.5rem auto;
-    width: min(19rem, (100% - var(--table)) / 2 - 0.75rem);
+    width: min(19rem, (100% - var(--small-table)) / 2 - 0.75rem);
   }
 
   .panel {
@@ -710,8 +725,8 @@ dialog h2 {
     font-size: 1rem;
   }
 
-  .symbols ul {
-    font-size: 0.9rem;
+  .foreseen {
+    margin-top: 0.25rem;
   }
 
   .menu button {
@@ -719,44 +734,55 @@ dialog h2 {
     padding-inline: 0.15rem;
     font-size: 0.9rem;
   }
+}
 
-  /* Narrower columns take smaller print, and put the caller's words below the chosen symbols. */
-  @media (max-width: 52rem) {
-    .caller {
-      display: contents;
-    }
+/* ROOMY has panels that are wide enough for the usual small print. */
+@media (width > 52rem) and (height <= 30rem),
+  (52rem < width <= 62rem) and (orientation: landscape) {
+  h2 {
+    font-size: 1.05rem;
+  }
 
-    .caller p,
-    .spared {
-      order: 1;
-    }
-
-    h2 {
-      flex-wrap: wrap;
-      row-gap: 0;
-      font-size: 1rem;
-    }
-
-    .symbols li {
-      column-gap: 0.25rem;
-      font-size: 0.875rem;
-    }
-
-    .menu button,
-    .fortune button {
-      height: auto;
-      line-height: 1.1;
-      text-align: start;
-      white-space: normal;
-    }
+  .symbols li {
+    font-size: 0.9rem;
   }
 }
 
-/* In any other narrow window, the two panels are dealt into one column round the table. */
-@media (max-width: 62rem) and (orientation: portrait), (max-width: 39.99rem) {
+/* CRAMPED has smaller print still, and puts the caller's words below the chosen symbols. */
+@media (40rem <= width <= 52rem) and (orientation: landscape) {
+  .caller {
+    display: contents;
+  }
+
+  .caller p,
+  .spared {
+    order: 1;
+  }
+
+  h2 {
+    flex-wrap: wrap;
+    row-gap: 0;
+    font-size: 1rem;
+  }
+
+  .symbols li {
+    column-gap: 0.25rem;
+    font-size: 0.875rem;
+  }
+
+  .menu button,
+  .fortune button {
+    height: auto;
+    line-height: 1.1;
+    text-align: start;
+    white-space: normal;
+  }
+}
+
+/* UPRIGHT deals the two panels into one column round the table. TALL and SHORT each set
+   --above-and-below, which is the height of all else that has to be in sight. */
+@media (width <= 62rem) and (orientation: portrait), (width <= 39.99rem) {
   .parlor {
-    /* The height of all that has to be in sight above and below the table. */
-    --rest: 27rem;
     grid-template-columns: minmax(0, 42rem);
     align-content: start;
     row-gap: 0.4rem;
@@ -788,8 +814,15 @@ dialog h2 {
     font-size: 0.75em;
   }
 
+  h2 {
+    font-size: 1.05rem;
+  }
+
   canvas {
-    max-width: min(100svh - var(--masthead), max(var(--least-table), 100svh - var(--rest)));
+    max-width: min(
+      100svh - var(--masthead),
+      max(var(--least-table), 100svh - var(--above-and-below))
+    );
     margin-inline: auto;
   }
 
@@ -858,7 +891,7 @@ dialog h2 {
   /* The crystal's words go beside the buttons, since there's no room for them below. */
   .controls {
     display: grid;
-    grid-template: auto auto auto 1fr / 1fr 1fr;
+    grid-template-columns: 1fr 1fr;
     align-items: start;
     column-gap: 0.5rem;
   }
@@ -873,40 +906,55 @@ dialog h2 {
   }
 
   .foreseen {
-    grid-area: 3 / 1 / 5;
     margin-top: 0;
     text-align: start;
   }
+}
 
-  /* A shorter window puts the sliders and the caller's words below the buttons. */
-  @media (max-height: 49.99rem) {
-    .parlor {
-      --rest: 19.5rem;
-    }
+/* TALL has the caller's words above the table, and the sliders above the buttons. */
+@media (width <= 62rem) and (orientation: portrait) and (height > 49.99rem) {
+  .parlor {
+    --above-and-below: 27rem;
+  }
 
-    .caller {
-      display: contents;
-    }
+  .controls {
+    grid-template-rows: auto auto auto 1fr;
+  }
 
-    .caller h2 {
-      margin-bottom: 0;
-    }
+  .foreseen {
+    grid-area: 3 / 1 / 5;
+  }
+}
 
-    .caller p {
-      order: 1;
-    }
+/* SHORT puts both of those below the buttons. */
+@media (width <= 62rem) and (orientation: portrait) and (height <= 49.99rem),
+  (width <= 39.99rem) and (height <= 49.99rem) {
+  .parlor {
+    --above-and-below: 19.5rem;
+  }
 
-    /* Catch's row has room for the crystal to say more without moving the sliders. */
-    .controls {
-      grid-template-rows: auto auto minmax(4rem, auto) auto;
-    }
+  .caller {
+    display: contents;
+  }
 
-    .controls fieldset {
-      grid-row: 4;
-    }
+  .caller h2 {
+    margin-bottom: 0;
+  }
 
-    .foreseen {
-      grid-area: 2 / 1 / 4;
-    }
+  .caller p {
+    order: 1;
+  }
+
+  /* Catch's row has room for the crystal to say more without moving the sliders. */
+  .controls {
+    grid-template-rows: auto auto minmax(4rem, auto) auto;
+  }
+
+  .controls fieldset {
+    grid-row: 4;
+  }
+
+  .foreseen {
+    grid-area: 2 / 1 / 4;
   }
 }
