@@ -25,7 +25,7 @@
 
 /* A large window has the table between two panels. The small layouts are at this file's end. */
 .parlor {
-  /* Two panels of 14rem, two gaps and two margins of 1.25rem, and 1rem to spare for a scroll bar. */
+  /* Two panels of 14rem, two gaps and two margins of 1.25rem, and 1rem for a scroll bar. */
   --beside-table: 34rem;
   /* The hint on how to aim, and the margin under it. */
   --below-table: 4rem;
